@@ -1,0 +1,45 @@
+# Notes
+
+## Open questions
+The brief is silent on these, so each has been decided for now.
+
+- **May a triager take a bug straight out of the archive?** No, or sightings wouldn't decide anything. So a bug that's displaced by mistake stays there until enough people see it.
+- **Who is on the team?** Only people who have been invited. If anyone could join, one person could open three accounts and bring back any bug. A triager can still invite a second address of their own.
+- **What happens to a bug that loses its hearing?** A triager archives it with a reason. That counts as a displacement, so its count starts again from nobody.
+- **When is a sighting "made"?** When the server saves it. It can't be given an earlier date, and what comes after a displacement goes by the order of saving, not by the clock.
+- **How many places, and how many people are enough?** Seven places and three people, until an admin changes them.
+
+## Rules that always hold
+
+### Who may do what
+- A visitor who hasn't signed in sees no bug and changes nothing.
+- A **member** sees every bug and its history. They report bugs, add sightings, and correct their own reports. They can take on a listed bug, and mark that one fixed.
+- A **triager** also admits, ranks and archives bugs, corrects any report, and marks any listed bug fixed. They invite and disable members. Members don't see email addresses.
+- An **admin** also gives out roles, and sets the number of places and the number of people needed.
+- Nobody acts in someone else's name.
+
+### The list
+- The list never has more bugs than places, even when two triagers admit bugs at once.
+- No bug is on the list twice, and a bug is shown as listed exactly when it's on the list.
+- To admit a bug to a full list, a triager names the one that it displaces, and says why.
+- A bug leaves the list only by being fixed, or by going to the archive with a reason.
+
+### The archive
+- Only sightings made after a bug's latest displacement count toward another hearing.
+- Each person counts once, however often they report it.
+- A bug comes back for another hearing as soon as enough people have seen it. It leaves the archive in no other way.
+
+### The record
+- No bug is deleted, and nothing in a bug's history is changed or removed.
+
+## Other rules
+- A new report waits for a hearing. So does a bug that comes back: it gets no place by itself.
+- Bugs that have come back are heard first. Then come those that the most people have seen, and then the oldest.
+- Reporting a bug counts as its first sighting.
+- Everyone's sighting counts toward another hearing, including the reporter's and that of the triager who displaced the bug. It still counts if their account is disabled later.
+- A sighting of a fixed bug reopens it for a hearing at once.
+- Nothing is displaced while a place is free. A triager can still archive a listed bug without admitting another.
+- A decision is refused if the bug has been edited, moved to another stage or taken on since the person saw it. A new sighting doesn't stop a decision.
+- One person at a time takes on a listed bug. They or a triager can release it.
+- The list has 1 to 20 places, and can't be given fewer than it has bugs.
+- The number of people needed is 1 to 20. Lowering it brings back every archived bug that then has enough. Raising it sends none back to the archive.
