@@ -1,0 +1,10 @@
+// Reporting a bug.
+import server/backend { Tx }
+import ./bug { Bug, BugNumber, Report }
+import ./state { State }
+
+export mutation add(edit db: State, edit tx: Tx, report: Report) -> BugNumber {
+  number = db.bugs.size() + 1
+  db.bugs.insert(number, Bug { report, reporter_id: tx.user_id })
+  number
+}
