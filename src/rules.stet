@@ -6,7 +6,7 @@ import ./state { State }
 // ## People
 
 pub fn names_are_own(before: State, after: State, user_id: Str, role: Int) -> Bool {
-  role >= Role.staff.rank() or after.names.all_changes(before.names, (id, _, _) => id == user_id)
+  role >= Role.triager.rank() or after.names.all_changes(before.names, (id, _, _) => id == user_id)
 }
 
 // ## The record

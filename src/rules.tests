@@ -19,11 +19,11 @@ fn broken_rule(user_id: Str, role: Role, make_edit: fn(edit State)) -> Text {
   if tx.broken_rule is some(rule) { "{rule.text()}" } else { "" }
 }
 
-test "only staff can set someone else's name" {
+test "only a triager can set someone else's name" {
   expect broken_rule("ann", :member, db => db.names.put("ann", "Ann")) == ""
-  expect broken_rule("bo", :staff, db => db.names.put("ann", "Ann")) == ""
+  expect broken_rule("bo", :triager, db => db.names.put("ann", "Ann")) == ""
   expect broken_rule("bo", :member, db => db.names.put("ann", "Ann"))
-    == "only staff can set someone else's name"
+    == "only a triager can set someone else's name"
 }
 
 test "a bug stays on record, in its reporter's name" {

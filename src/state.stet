@@ -36,7 +36,7 @@ pub const store_options: saved_state.Options = saved_state.Options {
 pub State is saved_state.Stored {
   keeps_members = true
   keeps_jobs = true
-  staff_role = Role.staff.rank()  // The lowest rank for an export that takes `Staff`.
+  staff_role = Role.triager.rank()  // The lowest rank for an export that takes `Staff`.
 
   // This runs after every change, whichever mutation, job or sign-up made it. If a rule is broken,
   // nothing is saved. A `proved require` also has `stet prove` show that no change could break it.
@@ -45,7 +45,7 @@ pub State is saved_state.Stored {
     State { names: _, bugs: _ } = after
 
     tx.guard_rule(
-      "only staff can set someone else's name",
+      "only a triager can set someone else's name",
       rules.names_are_own(before, after, tx.user_id, tx.role),
     )
 

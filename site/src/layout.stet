@@ -1,4 +1,10 @@
 // What the screens share.
+import avatar { Avatar }
+import icons { Icon }
+import router
+import widgets/menus
+import widgets/toasts
+import ../../src/account { Me }
 import ./sign_in { SignInAgain }
 
 // Goes around every screen.
@@ -6,13 +12,51 @@ pub view Layout(children: view()) {
   <title>"The Short Bug List"</title>
   if Server.session_ended { <SignInAgain/> }
 
-  // Put any header in here too. An invisible screen keeps its typing and its scroll position.
-  <div class.signed-out={Server.session_ended}>
-    <main class="flow narrow">children()</main>
-  </div>
+  // An invisible screen keeps its typing and its scroll position.
+  <div class.signed-out={Server.session_ended}>children()</div>
+  <toasts.ToastList/>
 
   // The last title wins, and the screen's may be private.
   if Server.session_ended { <title>"Sign in again"</title> }
+}
+
+// Goes around the screens that need no account.
+pub view Lobby(children: view()) in Layout {
+  <main class="flow narrow">children()</main>
+}
+
+// Goes around the screens that do.
+pub view Shell(children: view()) in Layout {
+  live me = await Server.account.me()
+  live section = router.segments().first() else ""
+
+  // Shows what the rest of the team has done meanwhile.
+  task live { await Server.follow_changes() }
+
+  <div class="shell">
+    <header>
+      <a class="brand" href="/"><Icon name={icons.bug}/>"The Short Bug List"</a>
+      <nav>
+        if @me.is_triager {
+          <a href="/people" aria-current={if @section == "people" { "page" }}>
+            <Icon name={icons.users}/>"Team"
+          </a>
+        }
+      </nav>
+      <div class="row">
+        <AccountMenu me={@me}/>
+      </div>
+    </header>
+    <main class="flow">children()</main>
+  </div>
+}
+
+view AccountMenu(me: Me) {
+  <menus.Menu class="ghost icon" aria-label="Signed in as {me.name}">
+    view label() { <Avatar name={me.name}/> }
+    <menus.MenuLink href="/account">"Your account"</menus.MenuLink>
+    <menus.MenuItem on.click={Server.sign_out("/")}>"Sign out"</menus.MenuItem>
+  </menus.Menu>
 }
 
 // An input and its label. If what's typed is refused, Stet puts the reason after the label, inside

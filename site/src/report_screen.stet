@@ -1,18 +1,12 @@
 // The form for reporting a bug.
 import ../../src/bug { Impact }
 import ../../src/reports
-import ./layout { Field, Layout }
-import ../../src/account
+import ./layout { Field, Shell }
 
-view ReportScreen() at "/" in Layout {
-  live name = await Server.account.my_name()
+view ReportScreen() at "/" in Shell {
   var reported: Int? = none
 
-  <header>
-    <h1>"Report a bug"</h1>
-    <a href="/account">{@name}</a>
-    <button on.click={Server.sign_out("/")}>"Sign out"</button>
-  </header>
+  <h1>"Report a bug"</h1>
   <form
     on.submit={
       @reported = await Server.reports.add(form)
