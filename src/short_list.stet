@@ -1,0 +1,71 @@
+// The ranked list, which has a fixed number of places.
+import calls
+import ./bug { BugNumber }
+
+pub type Places = Int where 1 <= it <= 20, "Choose from 1 to 20 places."
+
+// The bug that matters most comes first.
+pub data ShortList { places: Places = 7, ranked: List<BugNumber> = [] }
+
+pub fn ShortList.has(self, number: BugNumber) -> Bool { @ranked.has(number) }
+
+// Puts a bug at `rank`, which counts from 1, or as near to that as it can go. `displaced` has to
+// name a listed bug if the list is full, and be none if it isn't.
+pub fn ShortList.admit(edit self, number: BugNumber, rank: Int, displaced: BugNumber?) {
+  spec was = old @ranked
+  spec makes_room = displaced is some(named) and was.has(named)
+  claim succeeds
+    == (not was.has(number) and if was.size < @places { displaced is none } else { makes_room })
+  claim if fails { @ranked == was }
+  claim if succeeds {
+    every other: BugNumber {
+      @has(other) == (other == number or (was.has(other) and displaced != other))
+    }
+  }
+
+  claim @places == old @places and @ranked.size <= max(was.size, @places)
+
+  if @has(number) { fail calls.invalid("#{number} is already on the list.") }
+  if displaced is some(loser) {
+    @check_can_displace(loser)
+    @remove(loser)
+  } else if @ranked.size >= @places {
+    fail calls.invalid("The list is full now. Choose the bug that this one displaces.")
+  }
+
+  @ranked.insert(rank.clamp(1, @ranked.size + 1) - 1, number)
+}
+
+fn ShortList.check_can_displace(self, number: BugNumber) {
+  if @ranked.size < @places {
+    fail calls.invalid("A place has come free, so no bug has to be displaced.")
+  }
+
+  if not @has(number) {
+    fail calls.invalid("#{number} has already left the list. Choose another bug to displace.")
+  }
+}
+
+// The bugs below it move up.
+pub fn ShortList.remove(edit self, number: BugNumber) {
+  claim every other: BugNumber {
+    @has(other) == (other != number and (old @ranked).has(other))
+  }
+
+  @ranked.retain(other => other != number)
+}
+
+// Moves a bug to just above another, or to the end. That means the same on a screen that's a little
+// out of date, where a rank wouldn't.
+pub fn ShortList.move(edit self, number: BugNumber, above: BugNumber?) {
+  claim is_permutation(@ranked, old @ranked)
+
+  from = @position(number)
+  gap = if above is some(next) { @position(next) } else { @ranked.size }
+  _ = @ranked.remove(from)
+  @ranked.insert(if gap > from { gap - 1 } else { gap }, number)
+}
+
+fn ShortList.position(self, number: BugNumber) -> Int {
+  @ranked.find(number) else fail calls.invalid("#{number} has left the list, so nothing was moved.")
+}
