@@ -1,4 +1,4 @@
-// One bug, as it's saved.
+// One bug, and the stages that it goes through.
 
 // Bugs are numbered from 1, in the order that they're reported.
 pub type BugNumber = Int
@@ -14,4 +14,93 @@ pub type Impact = annoying | slowing | blocking
 // What its reporter wrote.
 pub data Report { title: Title, details: Details, impact: Impact }
 
-pub data Bug { report: Report, reporter_id: Text }
+// How many different people have to see an archived bug before it's heard again.
+pub type Quorum = Int where 1 <= it <= 20, "Choose from 1 to 20 people."
+
+pub type Reason = Text
+  where not it.is_blank() and it.char_count() <= 500, "Give a reason, in up to 500 characters."
+
+pub type Cause =
+  | displaced(by: BugNumber)
+  | dropped      // It was taken off the list, with nothing admitted in its place.
+  | turned_down  // It lost its hearing.
+
+// One stay in the archive. `witnesses` has the id of each person who has seen the bug during it.
+pub data Stay { cause: Cause, reason: Reason, witnesses: Set<Text> = Set() }
+
+// In the first three of these, a bug is waiting for a hearing.
+pub type Standing =
+  | reported
+  | recalled(Stay)
+  | reopened
+  | listed(fixer_id: Text?)
+  | archived(Stay)
+  | fixed
+
+pub data Bug {
+  report: Report,
+  reporter_id: Text,
+  standing: Standing = :reported,
+  since: Moment,       // when it reached its present stage
+  seen_by: Set<Text>,  // everyone who has ever seen it
+  sightings: Int = 1,
+
+  // This goes up with each change that could alter a decision about the bug.
+  revision: Int = 1,
+}
+
+pub fn Bug.new(report: Report, reporter_id: Text, now: Moment) -> Bug {
+  Bug { report, reporter_id, since: now, seen_by: Set.of([reporter_id]) }
+}
+
+pub fn Bug.is_waiting(self) -> Bool { @standing is :reported | :recalled(_) | :reopened }
+
+pub fn Bug.move_to(edit self, take standing: Standing, now: Moment) {
+  @standing = standing
+  @since = now
+  @revision += 1
+}
+
+pub fn Bug.archive(edit self, cause: Cause, reason: Reason, now: Moment) {
+  // No earlier sighting carries over.
+  claim @standing is :archived(stay) and stay.witnesses.size == 0
+
+  @move_to(:archived(Stay { cause, reason }), now)
+}
+
+pub type Outcome = noted | counted | counted_before | recalled | reopened
+
+pub fn Bug.add_sighting(edit self, person_id: Str, quorum: Quorum, now: Moment) -> Outcome {
+  // Someone who has been counted can't bring a bug any nearer to a hearing.
+  claim if old @standing is :archived(was) and was.witnesses.has(person_id) {
+    identical(@standing, old @standing)
+  }
+
+  claim (result is :recalled)
+    == (old @standing is :archived(was)
+      and not was.witnesses.has(person_id)
+      and was.witnesses.size + 1 >= quorum)
+
+  @sightings += 1
+  @seen_by.add(person_id)
+  if @standing is :fixed {
+    @move_to(:reopened, now)
+    return :reopened
+  }
+
+  if edit @standing is :archived(stay) {
+    if not stay.witnesses.add(person_id) { return :counted_before }
+  } else {
+    return :noted
+  }
+
+  if @recall_if_due(quorum, now) { :recalled } else { :counted }
+}
+
+// Brings an archived bug back if enough people have seen it, and returns whether it did.
+pub fn Bug.recall_if_due(edit self, quorum: Quorum, now: Moment) -> Bool {
+  :archived(stay) = @standing else return false
+  if stay.witnesses.size < quorum { return false }
+  @move_to(:recalled(stay), now)
+  true
+}

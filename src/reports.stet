@@ -5,6 +5,6 @@ import ./state { State }
 
 export mutation add(edit db: State, edit tx: Tx, report: Report) -> BugNumber {
   number = db.bugs.size() + 1
-  db.bugs.insert(number, Bug { report, reporter_id: tx.user_id })
+  db.bugs.insert(number, Bug(report, tx.user_id, tx.now))
   number
 }

@@ -6,7 +6,7 @@ import ./reports { titled }
 
 fn sample() -> State {
   var db = State {}
-  db.bugs.insert(1, Bug { report: titled("Crash"), reporter_id: "ann" })
+  db.bugs.insert(1, Bug(titled("Crash"), "ann", Moment.epoch()))
   db
 }
 
@@ -28,7 +28,7 @@ test "only a triager can set someone else's name" {
 
 test "a bug stays on record, in its reporter's name" {
   rule = "a bug stays on record, in its reporter's name"
-  by_bo = Bug { report: titled("Typo"), reporter_id: "bo" }
+  by_bo = Bug(titled("Typo"), "bo", Moment.epoch())
   expect broken_rule("bo", :member, db => db.bugs.put(9, by_bo)) == ""
   expect broken_rule("ann", :admin, db => db.bugs.put(9, by_bo)) == rule
   expect broken_rule("bo", :admin, db => db.bugs.put(1, by_bo)) == rule
