@@ -9,3 +9,6 @@
 }
 
 .signed-out { visibility: hidden }
+
+/* What people have typed keeps its line breaks, and a long address in it wraps. */
+.written { white-space: pre-wrap; overflow-wrap: anywhere }

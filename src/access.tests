@@ -13,7 +13,10 @@ test "each route keeps users apart" with scenarios {
   access_test.run(play, set_up_users, [
     :shared("/_calls/account/join"),
     :shared("/_calls/reset/*"),
-    :shared("/_calls/reports/*"),
+    :shared("/_calls/history/*"),
+    :shared("/_calls/reports/add"),
+    :shared("/_calls/sightings/add"),
+    :shared("/_calls/summaries/one"),
   ])
 }
 

@@ -12,7 +12,7 @@ pub type Details = Text where it.char_count() <= 5_000, "Keep the details to 5,0
 pub type Impact = annoying | slowing | blocking
 
 // What its reporter wrote.
-pub data Report { title: Title, details: Details, impact: Impact }
+pub data Report { title: Title, details: Details, impact: Impact = :slowing }
 
 // How many different people have to see an archived bug before it's heard again.
 pub type Quorum = Int where 1 <= it <= 20, "Choose from 1 to 20 people."
@@ -36,6 +36,17 @@ pub type Standing =
   | listed(fixer_id: Text?)
   | archived(Stay)
   | fixed
+
+pub type Stage = reported | recalled | reopened | listed | archived | fixed
+
+pub table Standing.stage(self) -> Stage {
+  :reported    => :reported
+  :recalled(_) => :recalled
+  :reopened    => :reopened
+  :listed(_)   => :listed
+  :archived(_) => :archived
+  :fixed       => :fixed
+}
 
 pub data Bug {
   report: Report,

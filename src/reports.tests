@@ -37,7 +37,9 @@ test "a report needs a title, and what was typed stays until it has one" with sc
     expect tab.is_visible("Say what's wrong, in up to 120 characters.")
     expect tab.value("Details") == "It happens on Mondays."
     tab.type("What's wrong?", "Crash")
+    tab.click("Blocks work")
     tab.click("Report this bug")
-    expect tab.is_visible("Reported as #1.")
+    expect tab.address() == "/bugs/1" and tab.is_visible("#1 Crash")
+    expect tab.is_visible("It happens on Mondays.") and tab.is_visible("Blocks work")
   })
 }

@@ -16,3 +16,9 @@ pub fn bugs_stay(before: State, after: State, user_id: Str) -> Bool {
     now is some(bug) and bug.reporter_id == (was?.reporter_id else user_id)
   })
 }
+
+pub fn history_stays(before: State, after: State, user_id: Str) -> Bool {
+  after.history.all_changes(before.history, (_, was, now) => {
+    was is none and now is some(event) and event.actor_id == user_id
+  })
+}

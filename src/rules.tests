@@ -2,13 +2,17 @@
 // rule were weakened or removed.
 import server/saved_state
 import ./bug { Bug }
+import ./event { Deed, Event }
 import ./reports { titled }
 
 fn sample() -> State {
   var db = State {}
   db.bugs.insert(1, Bug(titled("Crash"), "ann", Moment.epoch()))
+  db.history.insert((1, 0), event_by("ann", :reported))
   db
 }
+
+fn event_by(actor_id: Str, deed: Deed) -> Event { Event { actor_id, at: Moment.epoch(), deed } }
 
 // Returns the name of the rule that stops this edit to the sample, or "" if none does.
 fn broken_rule(user_id: Str, role: Role, make_edit: fn(edit State)) -> Text {
@@ -33,4 +37,13 @@ test "a bug stays on record, in its reporter's name" {
   expect broken_rule("ann", :admin, db => db.bugs.put(9, by_bo)) == rule
   expect broken_rule("bo", :admin, db => db.bugs.put(1, by_bo)) == rule
   expect broken_rule("ann", :admin, db => db.bugs.remove(1)) == rule
+}
+
+test "history is only added to, and only in one's own name" {
+  rule = "history is only added to, and only in one's own name"
+  by_ann = event_by("ann", :sighted("", :noted))
+  expect broken_rule("ann", :member, db => db.history.put((1, 1), by_ann)) == ""
+  expect broken_rule("bo", :admin, db => db.history.put((1, 1), by_ann)) == rule
+  expect broken_rule("ann", :admin, db => db.history.put((1, 0), by_ann)) == rule
+  expect broken_rule("ann", :admin, db => db.history.remove((1, 0))) == rule
 }

@@ -3,7 +3,8 @@
 import server/members
 import server/saved_state
 import server/store
-import ./bug { Bug, BugNumber }
+import ./bug { Bug, BugNumber, Quorum }
+import ./event { Event }
 import ./roles { Role }
 import ./rules
 
@@ -16,6 +17,10 @@ pub type State {
   // By user id. Show these to others, and not email addresses.
   pub names: store.Table<Text, UserName> = store.Table(),
   pub bugs: store.Table<BugNumber, Bug> = store.Table(),
+
+  // By a bug's number, and then the event's position in its history, from 0.
+  pub history: store.Table<(BugNumber, Int), Event> = store.Table(),
+  pub quorum: Quorum = 3,
 }
 
 pub State is store.Tables
@@ -42,7 +47,7 @@ pub State is saved_state.Stored {
   // nothing is saved. A `proved require` also has `stet prove` show that no change could break it.
   fn rules(before: State, after: State, edit tx: saved_state.Tx) {
     // A new table won't compile until it's listed here, as a reminder to give it a rule.
-    State { names: _, bugs: _ } = after
+    State { names: _, bugs: _, history: _, quorum: _ } = after
 
     tx.guard_rule(
       "only a triager can set someone else's name",
@@ -54,5 +59,11 @@ pub State is saved_state.Stored {
       rules.bugs_stay(before, after, tx.user_id),
     )
     proved require bugs_stay
+
+    history_stays = tx.keeps_rule(
+      "history is only added to, and only in one's own name",
+      rules.history_stays(before, after, tx.user_id),
+    )
+    proved require history_stays
   }
 }

@@ -1,24 +1,51 @@
 // The form for reporting a bug.
-import ../../src/bug { Impact }
+import editing { Draft }
+import router
+import ../../src/bug { Impact, Report }
 import ../../src/reports
+import ./labels
 import ./layout { Field, Shell }
 
 view ReportScreen() at "/" in Shell {
-  var reported: Int? = none
+  var draft = Draft<Report>.blank()
 
+  <title>"Report a bug"</title>
   <h1>"Report a bug"</h1>
   <form
+    class="card"
+    edits={edit @draft}
+    key={1}
     on.submit={
-      @reported = await Server.reports.add(form)
-      form.reset()
+      number = await Server.reports.add(form)
+      router.push("/bugs/{number}")
     }
   >
-    <Field label="What's wrong?" name="title" required/>
-    <label>"Details" <textarea name="details"></textarea></label>
-    <select name="impact" aria-label="Impact">
-      for impact in Impact.all { <option value={impact.name}>{impact.name}</option> }
-    </select>
-    <button class="primary">"Report this bug"</button>
+    <ReportFields report={edit @draft}/>
+    <footer><button class="primary">"Report this bug"</button></footer>
   </form>
-  if @reported is some(number) { <p role="status">"Reported as #{number}."</p> }
+}
+
+pub view ReportFields(edit report: Draft<Report>) {
+  <Field label="What's wrong?" value={edit @report.title} required autofocus autocomplete="off"/>
+  <div>
+    <label>
+      "Details"
+      <textarea
+        value={edit @report.details}
+        style.min-height="8rem"
+        placeholder="What you did, what you expected, and what happened instead"
+      ></textarea>
+    </label>
+  </div>
+  <fieldset>
+    <legend>"How much does it hurt?"</legend>
+    <div class="row">
+      for impact in Impact.all {
+        <label>
+          <input type="radio" value={impact.name} checked={edit @report.impact}/>
+          {labels.impact_label(impact)}
+        </label>
+      }
+    </div>
+  </fieldset>
 }

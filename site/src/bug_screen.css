@@ -1,0 +1,12 @@
+.dossier { display: grid; grid-template-columns: minmax(0, 1fr); gap: 1.75rem 3rem; align-items: start }
+.details { max-width: 65ch; font-size: 1.05rem }
+h2 { margin-top: 1rem }
+
+.facts { display: grid; grid-template-columns: auto 1fr; gap: 0.5rem 1rem; margin: 0; padding-top: 1rem; border-top: 1px solid var(--border) }
+.facts dt { color: var(--muted-foreground) }
+.facts dd { margin: 0; text-align: end }
+
+@media (min-width: 56rem) {
+  .dossier { grid-template: auto 1fr / minmax(0, 1fr) 22rem }
+  aside { grid-area: 1 / 2 / 3 }
+}

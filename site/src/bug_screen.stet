@@ -1,0 +1,53 @@
+// One bug: its report, where it stands, and its history.
+import widgets/relative_time { RelativeTime }
+import ../../src/history
+import ../../src/summaries { Summary }
+import ./labels { ImpactMark, StageBadge, people_count }
+import ./layout { Shell }
+import ./sighting { SightingForm }
+import ./timeline { Timeline }
+
+view BugScreen(number: Int, before: Text? = none) at "/bugs/{number}" in Shell {
+  live dossier = await Server.summaries.one(number)
+  live page = await Server.history.of_bug(number, before)
+  live bug = @dossier.summary
+
+  <title>"#{number} {@bug.title}"</title>
+  <div class="dossier">
+    <article class="stack">
+      <h1 class="written"><span class="muted">"#{number} "</span>{@bug.title}</h1>
+      if not @dossier.report.details.is_blank() {
+        <p class="details written">{@dossier.report.details}</p>
+      }
+    </article>
+    <aside class="card stack" aria-label="Where it stands">
+      <p class="row">
+        <StageBadge stage={@bug.stage}/>
+        <RelativeTime class="muted" at={@bug.since} is_past={true}/>
+      </p>
+      <Facts bug={@bug}/>
+    </aside>
+    <section class="stack">
+      <SightingForm bug={@bug}/>
+      <h2>"History"</h2>
+      <Timeline entries={@page.entries}/>
+      <nav class="row" aria-label="Pages of the history">
+        if before is not none { <a href="/bugs/{number}">"Newest"</a> }
+        if @page.older is some(older) { <a href="/bugs/{number}?before={older}">"Older"</a> }
+      </nav>
+    </section>
+  </div>
+}
+
+view Facts(bug: Summary) {
+  <dl class="facts">
+    <dt>"Seen by"</dt>
+    <dd>{people_count(bug.people)}</dd>
+    <dt>"Seen in all"</dt>
+    <dd>{bug.sightings.with_noun("time", "times")}</dd>
+    <dt>"Reported by"</dt>
+    <dd>{bug.reporter}</dd>
+    <dt>"Impact"</dt>
+    <dd><ImpactMark impact={bug.impact}/></dd>
+  </dl>
+}

@@ -1,0 +1,42 @@
+// Adding a sighting, and hearing what came of it.
+import icons { Icon }
+import widgets/toasts
+import ../../src/bug { BugNumber, Outcome }
+import ../../src/event { Note }
+import ../../src/sightings
+import ../../src/summaries { Summary }
+
+pub fn add_sighting(number: BugNumber, note: Note) {
+  outcome = await Server.sightings.add(number, note)
+  toasts.show(thanks(number, outcome), kind: :success)
+}
+
+fn thanks(number: BugNumber, outcome: Outcome) -> Text {
+  match outcome {
+    :noted => "Your sighting of #{number} has been added."
+    :counted => "Your sighting counts toward another hearing for #{number}."
+    :counted_before => "Your sighting of #{number} has been added. You'd already been counted."
+    :recalled => "That's enough people. #{number} is back for another hearing."
+    :reopened => "#{number} has been reopened for a hearing."
+  }
+}
+
+pub view SightingForm(bug: Summary) {
+  <form
+    on.submit={
+      await add_sighting(bug.number, form)
+      form.reset()
+    }
+  >
+    <div>
+      <label>
+        "Where did you run into it?"
+        <textarea name="note" placeholder="Optional: what you were doing, and on what"></textarea>
+      </label>
+    </div>
+    <div class="row">
+      <button><Icon name={icons.eye}/>"Add my sighting"</button>
+      if bug.stage is :fixed { <p class="muted">"This reopens the bug for a hearing."</p> }
+    </div>
+  </form>
+}

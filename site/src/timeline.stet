@@ -1,0 +1,49 @@
+// A bug's history, newest first.
+import icons { Icon }
+import widgets/relative_time { RelativeTime }
+import ../../src/event { Deed }
+import ../../src/history { Entry }
+
+pub view Timeline(entries: [Entry]) {
+  <ol class="history">
+    for entry in entries {
+      <li>
+        <span class="marker"><DeedIcon deed={entry.deed}/></span>
+        <div>
+          <p>
+            <span class="deed"><b>{entry.actor}</b> " {describe(entry.deed, "it")}"</span>
+            <RelativeTime class="when muted" at={entry.at} is_past={true}/>
+          </p>
+          <Particulars deed={entry.deed}/>
+        </div>
+      </li>
+    }
+  </ol>
+}
+
+// What someone did, with `bug` as the words for the bug.
+pub fn describe(deed: Deed, bug: Str) -> Text {
+  match deed {
+    :reported => "reported {bug}"
+    :sighted(_, :noted) => "saw {bug}"
+    :sighted(_, :counted) => "saw {bug}, which counted toward another hearing"
+    :sighted(_, :counted_before) => "saw {bug} again, and had already been counted"
+    :sighted(_, :recalled) => "saw {bug}, which brought it back for another hearing"
+    :sighted(_, :reopened) => "saw {bug} after its fix, which reopened it"
+  }
+}
+
+view DeedIcon(deed: Deed) {
+  match deed {
+    :reported => <Icon name={icons.bug}/>
+    :sighted(_, :recalled | :reopened) => <Icon name={icons.archive_restore}/>
+    :sighted(_, _) => <Icon name={icons.eye}/>
+  }
+}
+
+view Particulars(deed: Deed) {
+  match deed {
+    :sighted(note, _) if not note.is_blank() => <blockquote class="written">{note}</blockquote>
+    else => {}
+  }
+}

@@ -1,0 +1,31 @@
+// The record of who did what to each bug.
+import server/backend { Tx }
+import ./access
+import ./account
+import ./bug { BugNumber }
+import ./event { Deed, Event }
+import ./state { State }
+
+pub fn record(edit db: State, tx: Tx, number: BugNumber, take deed: Deed) {
+  position = db.history.count_under(number)
+  db.history.insert((number, position), Event { actor_id: tx.user_id, at: tx.now, deed })
+}
+
+pub data Entry { key position: Int, actor: Text, at: Moment, deed: Deed }
+
+fn Entry.new(db: State, position: Int, saved: Event) -> Entry {
+  Entry { position, actor: account.name_of(db, saved.actor_id), at: saved.at, deed: saved.deed }
+}
+
+// `older` is what to pass as `cursor` for the following page, if there is one.
+pub data EntryPage { entries: List<Entry>, older: Text? }
+
+const page_size = 50
+
+// Gives the newest entries first.
+export query of_bug(db: State, number: BugNumber, cursor: Text?) -> EntryPage {
+  _ = access.find(db, number)
+  newest_first = db.history.all().under(number).reversed()
+  page = newest_first.page(cursor else "", page_size, (key, saved) => Entry(db, key.1, saved))
+  EntryPage { entries: page.items, older: page.next }
+}

@@ -1,0 +1,67 @@
+import test_tabs { css }
+import server/scenarios { TestClient, anonymous, becomes_true, wait }
+import ./account { joined }
+import ./main { play }
+import ./reports { report }
+import ./summaries { Summary }
+
+pub fn see(member: TestClient, number: BugNumber) -> ignorable Outcome {
+  member.send(Server.sightings.add(number, ""))
+}
+
+pub fn summary(member: TestClient, number: BugNumber) -> Summary {
+  member.send(Server.summaries.one(number)).summary
+}
+
+test "a bug's screen counts its sightings and its people, and lists what each said"
+    with scenarios, test_tabs {
+  play(() => {
+    (ann, bo) = (joined("ann"), joined("bo"))
+    report(ann, "Crash")
+    see(ann, report(bo, "Another bug"))
+    tab = bo.open_tab("/bugs/1")
+    expect tab.texts(css(".facts dd"))[..3] == ["1 person", "1 time", "ann"]
+
+    tab.type("Where did you run into it?", "On my phone")
+    tab.click("Add my sighting")
+    expect tab.is_visible("Your sighting of #1 has been added.")
+    expect tab.value("Where did you run into it?") == ""
+    see(ann, 1)
+    expect becomes_true(1s, () => tab.texts(css(".facts dd"))[..2] == ["2 people", "3 times"])
+    expect tab.texts(css(".history .deed")) == ["ann saw it", "bo saw it", "ann reported it"]
+    expect tab.texts(css(".history blockquote")) == ["On my phone"]
+  })
+}
+
+test "a sighting is added once, whatever the network does" with scenarios, test_tabs {
+  play(() => {
+    ann = joined("ann")
+    tab = ann.open_tab("/bugs/{report(ann, "Crash")}")
+    tab.set_network(each(:lost_request(1), :lost_reply(1), :repeat(5s)))
+    tab.click("Add my sighting")
+    wait(45s)
+    expect summary(ann, 1).sightings == 2
+  })
+}
+
+test "a long history goes on where its first page ends" with scenarios, test_tabs {
+  play(() => {
+    ann = joined("ann")
+    report(ann, "Crash")
+    for count in 1..=51 { _ = ann.send(Server.sightings.add(1, "{count}")) }
+    tab = ann.open_tab("/bugs/1")
+    notes = tab.texts(css(".history blockquote"))
+    expect notes.size == 50 and notes[0] == "51" and notes[49] == "2"
+    tab.click("Older")
+    expect tab.texts(css(".history .deed")) == ["ann saw it", "ann reported it"]
+  })
+}
+
+test "a sighting needs an account, and a bug that exists" with scenarios, test_tabs {
+  play(() => {
+    ann = joined("ann")
+    expect see(anonymous(), report(ann, "Crash")) fails e and e.kind is :signed_out
+    expect see(ann, 2) fails e and e.message == "There's no bug #2."
+    expect ann.open_tab("/bugs/2").is_visible("There's no bug #2.")
+  })
+}
