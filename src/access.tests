@@ -1,9 +1,11 @@
 import server/access_test { Customer }
-import server/scenarios { anonymous }
+import server/scenarios { TestClient, anonymous }
 import server/two_worlds
 import ./account { joined, signed_in }
 import ./main { play }
 import ./people { invited }
+import ./reports { report }
+import ./triage { admission, admit_last, fill, ranked, send_to_archive }
 
 // This fails if a user can see or change what's another's, or use what's only for triagers. It
 // finds each export by itself, apart from those that are listed, since the whole team shares its
@@ -13,6 +15,7 @@ test "each route keeps users apart" with scenarios {
   access_test.run(play, set_up_users, [
     :shared("/_calls/account/join"),
     :shared("/_calls/reset/*"),
+    :shared("/_calls/board/*"),
     :shared("/_calls/history/*"),
     :shared("/_calls/reports/add"),
     :shared("/_calls/sightings/add"),
@@ -27,12 +30,15 @@ test "only triagers can tell what a member's email address is" with scenarios {
   set_time_limit(5m)
   two_worlds.run(play, worlds => {
     (admin, (bo, _)) = (signed_in("admin"), invited("bo"))
+    fill(admin, listed: 1, waiting: 1)
     _ = worlds.secretly_either(
       owner: admin,
       outsiders: [bo, anonymous()],
       () => admin.post_call(Server.people.invite("Ann", "ann@example.com", :member)),
       () => admin.post_call(Server.people.invite("Ann", "amy@example.com", :member)),
     )
+
+    _ = bo.post_call(Server.triage.move(1, none))
   })
 }
 
@@ -49,11 +55,25 @@ fn set_up_users(name: Str) -> Customer {
   expect signed_out.post("/_calls/sign_out", "").status() == 204
   ((triager, _), (leaver, leaver_id)) =
     (invited("triager-{name}", :triager), invited("left-{name}", :triager))
+  triage_bugs(triager)
   Customer {
     people: [user],
     staff: [copy admin, copy triager],  // They may see every user's data.
-    staff_only: ["/_calls/people/*"],
+    staff_only: ["/_calls/people/*", "/_calls/triage/*"],
     refused: [(signed_out, "/_calls/account/me"), (triager, only_for_admins)],
     leavers: [(leaver, admin.new_call(Server.people.set_disabled(leaver_id, true)))],
   }
+}
+
+// Fills the list, displaces a bug, and empties the list for the next set-up. An admission may be
+// refused, since the test's own calls take places too.
+fn triage_bugs(triager: TestClient) {
+  for _ in 0..7 {
+    _ = triager.post_call(admission(triager, report(triager, "Typo")))
+  }
+
+  number = report(triager, "Crash")
+  admit_last(triager, number, loser: ranked(triager)[0])
+  triager.send(Server.triage.move(number, none))
+  for listed in ranked(triager) { send_to_archive(triager, listed) }
 }

@@ -60,6 +60,9 @@ pub data Bug {
   revision: Int = 1,
 }
 
+// A bug as someone saw it, when they decided about it.
+pub data Version { number: BugNumber, revision: Int }
+
 pub fn Bug.new(report: Report, reporter_id: Text, now: Moment) -> Bug {
   Bug { report, reporter_id, since: now, seen_by: Set.of([reporter_id]) }
 }

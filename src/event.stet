@@ -1,8 +1,12 @@
 // One line of a bug's history.
-import ./bug { Outcome }
+import ./bug { BugNumber, Cause, Outcome, Reason }
 
 pub type Note = Text where it.char_count() <= 1_000, "Keep the note to 1,000 characters."
 
-pub type Deed = reported | sighted(note: Note, outcome: Outcome)
+pub type Deed =
+  | reported
+  | sighted(note: Note, outcome: Outcome)
+  | admitted(displacing: BugNumber?)
+  | archived(cause: Cause, reason: Reason)
 
 pub data Event { actor_id: Text, at: Moment, deed: Deed }

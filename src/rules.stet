@@ -1,5 +1,6 @@
 // The rules in NOTES.md, as tests of the saved data before and after a change. state.stet lists
 // them. They don't call the code that makes the changes, so one slip can't be in both.
+import ./bug { Bug, BugNumber, Standing }
 import ./roles { Role }
 import ./state { State }
 
@@ -7,6 +8,105 @@ import ./state { State }
 
 pub fn names_are_own(before: State, after: State, user_id: Str, role: Int) -> Bool {
   role >= Role.triager.rank() or after.names.all_changes(before.names, (id, _, _) => id == user_id)
+}
+
+// ## The list
+
+pub fn list_fits(db: State) -> Bool { db.list.ranked.size <= db.list.places }
+
+// The list has each bug that says it's listed, once, and no others.
+pub fn list_matches_bugs(before: State, after: State) -> Bool {
+  ranked = after.list.ranked
+  ranked.all(number => is_listed(after, number) and ranked.count(other => other == number) == 1)
+    and before.list.ranked.all(number => ranked.has(number) or not is_listed(after, number))
+    and after.bugs.all_changes(before.bugs, (number, _, _) => {
+      ranked.has(number) or not is_listed(after, number)
+    })
+}
+
+fn is_listed(db: State, number: BugNumber) -> Bool {
+  db.bugs.get(number) is some(bug) and bug.standing is :listed(_)
+}
+
+// Whatever a member does, the bugs that are left on the list stay in their order.
+pub fn only_triagers_rank(before: State, after: State, role: Int) -> Bool {
+  role >= Role.triager.rank()
+    or after.list.ranked == before.list.ranked.filter(number => after.list.ranked.has(number))
+}
+
+table may_move(from: Standing, to: Standing, is_triager: Bool) -> Bool {
+  :reported or :recalled(_) or :reopened | :listed(_) or :archived(_) | true => true
+  :listed(_)                             | :archived(_) or :fixed     | true => true
+  :archived(_)                           | :recalled(_)               | _    => true
+  :fixed                                 | :reopened                  | _    => true
+  _                                      | _                          | _    => from.stage() == to.stage()
+}
+
+pub fn stages_follow_in_order(before: State, after: State, role: Int) -> Bool {
+  after.bugs.all_changes(before.bugs, (_, was, now) => {
+    bug = now else return true
+    may_move(was?.standing else :reported, bug.standing, is_triager: role >= Role.triager.rank())
+  })
+}
+
+// ## The archive
+
+// A bug arrives in the archive with nobody counted. After that, its count changes only by taking in
+// the person whose sighting is being saved.
+pub fn only_new_sightings_count(before: State, after: State, user_id: Str) -> Bool {
+  after.bugs.all_changes(before.bugs, (number, was, now) => match (was?.standing, now?.standing) {
+    (some(:archived(earlier)), some(:archived(stay) | :recalled(stay))) => {
+      var expected = copy earlier
+      if adds_sighting(before, after, number) { expected.witnesses.add(user_id) }
+      stay == expected
+    }
+    (_, some(:archived(stay))) => stay.witnesses.is_empty()
+    else => true
+  })
+}
+
+fn adds_sighting(before: State, after: State, number: BugNumber) -> Bool {
+  next = (number, before.history.count_under(number))
+  not before.history.has(next)
+    and after.history.get(next) is some(event)
+    and event.deed is :sighted(_, _)
+}
+
+pub fn every_new_sighting_counts(before: State, after: State) -> Bool {
+  after.history.all_changes(before.history, (key, _, now) => {
+    event = now else return true
+    if event.deed is not :sighted(_, _) { return true }
+    match (before.bugs.get(key.0)?.standing, after.bugs.get(key.0)?.standing) {
+      (some(:archived(_)), some(:archived(stay) | :recalled(stay))) =>
+        stay.witnesses.has(event.actor_id)
+      else => true
+    }
+  })
+}
+
+pub fn none_returns_early(before: State, after: State) -> Bool {
+  after.bugs.all_changes(before.bugs, (_, was, now) => match (was?.standing, now?.standing) {
+    (some(:archived(_)), some(:recalled(stay))) => stay.witnesses.size >= after.quorum
+    (some(:archived(_)), standing) => standing is some(:archived(_))
+    else => true
+  })
+}
+
+// If the quorum has gone down, a bug may be due even though it hasn't changed.
+pub fn none_is_overdue(before: State, after: State) -> Bool {
+  if after.quorum < before.quorum {
+    after.bugs.all().values().all(bug => people_counted(bug) < after.quorum)
+  } else {
+    after.bugs.all_new_values(
+      before.bugs,
+      bug => people_counted(bug),
+      people => people < after.quorum,
+    )
+  }
+}
+
+fn people_counted(bug: Bug) -> Int {
+  if bug.standing is :archived(stay) { stay.witnesses.size } else { 0 }
 }
 
 // ## The record
@@ -22,3 +122,27 @@ pub fn history_stays(before: State, after: State, user_id: Str) -> Bool {
     was is none and now is some(event) and event.actor_id == user_id
   })
 }
+
+// ## Every state
+
+// What the invariants add up to, said of every bug and not just of those that a change touches.
+pub spec fn is_valid(db: State) -> Bool {
+  db.list.ranked.size <= db.list.places and has_each_listed_bug_once(db) and has_none_overdue(db)
+}
+
+spec fn has_each_listed_bug_once(db: State) -> Bool {
+  every number: BugNumber {
+    is_on_list = db.bugs.row(number) is some(bug) and bug.standing is :listed(_)
+    db.list.ranked.count(other => other == number) == (if is_on_list { 1 } else { 0 })
+  }
+}
+
+spec fn has_none_overdue(db: State) -> Bool {
+  every number: BugNumber {
+    if db.bugs.row(number) is some(bug) and bug.standing is :archived(stay) {
+      stay.witnesses.size < db.quorum
+    }
+  }
+}
+
+pub proof fn new_state_is_valid() { claim is_valid(State {}) }

@@ -1,15 +1,31 @@
 // These tests break each rule on purpose. The mutations never do, so nothing else would notice if a
 // rule were weakened or removed.
 import server/saved_state
-import ./bug { Bug }
+import ./bug { Stay }
 import ./event { Deed, Event }
 import ./reports { titled }
+import ./short_list { ShortList }
 
+// Ann reported all of these. Bugs 1 and 2 fill the list, 3 is waiting, and 4 is in the archive,
+// where Bo has seen it. Three people are needed.
 fn sample() -> State {
-  var db = State {}
-  db.bugs.insert(1, Bug(titled("Crash"), "ann", Moment.epoch()))
+  var db = State { list: ShortList { places: 2, ranked: [1, 2] } }
+  for number in 1..=4 {
+    db.bugs.insert(number, Bug(titled("Crash"), "ann", Moment.epoch()))
+  }
+
+  for number in 1..=2 { set(edit db, number, :listed(none)) }
+  set(edit db, 4, :archived(seen_by(["bo"])))
   db.history.insert((1, 0), event_by("ann", :reported))
   db
+}
+
+fn set(edit db: State, number: BugNumber, standing: Standing) {
+  _ = db.bugs.update(number, bug => { bug.standing = standing })
+}
+
+fn seen_by(people: List<Text>) -> Stay {
+  Stay { cause: :dropped, reason: "Rare", witnesses: Set.of(people) }
 }
 
 fn event_by(actor_id: Str, deed: Deed) -> Event { Event { actor_id, at: Moment.epoch(), deed } }
@@ -46,4 +62,69 @@ test "history is only added to, and only in one's own name" {
   expect broken_rule("bo", :admin, db => db.history.put((1, 1), by_ann)) == rule
   expect broken_rule("ann", :admin, db => db.history.put((1, 0), by_ann)) == rule
   expect broken_rule("ann", :admin, db => db.history.remove((1, 0))) == rule
+}
+
+test "the list never has more bugs than places" {
+  rule = "the list never has more bugs than places"
+  expect broken_rule("ann", :admin, db => { db.list.places = 1 }) == rule
+  expect rule == broken_rule("ann", :admin, db => {
+    db.list.ranked.push(3)
+    set(edit db, 3, :listed(none))
+  })
+}
+
+test "the list has each listed bug once" {
+  rule = "the list has each listed bug once"
+  rankings: List<List<BugNumber>> = [[1], [1, 2, 1], [1, 2, 3], [1, 2, 9]]
+  for ranked in rankings {
+    expect broken_rule("ann", :admin, db => { db.list = ShortList { places: 3, ranked } }) == rule
+  }
+
+  expect broken_rule("ann", :admin, db => set(edit db, 3, :listed(none))) == rule
+  expect broken_rule("ann", :admin, db => set(edit db, 1, :fixed)) == rule
+}
+
+test "only a triager ranks the list" {
+  expect broken_rule("ann", :triager, db => db.list.ranked.reverse()) == ""
+  expect broken_rule("ann", :member, db => db.list.ranked.reverse())
+    == "only a triager ranks the list"
+}
+
+test "a bug moves only to a next stage, and only a triager admits or archives it" {
+  rule = "a bug moves only to a next stage, and only a triager admits or archives it"
+  expect broken_rule("ann", :triager, db => set(edit db, 3, :archived(seen_by([])))) == ""
+  expect broken_rule("ann", :member, db => set(edit db, each(1, 3), :archived(seen_by([])))) == rule
+  expect broken_rule("ann", :member, db => set(edit db, 3, :listed(none))) == rule
+  expect broken_rule("ann", :admin, db => set(edit db, 1, :reported)) == rule
+  expect broken_rule("ann", :admin, db => set(edit db, 3, :fixed)) == rule
+  expect broken_rule("ann", :admin, db => set(edit db, 4, :listed(none))) == rule
+}
+
+// Saves a sighting of bug 4, and leaves the bug as `standing` says.
+fn sighting_breaks(person: Str, standing: Standing) -> Text {
+  broken_rule(person, :member, db => {
+    db.history.insert((4, 0), event_by(person, :sighted("", :counted)))
+    set(edit db, 4, standing)
+  })
+}
+
+test "only sightings since the latest displacement count, once for each person" {
+  rule = "only sightings since the latest displacement count, once for each person"
+  expect sighting_breaks("cy", :archived(seen_by(["bo", "cy"]))) == ""
+  expect sighting_breaks("bo", :archived(seen_by(["bo", "bo again"]))) == rule
+  expect sighting_breaks("cy", :archived(seen_by(["cy"]))) == rule
+  expect broken_rule("cy", :admin, db => set(edit db, 4, :archived(seen_by(["bo", "cy"])))) == rule
+  expect broken_rule("ann", :admin, db => set(edit db, 3, :archived(seen_by(["ann"])))) == rule
+}
+
+test "everyone who sees an archived bug is counted" {
+  expect sighting_breaks("cy", :archived(seen_by(["bo"])))
+    == "everyone who sees an archived bug is counted"
+}
+
+test "a bug comes back when enough people have seen it, and no sooner" {
+  expect sighting_breaks("cy", :recalled(seen_by(["bo", "cy"])))
+    == "a bug leaves the archive only when enough people have seen it"
+  expect broken_rule("ann", :admin, db => { db.quorum = 1 })
+    == "a bug comes back as soon as enough people have seen it"
 }

@@ -19,7 +19,7 @@ pub fn ShortList.admit(edit self, number: BugNumber, rank: Int, displaced: BugNu
   claim if fails { @ranked == was }
   claim if succeeds {
     every other: BugNumber {
-      @has(other) == (other == number or (was.has(other) and displaced != other))
+      @ranked.has(other) == (other == number or (was.has(other) and displaced != other))
     }
   }
 
@@ -49,7 +49,7 @@ fn ShortList.check_can_displace(self, number: BugNumber) {
 // The bugs below it move up.
 pub fn ShortList.remove(edit self, number: BugNumber) {
   claim every other: BugNumber {
-    @has(other) == (other != number and (old @ranked).has(other))
+    @ranked.has(other) == (other != number and (old @ranked).has(other))
   }
 
   @ranked.retain(other => other != number)

@@ -7,6 +7,7 @@ import ./bug { Bug, BugNumber, Quorum }
 import ./event { Event }
 import ./roles { Role }
 import ./rules
+import ./short_list { ShortList }
 
 // A form shows the message that follows each `where`.
 pub type UserName = Text
@@ -20,6 +21,7 @@ pub type State {
 
   // By a bug's number, and then the event's position in its history, from 0.
   pub history: store.Table<(BugNumber, Int), Event> = store.Table(),
+  pub list: ShortList = ShortList {},
   pub quorum: Quorum = 3,
 }
 
@@ -47,7 +49,7 @@ pub State is saved_state.Stored {
   // nothing is saved. A `proved require` also has `stet prove` show that no change could break it.
   fn rules(before: State, after: State, edit tx: saved_state.Tx) {
     // A new table won't compile until it's listed here, as a reminder to give it a rule.
-    State { names: _, bugs: _, history: _, quorum: _ } = after
+    State { names: _, bugs: _, history: _, list: _, quorum: _ } = after
 
     tx.guard_rule(
       "only a triager can set someone else's name",
@@ -65,5 +67,50 @@ pub State is saved_state.Stored {
       rules.history_stays(before, after, tx.user_id),
     )
     proved require history_stays
+
+    triagers_rank = tx.keeps_rule(
+      "only a triager ranks the list",
+      rules.only_triagers_rank(before, after, tx.role),
+    )
+    proved require triagers_rank
+
+    in_order = tx.keeps_rule(
+      "a bug moves only to a next stage, and only a triager admits or archives it",
+      rules.stages_follow_in_order(before, after, tx.role),
+    )
+    proved require in_order
+
+    only_new = tx.keeps_rule(
+      "only sightings since the latest displacement count, once for each person",
+      rules.only_new_sightings_count(before, after, tx.user_id),
+    )
+    proved require only_new
+
+    every_new = tx.keeps_rule(
+      "everyone who sees an archived bug is counted",
+      rules.every_new_sighting_counts(before, after),
+    )
+    proved require every_new
+
+    not_early = tx.keeps_rule(
+      "a bug leaves the archive only when enough people have seen it",
+      rules.none_returns_early(before, after),
+    )
+    proved require not_early
+
+    // A new server starts out valid, so with this it always is.
+    if not tx.skips_proof {
+      proved require if rules.is_valid(before) { rules.is_valid(after) }
+    }
+  }
+
+  // These are tested after every change too, and on the rows that a new release starts with.
+  fn invariants(before: State, after: State, edit checks: saved_state.Checks) {
+    checks.guard_rule("the list never has more bugs than places", rules.list_fits(after))
+    checks.guard_rule("the list has each listed bug once", rules.list_matches_bugs(before, after))
+    checks.guard_rule(
+      "a bug comes back as soon as enough people have seen it",
+      rules.none_is_overdue(before, after),
+    )
   }
 }

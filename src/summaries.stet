@@ -1,11 +1,13 @@
 // A bug as the page shows it, with names in place of account ids.
-import ./access
+import server/backend { User }
+import ./access { Action }
 import ./account
-import ./bug { Bug, BugNumber, Impact, Report, Stage }
+import ./bug { Bug, BugNumber, Cause, Impact, Report, Stage, Stay, Version }
 import ./state { State }
 
 pub data Summary {
   key number: BugNumber,
+  version: Version,
   title: Text,
   impact: Impact,
   reporter: Text,
@@ -13,11 +15,23 @@ pub data Summary {
   since: Moment,
   people: Int,
   sightings: Int,
+  rank: Int?,
+  stay: StaySummary?,  // if it's in the archive, or has just come back
+  allowed: List<Action>,
 }
 
-pub fn summarize(db: State, number: BugNumber, bug: Bug) -> Summary {
+pub data StaySummary {
+  cause: Cause,
+  reason: Text,
+  witnesses: List<Text>,
+  quorum: Int,
+  has_counted_me: Bool,
+}
+
+pub fn summarize(db: State, user: User, number: BugNumber, bug: Bug) -> Summary {
   Summary {
     number,
+    version: Version { number, revision: bug.revision },
     title: bug.report.title,
     impact: bug.report.impact,
     reporter: account.name_of(db, bug.reporter_id),
@@ -25,12 +39,28 @@ pub fn summarize(db: State, number: BugNumber, bug: Bug) -> Summary {
     since: bug.since,
     people: bug.seen_by.size,
     sightings: bug.sightings,
+    rank: db.list.ranked.find(number).map(position => position + 1),
+    stay: match bug.standing {
+      :archived(stay) | :recalled(stay) => summarize_stay(db, user, stay)
+      else => none
+    },
+    allowed: access.allowed(user, bug),
+  }
+}
+
+fn summarize_stay(db: State, user: User, stay: Stay) -> StaySummary {
+  StaySummary {
+    cause: stay.cause,
+    reason: stay.reason,
+    witnesses: stay.witnesses.map(id => account.name_of(db, id)),
+    quorum: db.quorum,
+    has_counted_me: stay.witnesses.has(user.id),
   }
 }
 
 pub data Dossier { summary: Summary, report: Report }
 
-export query one(db: State, number: BugNumber) -> Dossier {
+export query one(user: User, db: State, number: BugNumber) -> Dossier {
   bug = access.find(db, number)
-  Dossier { summary: summarize(db, number, bug), report: bug.report }
+  Dossier { summary: summarize(db, user, number, bug), report: bug.report }
 }

@@ -30,6 +30,11 @@ pub fn describe(deed: Deed, bug: Str) -> Text {
     :sighted(_, :counted_before) => "saw {bug} again, and had already been counted"
     :sighted(_, :recalled) => "saw {bug}, which brought it back for another hearing"
     :sighted(_, :reopened) => "saw {bug} after its fix, which reopened it"
+    :admitted(none) => "admitted {bug} to the list"
+    :admitted(some(loser)) => "admitted {bug} in place of #{loser}"
+    :archived(:displaced(winner), _) => "displaced {bug} to make room for #{winner}"
+    :archived(:dropped, _) => "took {bug} off the list"
+    :archived(:turned_down, _) => "turned {bug} down"
   }
 }
 
@@ -38,12 +43,15 @@ view DeedIcon(deed: Deed) {
     :reported => <Icon name={icons.bug}/>
     :sighted(_, :recalled | :reopened) => <Icon name={icons.archive_restore}/>
     :sighted(_, _) => <Icon name={icons.eye}/>
+    :admitted(_) => <Icon name={icons.list_ordered}/>
+    :archived(_, _) => <Icon name={icons.archive}/>
   }
 }
 
 view Particulars(deed: Deed) {
   match deed {
     :sighted(note, _) if not note.is_blank() => <blockquote class="written">{note}</blockquote>
+    :archived(_, reason) => <blockquote class="written">{reason}</blockquote>
     else => {}
   }
 }
