@@ -31,6 +31,7 @@ test "a report needs a title, and what was typed stays until it has one" with sc
   play(() => {
     tab = open_tab("/")
     join_by_form(tab, "ann")
+    tab.click("Report a bug")
     tab.type("What's wrong?", " ")
     tab.type("Details", "It happens on Mondays.")
     tab.click("Report this bug")

@@ -13,11 +13,19 @@ import ./short_list { ShortList }
 pub type UserName = Text
   where not it.is_blank() and it.char_count() <= 100, "Enter a name of up to 100 characters."
 
+pub data BugIndexes { waiting: store.Index<BugNumber> }
+
+pub BugIndexes is store.Indexes<BugNumber, Bug> {
+  fn add_keys(edit self, number: BugNumber, bug: Bug) {
+    if bug.is_waiting() { @waiting.add(number) }
+  }
+}
+
 // The whole team may see all of these rows, so none of them is private.
 pub type State {
   // By user id. Show these to others, and not email addresses.
   pub names: store.Table<Text, UserName> = store.Table(),
-  pub bugs: store.Table<BugNumber, Bug> = store.Table(),
+  pub bugs: store.Table<BugNumber, Bug, store.InMemory, BugIndexes> = store.Table(),
 
   // By a bug's number, and then the event's position in its history, from 0.
   pub history: store.Table<(BugNumber, Int), Event> = store.Table(),

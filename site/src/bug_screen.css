@@ -2,7 +2,7 @@
 .details { max-width: 65ch; font-size: 1.05rem }
 h2 { margin-top: 1rem }
 
-.facts { display: grid; grid-template-columns: auto 1fr; gap: 0.5rem 1rem; margin: 0; padding-top: 1rem; border-top: 1px solid var(--border) }
+.facts { display: grid; grid-template-columns: auto 1fr; align-items: baseline; gap: 0.5rem 1rem; margin: 0; padding-top: 1rem; border-top: 1px solid var(--border) }
 .facts dt { color: var(--muted-foreground) }
 .facts dd { margin: 0; text-align: end }
 

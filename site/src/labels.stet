@@ -1,5 +1,6 @@
 // The words and badges that every screen uses for a bug.
 import ../../src/bug { Impact, Stage }
+import ../../src/summaries { Summary }
 
 pub table impact_label(impact: Impact) -> Str {
   :annoying => "Annoying"
@@ -32,5 +33,21 @@ pub view StageBadge(stage: Stage) {
     class.success={stage is :fixed}
   >
     {stage_label(stage)}
+  </span>
+}
+
+// A bug's title, which leads to its screen, and a line about it.
+pub view BugHeading(bug: Summary) {
+  <div class="bug-heading">
+    <a class="bug-title" href="/bugs/{bug.number}">{bug.title}</a>
+    <About bug={bug}/>
+  </div>
+}
+
+pub view About(bug: Summary) {
+  <span class="about">
+    <span>"#{bug.number}"</span>
+    <ImpactMark impact={bug.impact}/>
+    <span class="people">{people_count(bug.people)}</span>
   </span>
 }

@@ -4,6 +4,7 @@ import icons { Icon }
 import router
 import widgets/menus
 import widgets/toasts
+import widgets/tooltips
 import ../../src/account { Me }
 import ./sign_in { SignInAgain }
 
@@ -15,6 +16,7 @@ pub view Layout(children: view()) {
   // An invisible screen keeps its typing and its scroll position.
   <div class.signed-out={Server.session_ended}>children()</div>
   <toasts.ToastList/>
+  <tooltips.Tooltips/>
 
   // The last title wins, and the screen's may be private.
   if Server.session_ended { <title>"Sign in again"</title> }
@@ -37,6 +39,9 @@ pub view Shell(children: view()) in Layout {
     <header>
       <a class="brand" href="/"><Icon name={icons.bug}/>"The Short Bug List"</a>
       <nav>
+        <a href="/" aria-current={if @section == "" { "page" }}>
+          <Icon name={icons.list_ordered}/>"Board"
+        </a>
         if @me.is_triager {
           <a href="/people" aria-current={if @section == "people" { "page" }}>
             <Icon name={icons.users}/>"Team"
@@ -44,6 +49,9 @@ pub view Shell(children: view()) in Layout {
         }
       </nav>
       <div class="row">
+        <a class="button primary" href="/report" aria-label="Report a bug">
+          <Icon name={icons.plus}/><span class="wide-only">"Report a bug"</span>
+        </a>
         <AccountMenu me={@me}/>
       </div>
     </header>

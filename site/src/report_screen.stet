@@ -6,7 +6,7 @@ import ../../src/reports
 import ./labels
 import ./layout { Field, Shell }
 
-view ReportScreen() at "/" in Shell {
+view ReportScreen() at "/report" in Shell {
   var draft = Draft<Report>.blank()
 
   <title>"Report a bug"</title>

@@ -6,7 +6,7 @@ import ../../src/event { Note }
 import ../../src/sightings
 import ../../src/summaries { Summary }
 
-pub fn add_sighting(number: BugNumber, note: Note) {
+fn add_sighting(number: BugNumber, note: Note) {
   outcome = await Server.sightings.add(number, note)
   toasts.show(thanks(number, outcome), kind: :success)
 }
@@ -19,6 +19,18 @@ fn thanks(number: BugNumber, outcome: Outcome) -> Text {
     :recalled => "That's enough people. #{number} is back for another hearing."
     :reopened => "#{number} has been reopened for a hearing."
   }
+}
+
+pub view SeenButton(bug: Summary) {
+  <button
+    type="button"
+    class="ghost small"
+    aria-label="Seen it: #{bug.number}"
+    data-tip="I've run into this too"
+    on.click={await add_sighting(bug.number, "")}
+  >
+    <Icon name={icons.eye}/><span class="seen-label">"Seen it"</span>
+  </button>
 }
 
 pub view SightingForm(bug: Summary) {

@@ -14,4 +14,4 @@
 .marker { display: grid; place-items: center; height: 2rem; border-radius: 50%; background: var(--muted); color: var(--muted-foreground) }
 .deed { margin-inline-end: 0.5rem }
 .when { display: inline-block; font-size: 0.85em }
-blockquote { margin: 0 }
+blockquote { justify-self: start; margin: 0; padding: 0.5rem 0.75rem; border-radius: var(--radius); background: var(--muted); color: var(--foreground) }

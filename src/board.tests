@@ -1,0 +1,66 @@
+import test_tabs { BrowserTab, css }
+import server/scenarios { becomes_true, wait }
+import ./account { joined }
+import ./main { play }
+import ./sightings { see }
+import ./triage { fill, ranked, send_to_archive, triager }
+
+pub fn listed_titles(tab: BrowserTab) -> List<Text> { tab.texts(css(".places .bug-title")) }
+pub fn waiting_titles(tab: BrowserTab) -> List<Text> { tab.texts(css(".hearings .bug-title")) }
+
+test "the board shows the list in order, and its free places, as they change"
+    with scenarios, test_tabs {
+  play(() => {
+    (tia, tab) = (triager("tia"), joined("ann").open_tab("/"))
+    expect tab.count(css(".free")) == 7 and tab.is_visible("0 bugs are asking for a place.")
+
+    fill(tia, listed: 3, waiting: 1)
+    tia.send(Server.triage.move(3, 1))
+    expect becomes_true(2s, () => listed_titles(tab) == ["Bug 3", "Bug 1", "Bug 2"])
+    expect tab.is_visible("3 of 7 places taken, with room for 4 more.")
+    expect tab.count(css(".free")) == 4 and tab.count(css(".numerals .vacant")) == 4
+    expect waiting_titles(tab) == ["Bug 4"] and tab.is_visible("1 bug is asking for a place.")
+  })
+}
+
+test "bugs that came back are heard first, then the most widely seen, then the oldest"
+    with scenarios, test_tabs {
+  play(() => {
+    (tia, members) = (triager("tia"), ["ann", "bo", "cy"].map(joined))
+    fill(tia, listed: 0, waiting: 6)
+    for number in [5, 6] { send_to_archive(tia, number, "Too rare") }
+    for member in members {
+      for number in [4, 5] { see(member, number) }
+    }
+
+    for _ in 0..5 { see(tia, 2) }
+    tab = members[0].open_tab("/")
+    tab.click("Seen it: #3")
+    expect waiting_titles(tab) == ["Bug 5", "Bug 4", "Bug 3", "Bug 1", "Bug 2"]
+    expect tab.texts(css(".hearings .people"))
+      == ["4 people", "4 people", "2 people", "1 person", "1 person"]
+    expect tab.texts(css(".plea")) == ["3 people ran into it after it was archived with “Too rare”"]
+  })
+}
+
+test "a triager ranks the list by the keys, and a move that isn't saved goes back"
+    with scenarios, test_tabs {
+  play(() => {
+    tia = triager("tia")
+    fill(tia, listed: 3, waiting: 0)
+    tab = tia.open_tab("/")
+    move_down(tab, "Bug 1")
+    expect ranked(tia) == [2, 1, 3]
+
+    tab.set_network(:offline)
+    move_down(tab, "Bug 1")
+    expect listed_titles(tab) == ["Bug 2", "Bug 3", "Bug 1"]
+    wait(1m)
+    expect listed_titles(tab) == ["Bug 2", "Bug 1", "Bug 3"]
+  })
+}
+
+fn move_down(tab: BrowserTab, title: Str) {
+  tab.focus("Move {title}")
+  for key in ["space", "down", "space"] { tab.press(key) }
+}
