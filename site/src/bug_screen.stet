@@ -2,6 +2,7 @@
 import widgets/relative_time { RelativeTime }
 import ../../src/history
 import ../../src/summaries { Summary }
+import ./decisions { Decisions }
 import ./labels { ImpactMark, StageBadge, people_count }
 import ./layout { Shell }
 import ./sighting { SightingForm }
@@ -25,6 +26,7 @@ view BugScreen(number: Int, before: Text? = none) at "/bugs/{number}" in Shell {
         <StageBadge stage={@bug.stage}/>
         <RelativeTime class="muted" at={@bug.since} is_past={true}/>
       </p>
+      <Decisions bug={@bug}/>
       <Facts bug={@bug}/>
     </aside>
     <section class="stack">

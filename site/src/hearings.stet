@@ -1,6 +1,7 @@
 // The bugs that are waiting for a triager's decision.
 import ../../src/board { Queue }
 import ../../src/summaries { Summary }
+import ./decisions { Decisions }
 import ./labels { BugHeading, StageBadge, people_count }
 import ./sighting { SeenButton }
 
@@ -31,5 +32,6 @@ view Candidate(bug: Summary) {
         "{people_count(stay.witnesses.size)} ran into it after it was archived with “{stay.reason}”"
       </p>
     }
+    <Decisions bug={bug}/>
   </li>
 }

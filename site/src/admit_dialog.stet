@@ -1,0 +1,95 @@
+// Where a triager admits a bug: which one it displaces, why, and where it ranks.
+import calls { Seen }
+import widgets/dialog
+import widgets/toasts
+import ../../src/board { Listing }
+import ../../src/bug { Reason, Version }
+import ../../src/summaries { Summary }
+import ../../src/triage { Displacement }
+import ./labels { About }
+
+pub view AdmitDialog(bug: Summary, seen: Seen<Version>, on.close) {
+  live listing = Server.board.listing()
+
+  <dialog.Dialog class="admit" aria-label="Admit #{bug.number} to the list" on.close={on.close()}>
+    <hgroup>
+      <h2>"Admit #{bug.number} to the list"</h2>
+      <p class="written">{bug.title}</p>
+    </hgroup>
+    if @listing is some(listing) {
+      <AdmitForm listing={listing} seen={seen} on.close={on.close()}/>
+    }
+  </dialog.Dialog>
+}
+
+// The list may change while this is open, so what it asks for follows the list as it is now.
+view AdmitForm(listing: Listing, seen: Seen<Version>, on.close) {
+  var named: Int? = none
+  var rank: Int? = none  // None is for the last place, whichever that is.
+  live is_full = listing.bugs.size == listing.places
+  live loser = listing.bugs.first_where(bug => @is_full and @named == bug.number)
+  live staying = listing.bugs.filter(bug => @loser?.number != bug.number)
+
+  fn admit(reason: Reason?) {
+    var displacement: Displacement? = none
+    if @is_full {
+      loser_version = @loser?.version else fail calls.invalid("Choose the bug that has to go.")
+      why = reason else fail calls.invalid("Say why it's losing its place.", field: "reason")
+      displacement = Displacement { loser: loser_version, reason: why }
+    }
+
+    number = seen.value.number
+    await Server.triage.admit(seen, @rank else listing.places, displacement)
+    toasts.show("#{number} is on the list.", kind: :success)
+    await on.close()
+  }
+
+  <form on.submit={await admit(form)}>
+    if @is_full {
+      <LoserChoice bugs={listing.bugs} named={edit @named}/>
+      <div>
+        <label>
+          "Why is it losing its place?"
+          <textarea name="reason" placeholder="The team will read this in the archive"></textarea>
+        </label>
+      </div>
+    }
+    <RankChoice others={@staying} rank={edit @rank} disabled={@is_full and @loser is none}/>
+    <footer>
+      <button type="button" on.click={on.close()}>"Cancel"</button>
+      <button class="primary">
+        if @loser is some(loser) { "Admit, and displace #{loser.number}" } else { "Admit" }
+      </button>
+    </footer>
+  </form>
+}
+
+view LoserChoice(bugs: [Summary], edit named: Int?) {
+  <fieldset class="losers">
+    <legend>"The list is full. Which bug has to go?"</legend>
+    for bug in bugs {
+      <label class.named={@named == bug.number}>
+        <input
+          type="radio"
+          name="loser"
+          aria-label="Displace {bug.title}"
+          checked={@named == bug.number}
+          on.change={@named = bug.number}
+        />
+        <span><b class="written">{bug.title}</b><About bug={bug}/></span>
+      </label>
+    }
+  </fieldset>
+}
+
+view RankChoice(others: [Summary], edit rank: Int?, disabled: Bool) {
+  <label>
+    "Rank"
+    <select value={edit @rank} disabled={disabled}>
+      for position, other in others {
+        <option value="{position + 1}">"{position + 1}, above “{other.title}”"</option>
+      }
+      <option value="">"{others.size + 1}, at the end"</option>
+    </select>
+  </label>
+}

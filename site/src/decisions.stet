@@ -1,0 +1,66 @@
+// The buttons for whatever this person may decide about a bug.
+import calls { Seen }
+import icons { Icon }
+import widgets/dialog
+import widgets/toasts
+import ../../src/bug { Version }
+import ../../src/summaries { Summary }
+import ../../src/triage
+import ./admit_dialog { AdmitDialog }
+
+pub view Decisions(bug: Summary) {
+  <div class="row decisions">
+    if bug.allowed.has(:admit) { <AdmitButton bug={bug}/> }
+    if bug.allowed.has(:archive) { <ArchiveButton bug={bug}/> }
+  </div>
+}
+
+view AdmitButton(bug: Summary) {
+  live decision = calls.deciding_on(bug.version)
+  var is_open = false
+
+  <button class="small lead" aria-label="Admit #{bug.number}" on.click={@is_open = true}>
+    <Icon name={icons.list_plus}/>"Admit"
+  </button>
+  if @is_open {
+    <AdmitDialog bug={bug} seen={@decision.seen} on.close={@is_open = false}/>
+  }
+}
+
+view ArchiveButton(bug: Summary) {
+  live decision = calls.deciding_on(bug.version)
+  live verb = if bug.stage is :listed { "Take off" } else { "Turn down" }
+  var is_open = false
+
+  <button class="small ghost" aria-label="{@verb} #{bug.number}" on.click={@is_open = true}>
+    <Icon name={icons.archive}/>{@verb}
+  </button>
+  if @is_open {
+    <ArchiveDialog bug={bug} seen={@decision.seen} on.close={@is_open = false}/>
+  }
+}
+
+view ArchiveDialog(bug: Summary, seen: Seen<Version>, on.close) {
+  <dialog.Dialog aria-label="Send #{bug.number} to the archive" on.close={on.close()}>
+    <form
+      on.submit={
+        await Server.triage.archive(seen, form)
+        toasts.show("#{bug.number} is in the archive.", kind: :success)
+        await on.close()
+      }
+    >
+      <hgroup>
+        <h2>"Send #{bug.number} to the archive"</h2>
+        <p class="written">{bug.title}</p>
+      </hgroup>
+      <div>
+        <label>"Why won't it be fixed now?" <textarea name="reason" autofocus></textarea></label>
+      </div>
+      <p class="muted">"You can't undo this. It comes back only if enough people run into it."</p>
+      <footer>
+        <button type="button" on.click={on.close()}>"Cancel"</button>
+        <button class="primary">"Archive it"</button>
+      </footer>
+    </form>
+  </dialog.Dialog>
+}

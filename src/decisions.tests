@@ -1,0 +1,120 @@
+// A triager's decisions, made through the page.
+import test_tabs { BrowserTab, css }
+import server/scenarios { wait }
+import ./account { joined }
+import ./board { listed_titles, waiting_titles }
+import ./main { play }
+import ./triage { admit_last, fill, ranked, send_to_archive, triager }
+
+test "a triager admits a bug to a free place, last unless they rank it" with scenarios, test_tabs {
+  play(() => {
+    tia = triager("tia")
+    fill(tia, listed: 2, waiting: 2)
+    tab = tia.open_tab("/")
+    tab.click("Admit #3")
+    tab.click("Admit")
+    tab.click("Admit #4")
+    tab.type("Rank", "2, above “Bug 2”")
+    tab.click("Admit")
+    expect listed_titles(tab) == ["Bug 1", "Bug 4", "Bug 2", "Bug 3"]
+    expect waiting_titles(tab).is_empty() and tab.is_visible("#4 is on the list.")
+  })
+}
+
+test "on a full list, a triager has to name a bug and say why" with scenarios, test_tabs {
+  play(() => {
+    tia = triager("tia")
+    fill(tia, listed: 7, waiting: 1)
+    tab = tia.open_tab("/")
+    expect tab.is_visible("Every place is taken. A bug gets in only by displacing another.")
+    tab.click("Admit #8")
+    tab.click("Admit")
+    expect tab.is_visible("Choose the bug that has to go.")
+    tab.click("Displace Bug 2")
+    tab.click("Admit, and displace #2")
+    expect tab.is_visible("Say why it's losing its place.")
+    tab.type("Why is it losing its place?", "There's a workaround")
+    tab.type("Rank", "3, above “Bug 4”")
+    tab.click("Admit, and displace #2")
+    expect ranked(tia) == [1, 3, 8, 4, 5, 6, 7]
+
+    tab.visit("/bugs/2")
+    expect tab.texts(css(".history .deed"))[0] == "tia displaced it to make room for #8"
+    expect tab.texts(css(".history blockquote")) == ["There's a workaround"]
+    tab.visit("/bugs/8")
+    expect tab.texts(css(".history .deed"))[0] == "tia admitted it in place of #2"
+  })
+}
+
+fn name_loser(tab: BrowserTab, title: Str) {
+  tab.click("Displace {title}")
+  tab.type("Why is it losing its place?", "Rare")
+}
+
+test "a triager who is beaten to the last place is told, and can then displace a bug"
+    with scenarios, test_tabs {
+  play(() => {
+    (tia, uma) = (triager("tia"), triager("uma"))
+    fill(tia, listed: 6, waiting: 2)
+    tab = uma.open_tab("/")
+    tab.click("Admit #8")
+
+    // Uma presses first, on a slow connection, and Tia's request overtakes hers.
+    tab.set_network(:late_request(1s))
+    tab.click("Admit")
+    admit_last(tia, 7)
+    tab.set_network(:ok)
+    wait(5s)
+    expect tab.is_visible("The list is full now. Choose the bug that this one displaces.")
+    name_loser(tab, "Bug 6")
+    tab.click("Admit, and displace #6")
+    expect ranked(tia) == [1, 2, 3, 4, 5, 7, 8]
+  })
+}
+
+test "if a place comes free while a triager is choosing, nothing is displaced"
+    with scenarios, test_tabs {
+  play(() => {
+    (tia, uma) = (triager("tia"), triager("uma"))
+    fill(tia, listed: 7, waiting: 1)
+    tab = uma.open_tab("/")
+    tab.click("Admit #8")
+    name_loser(tab, "Bug 7")
+    send_to_archive(tia, 1)
+    wait(2s)
+    tab.click("Admit")
+    expect ranked(tia) == [2, 3, 4, 5, 6, 7, 8]
+  })
+}
+
+test "turning a bug down takes a reason, and is stopped if it has just been admitted"
+    with scenarios, test_tabs {
+  play(() => {
+    (tia, uma) = (triager("tia"), triager("uma"))
+    fill(tia, listed: 0, waiting: 2)
+    tab = uma.open_tab("/bugs/1")
+    tab.click("Turn down #1")
+    tab.click("Archive it")
+    expect tab.is_visible("Give a reason, in up to 500 characters.")
+    tab.type("Why won't it be fixed now?", "Rare")
+    tab.click("Archive it")
+    expect tab.texts(css(".history .deed"))[0] == "uma turned it down"
+
+    tab.visit("/bugs/2")
+    tab.click("Turn down #2")
+    tab.type("Why won't it be fixed now?", "Rare")
+    admit_last(tia, 2)
+    wait(2s)
+    tab.click("Archive it")
+    expect tab.has_text(css("dialog"), "has changed since") and ranked(tia) == [2]
+    tab.click("Archive it")
+    expect tab.texts(css(".history .deed"))[0] == "uma took it off the list"
+  })
+}
+
+test "a member's board has no buttons but those for sightings" with scenarios, test_tabs {
+  play(() => {
+    fill(triager("tia"), listed: 1, waiting: 1)
+    expect joined("ann").open_tab("/").texts(css("main button")) == ["Seen it", "Seen it"]
+  })
+}
