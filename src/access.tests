@@ -16,6 +16,7 @@ test "each route keeps users apart" with scenarios {
     :shared("/_calls/account/join"),
     :shared("/_calls/reset/*"),
     :shared("/_calls/board/*"),
+    :shared("/_calls/catalog/*"),
     :shared("/_calls/history/*"),
     :shared("/_calls/reports/add"),
     :shared("/_calls/sightings/add"),

@@ -13,11 +13,12 @@ import ./short_list { ShortList }
 pub type UserName = Text
   where not it.is_blank() and it.char_count() <= 100, "Enter a name of up to 100 characters."
 
-pub data BugIndexes { waiting: store.Index<BugNumber> }
+pub data BugIndexes { waiting: store.Index<BugNumber>, archived: store.Index<BugNumber> }
 
 pub BugIndexes is store.Indexes<BugNumber, Bug> {
   fn add_keys(edit self, number: BugNumber, bug: Bug) {
     if bug.is_waiting() { @waiting.add(number) }
+    if bug.standing is :archived(_) { @archived.add(number) }
   }
 }
 

@@ -1,4 +1,5 @@
 // A bug as the page shows it, with names in place of account ids.
+import fields
 import server/backend { User }
 import ./access { Action }
 import ./account
@@ -20,13 +21,9 @@ pub data Summary {
   allowed: List<Action>,
 }
 
-pub data StaySummary {
-  cause: Cause,
-  reason: Text,
-  witnesses: List<Text>,
-  quorum: Int,
-  has_counted_me: Bool,
-}
+pub Summary is fields.Fields
+
+pub data StaySummary { cause: Cause, reason: Text, witnesses: List<Text>, quorum: Int }
 
 pub fn summarize(db: State, user: User, number: BugNumber, bug: Bug) -> Summary {
   Summary {
@@ -41,20 +38,19 @@ pub fn summarize(db: State, user: User, number: BugNumber, bug: Bug) -> Summary 
     sightings: bug.sightings,
     rank: db.list.ranked.find(number).map(position => position + 1),
     stay: match bug.standing {
-      :archived(stay) | :recalled(stay) => summarize_stay(db, user, stay)
+      :archived(stay) | :recalled(stay) => summarize_stay(db, stay)
       else => none
     },
     allowed: access.allowed(user, bug),
   }
 }
 
-fn summarize_stay(db: State, user: User, stay: Stay) -> StaySummary {
+fn summarize_stay(db: State, stay: Stay) -> StaySummary {
   StaySummary {
     cause: stay.cause,
     reason: stay.reason,
     witnesses: stay.witnesses.map(id => account.name_of(db, id)),
     quorum: db.quorum,
-    has_counted_me: stay.witnesses.has(user.id),
   }
 }
 

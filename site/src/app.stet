@@ -4,8 +4,10 @@ import calls { CallError }
 import site
 import ./layout { Layout }
 import ./account_screen
+import ./archive_screen
 import ./board_screen
 import ./bug_screen
+import ./catalog_screen
 import ./people_screen
 import ./report_screen
 import ./reset_screens

@@ -1,6 +1,7 @@
 .dossier { display: grid; grid-template-columns: minmax(0, 1fr); gap: 1.75rem 3rem; align-items: start }
 .details { max-width: 65ch; font-size: 1.05rem }
 h2 { margin-top: 1rem }
+.rank b { font: 600 1.9rem var(--font-heading); color: var(--primary-text) }
 
 .facts { display: grid; grid-template-columns: auto 1fr; align-items: baseline; gap: 0.5rem 1rem; margin: 0; padding-top: 1rem; border-top: 1px solid var(--border) }
 .facts dt { color: var(--muted-foreground) }

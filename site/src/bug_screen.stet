@@ -6,6 +6,7 @@ import ./decisions { Decisions }
 import ./labels { ImpactMark, StageBadge, people_count }
 import ./layout { Shell }
 import ./sighting { SightingForm }
+import ./tally { StayPanel }
 import ./timeline { Timeline }
 
 view BugScreen(number: Int, before: Text? = none) at "/bugs/{number}" in Shell {
@@ -26,6 +27,8 @@ view BugScreen(number: Int, before: Text? = none) at "/bugs/{number}" in Shell {
         <StageBadge stage={@bug.stage}/>
         <RelativeTime class="muted" at={@bug.since} is_past={true}/>
       </p>
+      if @bug.rank is some(rank) { <p class="rank">"Ranked " <b>"{rank}"</b></p> }
+      if @bug.stage is :archived and @bug.stay is some(stay) { <StayPanel stay={stay}/> }
       <Decisions bug={@bug}/>
       <Facts bug={@bug}/>
     </aside>

@@ -17,6 +17,11 @@ pub view Hearings(queue: Queue) {
     <ul tabindex="-1">
       for bug in queue.bugs { <Candidate bug={bug}/> }
     </ul>
+    if queue.total > queue.bugs.size {
+      <a href="/bugs?filter=stage:reported,stage:recalled,stage:reopened">
+        "See all {queue.total} that are waiting"
+      </a>
+    }
   </div>
 }
 

@@ -30,7 +30,6 @@ pub view Lobby(children: view()) in Layout {
 // Goes around the screens that do.
 pub view Shell(children: view()) in Layout {
   live me = await Server.account.me()
-  live section = router.segments().first() else ""
 
   // Shows what the rest of the team has done meanwhile.
   task live { await Server.follow_changes() }
@@ -38,16 +37,7 @@ pub view Shell(children: view()) in Layout {
   <div class="shell">
     <header>
       <a class="brand" href="/"><Icon name={icons.bug}/>"The Short Bug List"</a>
-      <nav>
-        <a href="/" aria-current={if @section == "" { "page" }}>
-          <Icon name={icons.list_ordered}/>"Board"
-        </a>
-        if @me.is_triager {
-          <a href="/people" aria-current={if @section == "people" { "page" }}>
-            <Icon name={icons.users}/>"Team"
-          </a>
-        }
-      </nav>
+      <Sections me={@me}/>
       <div class="row">
         <a class="button primary" href="/report" aria-label="Report a bug">
           <Icon name={icons.plus}/><span class="wide-only">"Report a bug"</span>
@@ -57,6 +47,25 @@ pub view Shell(children: view()) in Layout {
     </header>
     <main class="flow">children()</main>
   </div>
+}
+
+view Sections(me: Me) {
+  <nav>
+    <SectionLink section=""><Icon name={icons.list_ordered}/>"Board"</SectionLink>
+    <SectionLink section="archive"><Icon name={icons.archive}/>"Archive"</SectionLink>
+    <SectionLink section="bugs"><Icon name={icons.search}/>"All bugs"</SectionLink>
+    if me.is_triager {
+      <SectionLink section="people"><Icon name={icons.users}/>"Team"</SectionLink>
+    }
+  </nav>
+}
+
+view SectionLink(section: Str, children: view()) {
+  live is_current = (router.segments().first() else "") == section
+
+  <a href="/{section}" aria-current={if @is_current { "page" }}>
+    children()
+  </a>
 }
 
 view AccountMenu(me: Me) {
