@@ -2,7 +2,7 @@
 // themselves.
 import calls { Seen }
 import server/backend { Tx, User }
-import ./bug { Bug, BugNumber, Stage, Version }
+import ./bug { Bug, BugNumber, Standing, Version }
 import ./roles { Role }
 import ./state { State }
 
@@ -11,48 +11,51 @@ pub fn find(db: State, number: BugNumber) -> Bug {
   db.bugs.get(number) else fail calls.not_found("There's no bug #{number}.")
 }
 
-pub type Action = admit | archive
+pub type Action = admit | archive | take_on | release | mark_fixed
 
 // Why this person may not do it. The first row that matches wins.
-table person_refusal(action: Action, is_triager: Bool) -> Str? {
-  _        | true  => none
-  :admit   | false => "Only a triager can admit a bug to the list."
-  :archive | false => "Only a triager can archive a bug."
+table person_refusal(action: Action, is_triager: Bool, is_fixer: Bool) -> Str? {
+  _                       | true | _     => none
+  :admit                  | _    | _     => "Only a triager can admit a bug to the list."
+  :archive                | _    | _     => "Only a triager can archive a bug."
+  :take_on                | _    | _     => none
+  :release or :mark_fixed | _    | true  => none
+  :release or :mark_fixed | _    | false => "Only a triager, or whoever has taken a bug on, can do that."
 }
 
-// Why nobody can do it at this stage, in words that follow the bug's number.
-table stage_refusal(action: Action, stage: Stage) -> Str? {
-  :admit | :listed   => "is already on the list."
-  _      | :archived => "is in the archive, and only sightings can bring it back."
-  _      | :fixed    => "has been fixed."
-  _      | _         => none
+// Why nobody can do it now, in words that follow the bug's number.
+table standing_refusal(action: Action, standing: Standing) -> Str? {
+  _                  | :archived(_)     => "is in the archive, and only sightings can bring it back."
+  _                  | :fixed           => "has been fixed."
+  :admit             | :listed(_)       => "is already on the list."
+  :take_on           | :listed(some(_)) => "has already been taken on."
+  :release           | :listed(none)    => "has already been released."
+  _                  | :listed(_)       => none
+  :admit or :archive | _                => none
+  _                  | _                => "isn't on the list."
 }
 
-fn is_triager(role: Int) -> Bool { role >= Role.triager.rank() }
+pub fn is_triager(role: Int) -> Bool { role >= Role.triager.rank() }
 
 // The page has a button for each of these, so it offers only what the server would allow.
 pub fn allowed(user: User, bug: Bug) -> List<Action> {
   Action.all.filter(action => {
-    person_refusal(action, is_triager(user.role)) is none
-      and stage_refusal(action, bug.standing.stage()) is none
+    person_refusal(action, is_triager(user.role), is_fixer: bug.fixer_id() == user.id) is none
+      and standing_refusal(action, bug.standing) is none
   })
 }
 
-// Returns the bug if the caller may do `action` to it. Otherwise the page shows why not.
-pub fn bug_for(db: State, tx: Tx, number: BugNumber, action: Action) -> Bug {
-  bug = find(db, number)
-  if person_refusal(action, is_triager(tx.role)) is some(why) { fail calls.forbidden(why) }
-  if stage_refusal(action, bug.standing.stage()) is some(why) {
-    fail calls.invalid("#{number} {why}")
-  }
-
-  bug
-}
-
-// The same for a decision, which also needs the bug to be as the caller saw it.
+// Returns the bug if the caller may do `action` to it, and it's still as they saw it. Otherwise the
+// page shows why not.
 pub fn bug_to_decide(db: State, tx: Tx, seen: Seen<Version>, action: Action) -> Bug {
   number = seen.value.number
-  bug = bug_for(db, tx, number, action)
+  bug = find(db, number)
+  is_fixer = bug.fixer_id() == tx.user_id
+  if person_refusal(action, is_triager(tx.role), is_fixer) is some(why) {
+    fail calls.forbidden(why)
+  }
+
+  if standing_refusal(action, bug.standing) is some(why) { fail calls.invalid("#{number} {why}") }
   seen.check_unchanged(
     Version { number, revision: bug.revision },
     message: "#{number} has changed since you saw it. Look it over, and try again.",

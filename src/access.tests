@@ -5,7 +5,8 @@ import ./account { joined, signed_in }
 import ./main { play }
 import ./people { invited }
 import ./reports { report }
-import ./triage { admission, admit_last, fill, ranked, send_to_archive }
+import ./triage { admission, admit_last, as_seen, fill, ranked, send_to_archive }
+import ./fixing
 
 // This fails if a user can see or change what's another's, or use what's only for triagers. It
 // finds each export by itself, apart from those that are listed, since the whole team shares its
@@ -17,6 +18,7 @@ test "each route keeps users apart" with scenarios {
     :shared("/_calls/reset/*"),
     :shared("/_calls/board/*"),
     :shared("/_calls/catalog/*"),
+    :shared("/_calls/fixing/*"),
     :shared("/_calls/history/*"),
     :shared("/_calls/reports/add"),
     :shared("/_calls/sightings/add"),
@@ -57,6 +59,7 @@ fn set_up_users(name: Str) -> Customer {
   ((triager, _), (leaver, leaver_id)) =
     (invited("triager-{name}", :triager), invited("left-{name}", :triager))
   triage_bugs(triager)
+  fix_a_bug(user, triager)
   Customer {
     people: [user],
     staff: [copy admin, copy triager],  // They may see every user's data.
@@ -77,4 +80,13 @@ fn triage_bugs(triager: TestClient) {
   admit_last(triager, number, loser: ranked(triager)[0])
   triager.send(Server.triage.move(number, none))
   for listed in ranked(triager) { send_to_archive(triager, listed) }
+}
+
+fn fix_a_bug(member: TestClient, triager: TestClient) {
+  number = report(member, "Lag")
+  admit_last(triager, number)
+  member.send(Server.fixing.take_on(as_seen(member, number)))
+  member.send(Server.fixing.release(as_seen(member, number)))
+  member.send(Server.fixing.take_on(as_seen(member, number)))
+  member.send(Server.fixing.mark_fixed(as_seen(member, number)))
 }

@@ -75,6 +75,17 @@ pub fn Bug.move_to(edit self, take standing: Standing, now: Moment) {
   @revision += 1
 }
 
+pub fn Bug.fixer_id(self) -> Text? {
+  if @standing is :listed(fixer_id) { fixer_id } else { none }
+}
+
+pub fn Bug.set_fixer(edit self, take fixer_id: Text?) {
+  require @standing is :listed(_)
+
+  @standing = :listed(fixer_id)
+  @revision += 1
+}
+
 pub fn Bug.archive(edit self, cause: Cause, reason: Reason, now: Moment) {
   // No earlier sighting carries over.
   claim @standing is :archived(stay) and stay.witnesses.size == 0

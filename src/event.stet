@@ -8,5 +8,8 @@ pub type Deed =
   | sighted(note: Note, outcome: Outcome)
   | admitted(displacing: BugNumber?)
   | archived(cause: Cause, reason: Reason)
+  | taken_on
+  | released
+  | fixed
 
 pub data Event { actor_id: Text, at: Moment, deed: Deed }

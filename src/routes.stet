@@ -5,6 +5,7 @@ import ./account
 import ./account_mail
 import ./board
 import ./catalog
+import ./fixing
 import ./history
 import ./people
 import ./reports
@@ -26,6 +27,7 @@ pub fn add(edit router: backend.Router) {
   account.add_routes(edit router)
   board.add_routes(edit router)
   catalog.add_routes(edit router)
+  fixing.add_routes(edit router)
   history.add_routes(edit router)
   people.add_routes(edit router)
   reports.add_routes(edit router)

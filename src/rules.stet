@@ -1,6 +1,6 @@
 // The rules in NOTES.md, as tests of the saved data before and after a change. state.stet lists
 // them. They don't call the code that makes the changes, so one slip can't be in both.
-import ./bug { Bug, BugNumber, Standing }
+import ./bug { Bug, BugNumber }
 import ./roles { Role }
 import ./state { State }
 
@@ -34,18 +34,18 @@ pub fn only_triagers_rank(before: State, after: State, role: Int) -> Bool {
     or after.list.ranked == before.list.ranked.filter(number => after.list.ranked.has(number))
 }
 
-table may_move(from: Standing, to: Standing, is_triager: Bool) -> Bool {
-  :reported or :recalled(_) or :reopened | :listed(_) or :archived(_) | true => true
-  :listed(_)                             | :archived(_) or :fixed     | true => true
-  :archived(_)                           | :recalled(_)               | _    => true
-  :fixed                                 | :reopened                  | _    => true
-  _                                      | _                          | _    => from.stage() == to.stage()
-}
-
-pub fn stages_follow_in_order(before: State, after: State, role: Int) -> Bool {
+pub fn stages_follow_in_order(before: State, after: State, user_id: Str, role: Int) -> Bool {
+  is_triager = role >= Role.triager.rank()
   after.bugs.all_changes(before.bugs, (_, was, now) => {
     bug = now else return true
-    may_move(was?.standing else :reported, bug.standing, is_triager: role >= Role.triager.rank())
+    match (was?.standing else :reported, bug.standing) {
+      (:reported | :recalled(_) | :reopened, :listed(none) | :archived(_)) => is_triager
+      (:listed(_), :archived(_)) => is_triager
+      (:listed(none), :listed(fixer_id)) => fixer_id is none or fixer_id == user_id
+      (:listed(fixer_id), :listed(none) | :fixed) => is_triager or fixer_id == user_id
+      (:archived(_), :archived(_) | :recalled(_)) | (:fixed, :reopened) => true
+      (from, to) => from == to
+    }
   })
 }
 

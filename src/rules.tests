@@ -1,7 +1,7 @@
 // These tests break each rule on purpose. The mutations never do, so nothing else would notice if a
 // rule were weakened or removed.
 import server/saved_state
-import ./bug { Stay }
+import ./bug { Standing, Stay }
 import ./event { Deed, Event }
 import ./reports { titled }
 import ./short_list { ShortList }
@@ -14,7 +14,8 @@ fn sample() -> State {
     db.bugs.insert(number, Bug(titled("Crash"), "ann", Moment.epoch()))
   }
 
-  for number in 1..=2 { set(edit db, number, :listed(none)) }
+  set(edit db, 1, :listed(none))
+  set(edit db, 2, :listed("ann"))
   set(edit db, 4, :archived(seen_by(["bo"])))
   db.history.insert((1, 0), event_by("ann", :reported))
   db
@@ -90,14 +91,29 @@ test "only a triager ranks the list" {
     == "only a triager ranks the list"
 }
 
-test "a bug moves only to a next stage, and only a triager admits or archives it" {
-  rule = "a bug moves only to a next stage, and only a triager admits or archives it"
+test "a bug moves only to a next stage, and only by someone who may move it" {
+  rule = "a bug moves only to a next stage, and only by someone who may move it"
   expect broken_rule("ann", :triager, db => set(edit db, 3, :archived(seen_by([])))) == ""
   expect broken_rule("ann", :member, db => set(edit db, each(1, 3), :archived(seen_by([])))) == rule
   expect broken_rule("ann", :member, db => set(edit db, 3, :listed(none))) == rule
   expect broken_rule("ann", :admin, db => set(edit db, 1, :reported)) == rule
   expect broken_rule("ann", :admin, db => set(edit db, 3, :fixed)) == rule
   expect broken_rule("ann", :admin, db => set(edit db, 4, :listed(none))) == rule
+}
+
+fn finish(edit db: State, number: BugNumber) {
+  db.list.remove(number)
+  set(edit db, number, :fixed)
+}
+
+test "a member takes on a bug only for themselves, and finishes only their own" {
+  rule = "a bug moves only to a next stage, and only by someone who may move it"
+  expect broken_rule("bo", :member, db => set(edit db, 1, :listed("bo"))) == ""
+  expect broken_rule("bo", :member, db => set(edit db, 1, :listed("ann"))) == rule
+  expect broken_rule("bo", :member, db => set(edit db, 2, :listed("bo"))) == rule
+  expect broken_rule("bo", :member, db => set(edit db, 2, :listed(none))) == rule
+  expect broken_rule("ann", :member, db => finish(edit db, 2)) == ""
+  expect broken_rule("bo", :member, db => finish(edit db, each(1, 2))) == rule
 }
 
 // Saves a sighting of bug 4, and leaves the bug as `standing` says.

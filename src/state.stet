@@ -84,8 +84,8 @@ pub State is saved_state.Stored {
     proved require triagers_rank
 
     in_order = tx.keeps_rule(
-      "a bug moves only to a next stage, and only a triager admits or archives it",
-      rules.stages_follow_in_order(before, after, tx.role),
+      "a bug moves only to a next stage, and only by someone who may move it",
+      rules.stages_follow_in_order(before, after, tx.user_id, tx.role),
     )
     proved require in_order
 

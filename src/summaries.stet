@@ -17,6 +17,7 @@ pub data Summary {
   people: Int,
   sightings: Int,
   rank: Int?,
+  fixer: Text?,
   stay: StaySummary?,  // if it's in the archive, or has just come back
   allowed: List<Action>,
 }
@@ -37,6 +38,7 @@ pub fn summarize(db: State, user: User, number: BugNumber, bug: Bug) -> Summary 
     people: bug.seen_by.size,
     sightings: bug.sightings,
     rank: db.list.ranked.find(number).map(position => position + 1),
+    fixer: bug.fixer_id().map(id => account.name_of(db, id)),
     stay: match bug.standing {
       :archived(stay) | :recalled(stay) => summarize_stay(db, stay)
       else => none

@@ -44,6 +44,7 @@ view AdmitForm(listing: Listing, seen: Seen<Version>, on.close) {
     await on.close()
   }
 
+  // allow(unchecked-edit): the reason starts out blank, and replaces nothing that was saved.
   <form on.submit={await admit(form)}>
     if @is_full {
       <LoserChoice bugs={listing.bugs} named={edit @named}/>

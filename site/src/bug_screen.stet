@@ -54,5 +54,9 @@ view Facts(bug: Summary) {
     <dd>{bug.reporter}</dd>
     <dt>"Impact"</dt>
     <dd><ImpactMark impact={bug.impact}/></dd>
+    if bug.fixer is some(fixer) {
+      <dt>"Taken on by"</dt>
+      <dd>{fixer}</dd>
+    }
   </dl>
 }

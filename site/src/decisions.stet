@@ -4,6 +4,7 @@ import icons { Icon }
 import widgets/dialog
 import widgets/toasts
 import ../../src/bug { Version }
+import ../../src/fixing
 import ../../src/summaries { Summary }
 import ../../src/triage
 import ./admit_dialog { AdmitDialog }
@@ -11,6 +12,7 @@ import ./admit_dialog { AdmitDialog }
 pub view Decisions(bug: Summary) {
   <div class="row decisions">
     if bug.allowed.has(:admit) { <AdmitButton bug={bug}/> }
+    if bug.stage is :listed { <FixingButtons bug={bug}/> }
     if bug.allowed.has(:archive) { <ArchiveButton bug={bug}/> }
   </div>
 }
@@ -24,6 +26,33 @@ view AdmitButton(bug: Summary) {
   </button>
   if @is_open {
     <AdmitDialog bug={bug} seen={@decision.seen} on.close={@is_open = false}/>
+  }
+}
+
+view FixingButtons(bug: Summary) {
+  live decision = calls.deciding_on(bug.version)
+
+  fn mark_fixed() {
+    detail = "It leaves the list, which frees its place."
+    if await dialog.confirm("Is #{bug.number} fixed?", detail: detail, accept: "It's fixed") {
+      await Server.fixing.mark_fixed(@decision.seen)
+    }
+  }
+
+  if bug.allowed.has(:take_on) {
+    <button class="small lead" on.click={await Server.fixing.take_on(@decision.seen)}>
+      <Icon name={icons.wrench}/>"I'll fix it"
+    </button>
+  }
+  if bug.allowed.has(:mark_fixed) {
+    <button class="small lead" on.click={await mark_fixed()}>
+      <Icon name={icons.circle_check}/>"Mark fixed"
+    </button>
+  }
+  if bug.allowed.has(:release) {
+    <button class="small ghost" on.click={await Server.fixing.release(@decision.seen)}>
+      "Release"
+    </button>
   }
 }
 

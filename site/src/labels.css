@@ -3,3 +3,4 @@
 .bug-title:hover { text-decoration: underline }
 .about { display: flex; flex-wrap: wrap; align-items: center; gap: 0 0.75rem; margin-top: 0.15rem; color: var(--muted-foreground); font-size: 0.85em }
 .about .status { color: inherit; font-size: inherit }
+.fixer { overflow: hidden; color: var(--primary-text); text-overflow: ellipsis; white-space: nowrap }

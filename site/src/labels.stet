@@ -49,5 +49,6 @@ pub view About(bug: Summary) {
     <span>"#{bug.number}"</span>
     <ImpactMark impact={bug.impact}/>
     <span class="people">{people_count(bug.people)}</span>
+    if bug.fixer is some(fixer) { <span class="fixer">"{fixer} is on it"</span> }
   </span>
 }

@@ -2,6 +2,7 @@
 import avatar { Avatar }
 import icons { Icon }
 import router
+import widgets/dialog
 import widgets/menus
 import widgets/toasts
 import widgets/tooltips
@@ -15,6 +16,7 @@ pub view Layout(children: view()) {
 
   // An invisible screen keeps its typing and its scroll position.
   <div class.signed-out={Server.session_ended}>children()</div>
+  <dialog.ConfirmDialog/>
   <toasts.ToastList/>
   <tooltips.Tooltips/>
 
@@ -51,19 +53,19 @@ pub view Shell(children: view()) in Layout {
 
 view Sections(me: Me) {
   <nav>
-    <SectionLink section=""><Icon name={icons.list_ordered}/>"Board"</SectionLink>
-    <SectionLink section="archive"><Icon name={icons.archive}/>"Archive"</SectionLink>
-    <SectionLink section="bugs"><Icon name={icons.search}/>"All bugs"</SectionLink>
+    <SectionLink to="/"><Icon name={icons.list_ordered}/>"Board"</SectionLink>
+    <SectionLink to="/archive"><Icon name={icons.archive}/>"Archive"</SectionLink>
+    <SectionLink to="/bugs"><Icon name={icons.search}/>"All bugs"</SectionLink>
     if me.is_triager {
-      <SectionLink section="people"><Icon name={icons.users}/>"Team"</SectionLink>
+      <SectionLink to="/people"><Icon name={icons.users}/>"Team"</SectionLink>
     }
   </nav>
 }
 
-view SectionLink(section: Str, children: view()) {
-  live is_current = (router.segments().first() else "") == section
+view SectionLink(to: Href, children: view()) {
+  live is_current = "/{router.segments().first() else ""}" == "{to}"
 
-  <a href="/{section}" aria-current={if @is_current { "page" }}>
+  <a href={to} aria-current={if @is_current { "page" }}>
     children()
   </a>
 }

@@ -35,6 +35,9 @@ pub fn describe(deed: Deed, bug: Str) -> Text {
     :archived(:displaced(winner), _) => "displaced {bug} to make room for #{winner}"
     :archived(:dropped, _) => "took {bug} off the list"
     :archived(:turned_down, _) => "turned {bug} down"
+    :taken_on => "took {bug} on"
+    :released => "released {bug} for someone else to fix"
+    :fixed => "marked {bug} fixed"
   }
 }
 
@@ -45,6 +48,8 @@ view DeedIcon(deed: Deed) {
     :sighted(_, _) => <Icon name={icons.eye}/>
     :admitted(_) => <Icon name={icons.list_ordered}/>
     :archived(_, _) => <Icon name={icons.archive}/>
+    :taken_on | :released => <Icon name={icons.wrench}/>
+    :fixed => <Icon name={icons.circle_check}/>
   }
 }
 

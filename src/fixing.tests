@@ -1,0 +1,88 @@
+import calls { ExportCall }
+import test_tabs { css }
+import server/scenarios
+import ./access { Action }
+import ./account { joined }
+import ./board { listed_titles, waiting_titles }
+import ./main { play }
+import ./sightings { summary }
+import ./triage { admission, as_seen, fill, ranked, send_to_archive, triager }
+
+test "a member takes on a bug and fixes it, and a sighting then reopens it"
+    with scenarios, test_tabs {
+  play(() => {
+    fill(triager("tia"), listed: 3, waiting: 0)
+    tab = joined("ann").open_tab("/bugs/2")
+    expect tab.is_visible("Ranked 2")
+    for button in ["I'll fix it", "Release", "I'll fix it", "Board"] { tab.click(button) }
+    expect tab.texts(css(".fixer")) == ["ann is on it"]
+
+    for button in ["Bug 2", "Mark fixed", "It's fixed", "Board"] { tab.click(button) }
+    expect listed_titles(tab) == ["Bug 1", "Bug 3"] and waiting_titles(tab).is_empty()
+
+    tab.visit("/bugs/2")
+    tab.click("Add my sighting")
+    expect tab.texts(css(".history .deed"))[..4] == [
+      "ann saw it after its fix, which reopened it",
+      "ann marked it fixed",
+      "ann took it on",
+      "ann released it for someone else to fix",
+    ]
+    tab.click("Board")
+    expect waiting_titles(tab) == ["Bug 2"] and tab.is_visible("Seen since its fix")
+  })
+}
+
+test "a bug that has just been taken on isn't taken again, or displaced unawares" with scenarios {
+  play(() => {
+    (tia, ann, bo) = (triager("tia"), joined("ann"), joined("bo"))
+    fill(tia, listed: 7, waiting: 1)
+    (taking, displacing) = (Server.fixing.take_on(as_seen(ann, 1)), admission(tia, 8, loser: 1))
+    ann.send(taking)
+    expect bo.send(taking) fails e and e.message == "#1 has already been taken on."
+    expect tia.send(displacing) fails e
+      and e.message.starts_with("#1 has changed since you saw it.")
+    expect ranked(tia) == [1, 2, 3, 4, 5, 6, 7] and summary(tia, 8).stage is :reported
+  })
+}
+
+fn call_for(action: Action, seen: Seen<Version>) -> ExportCall<()> {
+  match action {
+    :admit => Server.triage.admit(seen, 1, none)
+    :archive => Server.triage.archive(seen, "Rare")
+    :take_on => Server.fixing.take_on(seen)
+    :release => Server.fixing.release(seen)
+    :mark_fixed => Server.fixing.mark_fixed(seen)
+  }
+}
+
+// Ann has taken on bug 1, nobody has 2, 3 is fixed, 4 is waiting, and 5 is in the archive.
+table expected_buttons(name: Str, number: Int) -> Str {
+  "tia" | 1 => "archive release mark_fixed"
+  "ann" | 1 => "release mark_fixed"
+  "tia" | 2 => "archive take_on mark_fixed"
+  _     | 2 => "take_on"
+  "tia" | 4 => "admit archive"
+  _     | _ => ""
+}
+
+test "each person is offered the right buttons, and the server refuses the rest" with scenarios {
+  play(() => {
+    (tia, ann, bo) = (triager("tia"), joined("ann"), joined("bo"))
+    fill(tia, listed: 3, waiting: 2)
+    ann.send(call_for(:take_on, as_seen(ann, 1)))
+    tia.send(call_for(:mark_fixed, as_seen(tia, 3)))
+    send_to_archive(tia, 5)
+
+    for (name, member) in [("tia", tia), ("ann", ann), ("bo", bo)] {
+      for number in 1..=5 {
+        offered = summary(member, number).allowed
+        expect offered.map(action => Text(action.name)).join(" ") == expected_buttons(name, number)
+        for action in Action.all.filter(it => not offered.has(it)) {
+          expect member.send(call_for(action, as_seen(member, number))) fails e
+            and e.kind is :forbidden | :invalid
+        }
+      }
+    }
+  })
+}
