@@ -63,6 +63,19 @@ pub fn bug_to_decide(db: State, tx: Tx, seen: Seen<Version>, action: Action) -> 
   bug
 }
 
+pub fn may_correct(user_id: Str, role: Int, bug: Bug) -> Bool {
+  bug.reporter_id == user_id or is_triager(role)
+}
+
+pub fn bug_to_correct(db: State, tx: Tx, number: BugNumber) -> Bug {
+  bug = find(db, number)
+  if not may_correct(tx.user_id, tx.role, bug) {
+    fail calls.forbidden("Only its reporter or a triager can correct a report.")
+  }
+
+  bug
+}
+
 pub fn check_may_rank(tx: Tx) {
   if not is_triager(tx.role) { fail calls.forbidden("Only a triager can rank the list.") }
 }

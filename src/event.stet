@@ -1,10 +1,11 @@
 // One line of a bug's history.
-import ./bug { BugNumber, Cause, Outcome, Reason }
+import ./bug { BugNumber, Cause, Outcome, Reason, Report }
 
 pub type Note = Text where it.char_count() <= 1_000, "Keep the note to 1,000 characters."
 
 pub type Deed =
   | reported
+  | corrected(earlier: Report)
   | sighted(note: Note, outcome: Outcome)
   | admitted(displacing: BugNumber?)
   | archived(cause: Cause, reason: Reason)

@@ -1,7 +1,8 @@
-import test_tabs { open_tab }
+import test_tabs { css, open_tab }
 import server/scenarios { TestClient, anonymous, kill, start }
 import ./account { join_by_form, joined }
 import ./main { play }
+import ./triage { admission, triager }
 
 pub fn titled(title: Str) -> Report { Report { title, details: "", impact: :slowing } }
 
@@ -42,5 +43,43 @@ test "a report needs a title, and what was typed stays until it has one" with sc
     tab.click("Report this bug")
     expect tab.address() == "/bugs/1" and tab.is_visible("#1 Crash")
     expect tab.is_visible("It happens on Mondays.") and tab.is_visible("Blocks work")
+  })
+}
+
+test "a correction doesn't overwrite another unasked, and the history keeps the old words"
+    with scenarios, test_tabs {
+  play(() => {
+    ann = joined("ann")
+    report(ann, "Crash")
+    (anns, tias) = (ann.open_tab("/bugs/1"), triager("tia").open_tab("/bugs/1"))
+    for (tab, title) in [(anns, "Crash on save"), (tias, "Crash on exit")] {
+      tab.click("Correct the report")
+      tab.type("What's wrong?", title)
+    }
+
+    anns.click("Save")
+    tias.click("Save")
+    expect tias.has_text(css("body"), "This changed to “Crash on save” while you were editing")
+    expect anns.is_visible("#1 Crash on save")
+    anns.click("What it said before")
+    expect anns.texts(css(".history blockquote b")) == ["Crash"]
+  })
+}
+
+test "another member can't correct a report, and isn't offered that" with scenarios, test_tabs {
+  play(() => {
+    (number, bo) = (report(joined("ann"), "Crash"), joined("bo"))
+    expect not bo.open_tab("/bugs/1").is_visible("Correct the report")
+    expect bo.send(Server.reports.correct(number, Edit.of(titled("Crash"), titled("Typo")))) fails e
+      and e.message == "Only its reporter or a triager can correct a report."
+  })
+}
+
+test "a bug isn't admitted if its report has changed since the triager read it" with scenarios {
+  play(() => {
+    (ann, tia) = (joined("ann"), triager("tia"))
+    late = admission(tia, report(ann, "Crash"))
+    _ = ann.send(Server.reports.correct(1, Edit.of(titled("Crash"), titled("Add dark mode"))))
+    expect tia.send(late) fails e and e.message.starts_with("#1 has changed since you saw it.")
   })
 }

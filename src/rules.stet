@@ -117,6 +117,13 @@ pub fn bugs_stay(before: State, after: State, user_id: Str) -> Bool {
   })
 }
 
+pub fn reports_are_own(before: State, after: State, user_id: Str, role: Int) -> Bool {
+  role >= Role.triager.rank() or after.bugs.all_changes(before.bugs, (_, was, now) => {
+    bug = was else return true
+    bug.reporter_id == user_id or now?.report == bug.report
+  })
+}
+
 pub fn history_stays(before: State, after: State, user_id: Str) -> Bool {
   after.history.all_changes(before.history, (_, was, now) => {
     was is none and now is some(event) and event.actor_id == user_id

@@ -56,6 +56,15 @@ test "a bug stays on record, in its reporter's name" {
   expect broken_rule("ann", :admin, db => db.bugs.remove(1)) == rule
 }
 
+fn retitle(edit db: State) {
+  _ = db.bugs.update(1, bug => { bug.report = titled("Typo") })
+}
+
+test "only its reporter or a triager corrects a report" {
+  expect broken_rule("ann", :member, retitle) == "" and broken_rule("bo", :triager, retitle) == ""
+  expect broken_rule("bo", :member, retitle) == "only its reporter or a triager corrects a report"
+}
+
 test "history is only added to, and only in one's own name" {
   rule = "history is only added to, and only in one's own name"
   by_ann = event_by("ann", :sighted("", :noted))

@@ -71,6 +71,12 @@ pub State is saved_state.Stored {
     )
     proved require bugs_stay
 
+    own_reports = tx.keeps_rule(
+      "only its reporter or a triager corrects a report",
+      rules.reports_are_own(before, after, tx.user_id, tx.role),
+    )
+    proved require own_reports
+
     history_stays = tx.keeps_rule(
       "history is only added to, and only in one's own name",
       rules.history_stays(before, after, tx.user_id),

@@ -56,9 +56,13 @@ fn summarize_stay(db: State, stay: Stay) -> StaySummary {
   }
 }
 
-pub data Dossier { summary: Summary, report: Report }
+pub data Dossier { summary: Summary, report: Report, may_correct: Bool }
 
 export query one(user: User, db: State, number: BugNumber) -> Dossier {
   bug = access.find(db, number)
-  Dossier { summary: summarize(db, user, number, bug), report: bug.report }
+  Dossier {
+    summary: summarize(db, user, number, bug),
+    report: bug.report,
+    may_correct: access.may_correct(user.id, user.role, bug),
+  }
 }

@@ -1,10 +1,11 @@
 // One bug: its report, where it stands, and its history.
 import widgets/relative_time { RelativeTime }
 import ../../src/history
-import ../../src/summaries { Summary }
+import ../../src/summaries { Dossier, Summary }
 import ./decisions { Decisions }
 import ./labels { ImpactMark, StageBadge, people_count }
 import ./layout { Shell }
+import ./report_forms { ReportEditor }
 import ./sighting { SightingForm }
 import ./tally { StayPanel }
 import ./timeline { Timeline }
@@ -16,12 +17,7 @@ view BugScreen(number: Int, before: Text? = none) at "/bugs/{number}" in Shell {
 
   <title>"#{number} {@bug.title}"</title>
   <div class="dossier">
-    <article class="stack">
-      <h1 class="written"><span class="muted">"#{number} "</span>{@bug.title}</h1>
-      if not @dossier.report.details.is_blank() {
-        <p class="details written">{@dossier.report.details}</p>
-      }
-    </article>
+    <ReportText dossier={@dossier}/>
     <aside class="card stack" aria-label="Where it stands">
       <p class="row">
         <StageBadge stage={@bug.stage}/>
@@ -42,6 +38,25 @@ view BugScreen(number: Int, before: Text? = none) at "/bugs/{number}" in Shell {
       </nav>
     </section>
   </div>
+}
+
+view ReportText(dossier: Dossier) {
+  live number = dossier.summary.number
+  var is_editing = false
+
+  <article class="stack">
+    <h1 class="written"><span class="muted">"#{@number} "</span>{dossier.report.title}</h1>
+    if @is_editing {
+      <ReportEditor number={@number} report={dossier.report} on.close={@is_editing = false}/>
+    } else {
+      if not dossier.report.details.is_blank() {
+        <p class="details written">{dossier.report.details}</p>
+      }
+      if dossier.may_correct {
+        <p><button class="link" on.click={@is_editing = true}>"Correct the report"</button></p>
+      }
+    }
+  </article>
 }
 
 view Facts(bug: Summary) {

@@ -3,6 +3,7 @@ import icons { Icon }
 import widgets/relative_time { RelativeTime }
 import ../../src/event { Deed }
 import ../../src/history { Entry }
+import ./labels { impact_label }
 
 pub view Timeline(entries: [Entry]) {
   <ol class="history">
@@ -25,6 +26,7 @@ pub view Timeline(entries: [Entry]) {
 pub fn describe(deed: Deed, bug: Str) -> Text {
   match deed {
     :reported => "reported {bug}"
+    :corrected(_) => "corrected {bug}"
     :sighted(_, :noted) => "saw {bug}"
     :sighted(_, :counted) => "saw {bug}, which counted toward another hearing"
     :sighted(_, :counted_before) => "saw {bug} again, and had already been counted"
@@ -44,6 +46,7 @@ pub fn describe(deed: Deed, bug: Str) -> Text {
 view DeedIcon(deed: Deed) {
   match deed {
     :reported => <Icon name={icons.bug}/>
+    :corrected(_) => <Icon name={icons.pencil}/>
     :sighted(_, :recalled | :reopened) => <Icon name={icons.archive_restore}/>
     :sighted(_, _) => <Icon name={icons.eye}/>
     :admitted(_) => <Icon name={icons.list_ordered}/>
@@ -57,6 +60,15 @@ view Particulars(deed: Deed) {
   match deed {
     :sighted(note, _) if not note.is_blank() => <blockquote class="written">{note}</blockquote>
     :archived(_, reason) => <blockquote class="written">{reason}</blockquote>
+    :corrected(earlier) => {
+      <details>
+        <summary>"What it said before"</summary>
+        <blockquote class="written">
+          <b>{earlier.title}</b>
+          " ({impact_label(earlier.impact)})\n{earlier.details}"
+        </blockquote>
+      </details>
+    }
     else => {}
   }
 }
