@@ -20,6 +20,7 @@ test "each route keeps users apart" with scenarios {
     :shared("/_calls/catalog/*"),
     :shared("/_calls/fixing/*"),
     :shared("/_calls/history/*"),
+    :shared("/_calls/look_alikes/*"),
     :shared("/_calls/reports/add"),
     :shared("/_calls/sightings/add"),
     :shared("/_calls/summaries/one"),

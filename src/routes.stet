@@ -7,6 +7,7 @@ import ./board
 import ./catalog
 import ./fixing
 import ./history
+import ./look_alikes
 import ./people
 import ./reports
 import ./reset
@@ -29,6 +30,7 @@ pub fn add(edit router: backend.Router) {
   catalog.add_routes(edit router)
   fixing.add_routes(edit router)
   history.add_routes(edit router)
+  look_alikes.add_routes(edit router)
   people.add_routes(edit router)
   reports.add_routes(edit router)
   reset.add_routes(edit router)

@@ -1,0 +1,49 @@
+// Finds the bugs that a new report may be about. A second report of an archived bug would be a
+// sighting that never counted for it.
+import text_search
+import unicode
+import server/backend { User }
+import ./access
+import ./state { State }
+import ./summaries { Summary, summarize }
+
+const max_matches = 5
+
+// No title is longer than this, and it limits the work that a caller can ask for.
+const max_title_bytes = 480
+
+const filler: List<Text> = [
+  "the", "and", "for", "not", "can", "are", "but", "has", "when", "with", "after", "from",
+]
+
+// Those that share the most words come first, and then the newest.
+export query of_title(user: User, db: State, title: Text) -> List<Summary> {
+  wanted = keywords(title.first_bytes(max_title_bytes))
+  if wanted.is_empty() { return [] }
+
+  var scores = db.bugs.all().map(row => (shared_words(wanted, row.value().report.title), row.key()))
+  scores.retain(((score, _)) => score > 0)
+  scores.sort_by(((score, number)) => (-score, -number))
+  scores.truncate(max_matches)
+  scores.map(((_, number)) => summarize(db, user, number, access.find(db, number)))
+}
+
+// A word also matches a longer one that it begins, so "crash" finds "crashes", and the reverse.
+fn shared_words(wanted: Set<Text>, title: Str) -> Int {
+  found = keywords(title)
+  wanted.count(word => found.any(other => other.starts_with(word) or word.starts_with(other)))
+}
+
+fn keywords(title: Str) -> Set<Text> {
+  var spaced = ""
+  for c in text_search.fold(title).chars {
+    spaced.push_char(if unicode.is_word_char(c) { c } else { ' ' })
+  }
+
+  var words = Set<Text>()
+  for word in spaced.split(' ') {
+    if word.size >= 3 and not filler.has(word) { words.add(word) }
+  }
+
+  words
+}
