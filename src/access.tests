@@ -1,10 +1,11 @@
+import calls { Edit }
 import server/access_test { Customer }
 import server/scenarios { TestClient, anonymous }
 import server/two_worlds
 import ./account { joined, signed_in }
 import ./main { play }
 import ./people { invited }
-import ./reports { report }
+import ./reports { report, titled }
 import ./triage { admission, admit_last, as_seen, fill, ranked, send_to_archive }
 import ./fixing
 
@@ -85,6 +86,7 @@ fn triage_bugs(triager: TestClient) {
 
 fn fix_a_bug(member: TestClient, triager: TestClient) {
   number = report(member, "Lag")
+  _ = member.send(Server.reports.correct(number, Edit.of(titled("Lag"), titled("Long lag"))))
   admit_last(triager, number)
   member.send(Server.fixing.take_on(as_seen(member, number)))
   member.send(Server.fixing.release(as_seen(member, number)))
