@@ -36,6 +36,7 @@ table standing_refusal(action: Action, standing: Standing) -> Str? {
 }
 
 pub fn is_triager(role: Int) -> Bool { role >= Role.triager.rank() }
+pub fn is_admin(role: Int) -> Bool { role >= Role.admin.rank() }
 
 // The page has a button for each of these, so it offers only what the server would allow.
 pub fn allowed(user: User, bug: Bug) -> List<Action> {
@@ -78,4 +79,8 @@ pub fn bug_to_correct(db: State, tx: Tx, number: BugNumber) -> Bug {
 
 pub fn check_may_rank(tx: Tx) {
   if not is_triager(tx.role) { fail calls.forbidden("Only a triager can rank the list.") }
+}
+
+pub fn check_may_set_limits(role: Int) {
+  if not is_admin(role) { fail calls.forbidden("Only an admin can set the limits.") }
 }

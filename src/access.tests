@@ -49,7 +49,8 @@ test "only triagers can tell what a member's email address is" with scenarios {
 
 // List what a lower role may use after `except`, so that a route that's added later is refused too.
 const only_for_admins = """
-  /_calls/people/* except /_calls/people/list /_calls/people/invite /_calls/people/withdraw
+  /_calls/limits/* /_calls/people/*
+  except /_calls/people/list /_calls/people/invite /_calls/people/withdraw
   /_calls/people/set_disabled
   """
 
@@ -65,7 +66,7 @@ fn set_up_users(name: Str) -> Customer {
   Customer {
     people: [user],
     staff: [copy admin, copy triager],  // They may see every user's data.
-    staff_only: ["/_calls/people/*", "/_calls/triage/*"],
+    staff_only: ["/_calls/limits/*", "/_calls/people/*", "/_calls/triage/*"],
     refused: [(signed_out, "/_calls/account/me"), (triager, only_for_admins)],
     leavers: [(leaver, admin.new_call(Server.people.set_disabled(leaver_id, true)))],
   }

@@ -2,8 +2,8 @@
 import calls { Edit }
 import server/backend { Password, Session, User }
 import ../share/joining { anyone_may_join }
+import ./access
 import ./account_mail
-import ./roles { Role }
 import ./state { database, State }
 
 pub type UserName = state.UserName
@@ -16,8 +16,8 @@ pub data Me { name: UserName, is_triager: Bool, is_admin: Bool }
 export query me(user: User, db: State) -> Me {
   Me {
     name: name_of(db, user.id),
-    is_triager: user.role >= Role.triager.rank(),
-    is_admin: user.role >= Role.admin.rank(),
+    is_triager: access.is_triager(user.role),
+    is_admin: access.is_admin(user.role),
   }
 }
 

@@ -9,6 +9,7 @@ pub type Deed =
   | sighted(note: Note, outcome: Outcome)
   | admitted(displacing: BugNumber?)
   | archived(cause: Cause, reason: Reason)
+  | lowered_quorum(to: Int)  // which brought this bug back
   | taken_on
   | released
   | fixed

@@ -7,6 +7,7 @@ import ./board
 import ./catalog
 import ./fixing
 import ./history
+import ./limits
 import ./look_alikes
 import ./people
 import ./reports
@@ -30,6 +31,7 @@ pub fn add(edit router: backend.Router) {
   catalog.add_routes(edit router)
   fixing.add_routes(edit router)
   history.add_routes(edit router)
+  limits.add_routes(edit router)
   look_alikes.add_routes(edit router)
   people.add_routes(edit router)
   reports.add_routes(edit router)

@@ -10,6 +10,11 @@ pub fn names_are_own(before: State, after: State, user_id: Str, role: Int) -> Bo
   role >= Role.triager.rank() or after.names.all_changes(before.names, (id, _, _) => id == user_id)
 }
 
+pub fn only_admins_set_limits(before: State, after: State, role: Int) -> Bool {
+  role >= Role.admin.rank()
+    or (after.list.places == before.list.places and after.quorum == before.quorum)
+}
+
 // ## The list
 
 pub fn list_fits(db: State) -> Bool { db.list.ranked.size <= db.list.places }

@@ -47,6 +47,13 @@ test "only a triager can set someone else's name" {
     == "only a triager can set someone else's name"
 }
 
+test "only an admin sets the limits" {
+  rule = "only an admin sets the limits"
+  expect broken_rule("ann", :admin, db => { db.list.places = 9 }) == ""
+  expect broken_rule("ann", :triager, db => { db.list.places = 9 }) == rule
+  expect broken_rule("ann", :triager, db => { db.quorum = 9 }) == rule
+}
+
 test "a bug stays on record, in its reporter's name" {
   rule = "a bug stays on record, in its reporter's name"
   by_bo = Bug(titled("Typo"), "bo", Moment.epoch())

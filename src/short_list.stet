@@ -66,6 +66,16 @@ pub fn ShortList.move(edit self, number: BugNumber, above: BugNumber?) {
   @ranked.insert(if gap > from { gap - 1 } else { gap }, number)
 }
 
+pub fn ShortList.resize(edit self, places: Places) {
+  surplus = @ranked.size - places
+  if surplus > 0 {
+    message = "The list has {@ranked.size} bugs. Fix or archive {surplus} of them first."
+    fail calls.invalid(message, field: "places")
+  }
+
+  @places = places
+}
+
 fn ShortList.position(self, number: BugNumber) -> Int {
   @ranked.find(number) else fail calls.invalid("#{number} has left the list, so nothing was moved.")
 }

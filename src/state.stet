@@ -65,6 +65,12 @@ pub State is saved_state.Stored {
       rules.names_are_own(before, after, tx.user_id, tx.role),
     )
 
+    admins_set_limits = tx.keeps_rule(
+      "only an admin sets the limits",
+      rules.only_admins_set_limits(before, after, tx.role),
+    )
+    proved require admins_set_limits
+
     bugs_stay = tx.keeps_rule(
       "a bug stays on record, in its reporter's name",
       rules.bugs_stay(before, after, tx.user_id),

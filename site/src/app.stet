@@ -8,6 +8,7 @@ import ./archive_screen
 import ./board_screen
 import ./bug_screen
 import ./catalog_screen
+import ./limits_screen
 import ./people_screen
 import ./report_screen
 import ./reset_screens

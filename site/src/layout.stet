@@ -59,6 +59,9 @@ view Sections(me: Me) {
     if me.is_triager {
       <SectionLink to="/people"><Icon name={icons.users}/>"Team"</SectionLink>
     }
+    if me.is_admin {
+      <SectionLink to="/limits"><Icon name={icons.sliders_horizontal}/>"Limits"</SectionLink>
+    }
   </nav>
 }
 

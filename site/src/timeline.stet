@@ -3,7 +3,7 @@ import icons { Icon }
 import widgets/relative_time { RelativeTime }
 import ../../src/event { Deed }
 import ../../src/history { Entry }
-import ./labels { impact_label }
+import ./labels { impact_label, people_count }
 
 pub view Timeline(entries: [Entry]) {
   <ol class="history">
@@ -37,6 +37,7 @@ pub fn describe(deed: Deed, bug: Str) -> Text {
     :archived(:displaced(winner), _) => "displaced {bug} to make room for #{winner}"
     :archived(:dropped, _) => "took {bug} off the list"
     :archived(:turned_down, _) => "turned {bug} down"
+    :lowered_quorum(to) => "brought {bug} back, by asking for only {people_count(to)}"
     :taken_on => "took {bug} on"
     :released => "released {bug} for someone else to fix"
     :fixed => "marked {bug} fixed"
@@ -47,7 +48,7 @@ view DeedIcon(deed: Deed) {
   match deed {
     :reported => <Icon name={icons.bug}/>
     :corrected(_) => <Icon name={icons.pencil}/>
-    :sighted(_, :recalled | :reopened) => <Icon name={icons.archive_restore}/>
+    :sighted(_, :recalled | :reopened) | :lowered_quorum(_) => <Icon name={icons.archive_restore}/>
     :sighted(_, _) => <Icon name={icons.eye}/>
     :admitted(_) => <Icon name={icons.list_ordered}/>
     :archived(_, _) => <Icon name={icons.archive}/>

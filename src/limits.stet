@@ -1,0 +1,59 @@
+// The two numbers that an admin sets.
+import calls { Edit }
+import server/backend { Tx, User }
+import ./access
+import ./bug { Bug, BugNumber, Quorum }
+import ./history
+import ./short_list { Places }
+import ./state { State }
+
+pub data Limits { places: Places, quorum: Quorum }
+
+fn Limits.new(db: State) -> Limits { Limits { places: db.list.places, quorum: db.quorum } }
+
+export query current(user: User, db: State) -> Limits {
+  access.check_may_set_limits(user.role)
+  Limits(db)
+}
+
+export mutation set(edit db: State, edit tx: Tx, change: Edit<Limits>) -> Limits {
+  access.check_may_set_limits(tx.role)
+  limits = change.over(Limits(db))
+  db.list.resize(limits.places)
+  db.quorum = limits.quorum
+  recall_those_due(edit db, tx)
+  limits
+}
+
+// A lower quorum may already have been met.
+fn recall_those_due(edit db: State, tx: Tx) {
+  numbers = db.bugs.all().keys()
+  for done, number in numbers {
+    invariant every i in done..numbers.size {
+      identical(db.bugs.row(numbers[i]), (old db).bugs.row(numbers[i]))
+    }
+
+    invariant every i in 0..done {
+      if db.bugs.row(numbers[i])?.standing is some(:archived(stay)) {
+        stay.witnesses.size < db.quorum
+      }
+    }
+
+    invariant every other: BugNumber {
+      is_same_or_recalled((old db).bugs.row(other), db.bugs.row(other))
+    }
+
+    var bug = access.find(db, number)
+    if bug.recall_if_due(db.quorum, tx.now) {
+      db.bugs.put(number, bug)
+      history.record(edit db, tx, number, :lowered_quorum(db.quorum))
+    }
+  }
+}
+
+spec fn is_same_or_recalled(was: Bug?, now: Bug?) -> Bool {
+  identical(was, now)
+    or (was?.standing is some(:archived(stay))
+      and now?.standing is some(:recalled(kept))
+      and identical(stay, kept))
+}

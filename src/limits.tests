@@ -1,0 +1,77 @@
+import tasks
+import test_tabs { css }
+import server/scenarios
+import ./account { joined, signed_in }
+import ./board { waiting_titles }
+import ./main { play }
+import ./sightings { see }
+import ./triage { admission, fill, send_to_archive, triager }
+
+const usual = Limits { places: 7, quorum: 3 }
+
+test "the list can shrink, but not below the bugs that it has" with scenarios, test_tabs {
+  play(() => {
+    admin = signed_in("admin")
+    fill(admin, listed: 3, waiting: 1)
+    tab = admin.open_tab("/")
+    tab.click("Limits")
+    tab.type("Places on the list", "2")
+    tab.click("Save")
+    expect tab.is_visible("The list has 3 bugs. Fix or archive 1 of them first.")
+    tab.type("Places on the list", "3")
+    tab.click("Save")
+    expect admin.send(admission(admin, 4)) fails e and e.message.starts_with("The list is full")
+    tab.click("Board")
+    expect tab.texts(css(".numerals span")) == ["1", "2", "3"]
+  })
+}
+
+test "a lower quorum brings back the bugs that meet it, and a higher one sends none away"
+    with scenarios, test_tabs {
+  play(() => {
+    (admin, ann) = (signed_in("admin"), joined("ann"))
+    fill(admin, listed: 0, waiting: 3)
+    for number in 1..=3 {
+      send_to_archive(admin, number)
+      see(admin, number)
+    }
+
+    for number in [1, 3] { see(ann, number) }
+    tab = admin.open_tab("/limits")
+    for quorum in ["2", "5"] {
+      tab.type("People needed for another hearing", quorum)
+      tab.click("Save")
+    }
+
+    tab.click("Board")
+    expect waiting_titles(tab) == ["Bug 1", "Bug 3"]
+    tab.click("Bug 3")
+    expect tab.texts(css(".history .deed"))[0]
+      == "Admin brought it back, by asking for only 2 people"
+    tab.click("Archive")
+    expect tab.texts(css(".tally .count")) == ["1 of 5"]
+  })
+}
+
+test "an admission and a shrinking that race can't both succeed" with scenarios {
+  play(() => {
+    clients = [signed_in("admin"), triager("tia")]
+    fill(clients[1], listed: 2, waiting: 1)
+    shrinking = Server.limits.set(Edit.of(usual, Limits { ..usual, places: 2 }))
+    admitting = admission(clients[1], 3)
+    replies = simulate(only: [], () => tasks.map_index(2, i => {
+      if i == 0 { clients[i].post_call(shrinking) } else { clients[i].post_call(admitting) }
+    }))
+
+    expect replies.map(reply => reply.status()).sorted() == [200, 400]
+  })
+}
+
+test "a triager can't set the limits, and isn't offered that" with scenarios, test_tabs {
+  play(() => {
+    tia = triager("tia")
+    expect not tia.open_tab("/").is_visible("Limits")
+    expect tia.send(Server.limits.set(Edit.of(usual, Limits { ..usual, places: 8 }))) fails e
+      and e.message == "Only an admin can set the limits."
+  })
+}
