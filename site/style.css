@@ -8,6 +8,8 @@
   --radius: 10px;
 }
 
+h2 { font: 600 1.4rem / 1.45 var(--font-heading) }
+
 .signed-out { visibility: hidden }
 
 /* What people have typed keeps its line breaks, and a long address in it wraps. */

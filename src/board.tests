@@ -3,7 +3,7 @@ import server/scenarios { becomes_true, wait }
 import ./account { joined }
 import ./main { play }
 import ./sightings { see }
-import ./triage { fill, ranked, send_to_archive, triager }
+import ./triage { admit_last, fill, ranked, send_to_archive, triager }
 
 pub fn listed_titles(tab: BrowserTab) -> List<Text> { tab.texts(css(".places .bug-title")) }
 pub fn waiting_titles(tab: BrowserTab) -> List<Text> { tab.texts(css(".hearings .bug-title")) }
@@ -40,6 +40,25 @@ test "bugs that came back are heard first, then the most widely seen, then the o
     expect tab.texts(css(".hearings .people"))
       == ["4 people", "4 people", "2 people", "1 person", "1 person"]
     expect tab.texts(css(".plea")) == ["3 people ran into it after it was archived with “Too rare”"]
+  })
+}
+
+test "the board's news has the latest decisions and returns, and no other sightings"
+    with scenarios, test_tabs {
+  play(() => {
+    tia = triager("tia")
+    fill(tia, listed: 7, waiting: 2)
+    admit_last(tia, 8, loser: 2)
+    send_to_archive(tia, 9)
+    for name in ["ann", "bo", "cy", "di"] { see(joined(name), 2) }
+    expect tia.open_tab("/").texts(css(".history .deed")) == [
+      "cy saw #2, which brought it back for another hearing",
+      "tia turned #9 down",
+      "tia displaced #2 to make room for #8",
+      "tia admitted #7 to the list",
+      "tia admitted #6 to the list",
+      "tia admitted #5 to the list",
+    ]
   })
 }
 

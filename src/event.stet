@@ -15,3 +15,10 @@ pub type Deed =
   | fixed
 
 pub data Event { actor_id: Text, at: Moment, deed: Deed }
+
+// Whether the board tells the whole team. A displacement is told once, as the loser's event.
+pub table Deed.is_news(self) -> Bool {
+  :sighted(_, :noted | :counted | :counted_before) => false
+  :corrected(_) or :admitted(some(_)) => false
+  _                                   => true
+}

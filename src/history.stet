@@ -29,3 +29,17 @@ export query of_bug(db: State, number: BugNumber, cursor: Text?) -> EntryPage {
   page = newest_first.page(cursor else "", page_size, (key, saved) => Entry(db, key.1, saved))
   EntryPage { entries: page.items, older: page.next }
 }
+
+pub data News { number: BugNumber, title: Text, entry: Entry }
+
+const news_size = 6
+
+// The latest things to happen to any bug.
+export query news(db: State) -> List<News> {
+  latest = db.history.all_by(it => it.news).reversed().limit(news_size).to_list()
+  latest.map((((number, position), saved)) => News {
+    number,
+    title: access.find(db, number).report.title,
+    entry: Entry(db, position, saved),
+  })
+}

@@ -22,6 +22,14 @@ pub BugIndexes is store.Indexes<BugNumber, Bug> {
   }
 }
 
+pub data EventIndexes { news: store.Index<Moment> }
+
+pub EventIndexes is store.Indexes<(BugNumber, Int), Event> {
+  fn add_keys(edit self, _key: (BugNumber, Int), event: Event) {
+    if event.deed.is_news() { @news.add(event.at) }
+  }
+}
+
 // The whole team may see all of these rows, so none of them is private.
 pub type State {
   // By user id. Show these to others, and not email addresses.
@@ -29,7 +37,7 @@ pub type State {
   pub bugs: store.Table<BugNumber, Bug, store.InMemory, BugIndexes> = store.Table(),
 
   // By a bug's number, and then the event's position in its history, from 0.
-  pub history: store.Table<(BugNumber, Int), Event> = store.Table(),
+  pub history: store.Table<(BugNumber, Int), Event, store.InMemory, EventIndexes> = store.Table(),
   pub list: ShortList = ShortList {},
   pub quorum: Quorum = 3,
 }

@@ -1,29 +1,44 @@
-// A bug's history, newest first.
+// What has happened, to one bug or to any, newest first.
 import icons { Icon }
 import widgets/relative_time { RelativeTime }
 import ../../src/event { Deed }
-import ../../src/history { Entry }
+import ../../src/history { Entry, News }
 import ./labels { impact_label, people_count }
 
 pub view Timeline(entries: [Entry]) {
   <ol class="history">
     for entry in entries {
-      <li>
-        <span class="marker"><DeedIcon deed={entry.deed}/></span>
-        <div>
-          <p>
-            <span class="deed"><b>{entry.actor}</b> " {describe(entry.deed, "it")}"</span>
-            <RelativeTime class="when muted" at={entry.at} is_past={true}/>
-          </p>
-          <Particulars deed={entry.deed}/>
-        </div>
-      </li>
+      <Line entry={entry} bug="it"><Particulars deed={entry.deed}/></Line>
     }
   </ol>
 }
 
+pub view NewsFeed(news: [News]) {
+  <ol class="history">
+    for item in news key "{item.number}/{item.entry.position}" {
+      <Line entry={item.entry} bug="#{item.number}">
+        <p><a class="written" href="/bugs/{item.number}">"#{item.number} {item.title}"</a></p>
+        <Particulars deed={item.entry.deed}/>
+      </Line>
+    }
+  </ol>
+}
+
+view Line(entry: Entry, bug: Str, children: view()) {
+  <li>
+    <span class="marker"><DeedIcon deed={entry.deed}/></span>
+    <div>
+      <p>
+        <span class="deed"><b>{entry.actor}</b> " {describe(entry.deed, bug)}"</span>
+        <RelativeTime class="when muted" at={entry.at} is_past={true}/>
+      </p>
+      children()
+    </div>
+  </li>
+}
+
 // What someone did, with `bug` as the words for the bug.
-pub fn describe(deed: Deed, bug: Str) -> Text {
+fn describe(deed: Deed, bug: Str) -> Text {
   match deed {
     :reported => "reported {bug}"
     :corrected(_) => "corrected {bug}"
