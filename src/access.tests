@@ -44,6 +44,7 @@ test "only triagers can tell what a member's email address is" with scenarios {
     )
 
     _ = bo.post_call(Server.triage.move(1, none))
+    _ = bo.post_call(Server.account.change_password("a-wrong-one", "another-password"))
   })
 }
 
