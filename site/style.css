@@ -9,6 +9,14 @@
 }
 
 h2 { font: 600 1.4rem / 1.45 var(--font-heading) }
+p { margin-block: 0 }
+hgroup p { margin-top: 0.25rem }
+.columns { align-items: start; column-gap: 2.5rem }
+
+/* On a tablet, the top bar has no room for its icons. */
+@media (48rem <= width < 62rem) {
+  .shell > header nav svg { display: none }
+}
 
 .signed-out { visibility: hidden }
 

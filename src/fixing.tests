@@ -14,7 +14,7 @@ test "a member takes on a bug and fixes it, and a sighting then reopens it"
     fill(triager("tia"), listed: 3, waiting: 0)
     tab = joined("ann").open_tab("/bugs/2")
     expect tab.is_visible("Ranked 2")
-    for button in ["I'll fix it", "Release", "I'll fix it", "Board"] { tab.click(button) }
+    for button in ["I'll fix it", "Unassign", "I'll fix it", "Board"] { tab.click(button) }
     expect tab.texts(css(".fixer")) == ["ann is on it"]
 
     for button in ["Bug 2", "Mark fixed", "It's fixed", "Board"] { tab.click(button) }

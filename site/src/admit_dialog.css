@@ -1,4 +1,6 @@
 .admit { width: 40rem }
+hgroup { padding-bottom: 1rem; border-bottom: 1px solid var(--border) }
+hgroup p { color: var(--foreground); font-weight: 600 }
 form { max-width: none; margin-top: 1rem; grid-template-columns: minmax(0, 1fr) }
 label, select, textarea { width: 100%; min-width: 0; max-width: none }
 

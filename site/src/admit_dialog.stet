@@ -15,6 +15,7 @@ pub view AdmitDialog(bug: Summary, seen: Seen<Version>, on.close) {
     <hgroup>
       <h2>"Admit #{bug.number} to the list"</h2>
       <p class="written">{bug.title}</p>
+      <About bug={bug}/>
     </hgroup>
     if @listing is some(listing) {
       <AdmitForm listing={listing} seen={seen} on.close={on.close()}/>

@@ -25,7 +25,7 @@ view ArchiveScreen(
   live columns = [
     data_table.column("title", "Bug", cell_class: "wrap"),
     data_table.column("since", "Why it's here", cell_class: "wrap"),
-    data_table.column("counted", "Seen since"),
+    data_table.column("counted", "Toward a hearing"),
     data_table.actions_column("Add a sighting", width: 110),
   ]
   live table = data_table.table(
@@ -45,7 +45,7 @@ view ArchiveScreen(
     <p>"A bug rests here until enough different people have run into it again."</p>
   </hgroup>
   <div class="stack">
-    <data_table.Search table={@table}/>
+    <data_table.Search table={@table} style.max-width="20rem"/>
     <data_table.Table table={@table} label="Archived bugs" empty="No bug is in the archive.">
       view cell(bug, field) { <ArchiveCell bug={bug} field={field}/> }
     </data_table.Table>

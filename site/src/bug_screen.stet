@@ -61,9 +61,9 @@ view ReportText(dossier: Dossier) {
 
 view Facts(bug: Summary) {
   <dl class="facts">
-    <dt>"Seen by"</dt>
+    <dt>"Ever seen by"</dt>
     <dd>{people_count(bug.people)}</dd>
-    <dt>"Seen in all"</dt>
+    <dt>"Seen"</dt>
     <dd>{bug.sightings.with_noun("time", "times")}</dd>
     <dt>"Reported by"</dt>
     <dd>{bug.reporter}</dd>

@@ -51,14 +51,14 @@ view FixingButtons(bug: Summary) {
   }
   if bug.allowed.has(:release) {
     <button class="small ghost" on.click={await Server.fixing.release(@decision.seen)}>
-      "Release"
+      "Unassign"
     </button>
   }
 }
 
 view ArchiveButton(bug: Summary) {
   live decision = calls.deciding_on(bug.version)
-  live verb = if bug.stage is :listed { "Take off" } else { "Turn down" }
+  live verb = if bug.stage is :listed { "Archive" } else { "Turn down" }
   var is_open = false
 
   <button class="small ghost" aria-label="{@verb} #{bug.number}" on.click={@is_open = true}>

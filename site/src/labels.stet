@@ -48,7 +48,10 @@ pub view About(bug: Summary) {
   <span class="about">
     <span>"#{bug.number}"</span>
     <ImpactMark impact={bug.impact}/>
-    <span class="people">{people_count(bug.people)}</span>
+    <span class="people">
+      {people_count(bug.people)}
+      if bug.stage is :archived { " in all" }
+    </span>
     if bug.fixer is some(fixer) { <span class="fixer">"{fixer} is on it"</span> }
   </span>
 }

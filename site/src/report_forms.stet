@@ -19,7 +19,7 @@ pub view ReportFields(edit report: Draft<Report>) {
   </div>
   <fieldset>
     <legend>"How much does it hurt?"</legend>
-    <div class="row">
+    <div class="row" style.column-gap="1.5rem">
       for impact in Impact.all {
         <label>
           <input type="radio" value={impact.name} checked={edit @report.impact}/>

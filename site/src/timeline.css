@@ -15,4 +15,4 @@
 .deed { margin-inline-end: 0.5rem }
 .when { display: inline-block; font-size: 0.85em }
 blockquote { justify-self: start; margin: 0; padding: 0.5rem 0.75rem; border-radius: var(--radius); background: var(--muted); color: var(--foreground) }
-.history p { margin: 0 }
+a { color: var(--muted-foreground) }
