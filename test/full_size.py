@@ -1,0 +1,86 @@
+#!/usr/bin/env python3
+"""Runs the built server with 2,000 of the longest reports, races admissions on real threads, and
+checks what's there after it has been killed."""
+import json
+import os
+import subprocess
+import tempfile
+import time
+import urllib.error
+import urllib.request
+import uuid
+from concurrent.futures import ThreadPoolExecutor
+from contextlib import contextmanager
+
+URL = os.environ["URL"]
+ADMIN = {"email": "admin@example.com", "password": "a-long-test-password"}
+BUG_COUNT = 2_000
+
+browser = urllib.request.build_opener(
+    urllib.request.ProxyHandler({}), urllib.request.HTTPCookieProcessor()
+)
+
+
+def attempt(name, **arguments):
+    headers = {"Content-Type": "application/json", "Idempotency-Key": str(uuid.uuid4()), "Origin": URL}
+    request = urllib.request.Request(f"{URL}/_calls/{name}", json.dumps(arguments).encode(), headers)
+    try:
+        with browser.open(request, timeout=60) as reply:
+            return reply.status, json.loads(reply.read() or "null")
+    except urllib.error.HTTPError as refusal:
+        return refusal.code, refusal.read().decode()
+
+
+def call(name, **arguments):
+    status, result = attempt(name, **arguments)
+    assert status == 200, (name, status, result)
+    return result
+
+
+def wait_until_serving():
+    for _ in range(300):
+        try:
+            return browser.open(f"{URL}/healthz", timeout=5).close()
+        except OSError:
+            time.sleep(0.1)
+    raise TimeoutError("the server didn't start")
+
+
+@contextmanager
+def server(data):
+    settings = {"DATA": data, "ADMIN_EMAIL": ADMIN["email"], "ADMIN_PASSWORD": ADMIN["password"]}
+    process = subprocess.Popen(
+        [os.environ["PROGRAM"]], env=os.environ | settings, stderr=subprocess.DEVNULL
+    )
+    try:
+        wait_until_serving()
+        call("account/sign_in", **ADMIN)
+        yield
+    finally:
+        process.kill()
+        process.wait()
+
+
+def report(serial):
+    title = f"serial{serial:04} {'export crashes ' * 8}"[:120]
+    return call("reports/add", report={"title": title, "details": "Café " * 1_000, "impact": "slowing"})
+
+
+def admit(number):
+    return attempt("triage/admit", seen={"number": number, "revision": 1}, rank=1)
+
+
+with tempfile.TemporaryDirectory() as data, ThreadPoolExecutor(8) as threads:
+    with server(data):
+        assert sorted(threads.map(report, range(BUG_COUNT))) == list(range(1, BUG_COUNT + 1))
+        replies = dict(enumerate(threads.map(admit, range(1, 41)), start=1))
+        admitted = [number for number, (status, _) in replies.items() if status == 200]
+        assert len(admitted) == 7, replies
+        assert sum("The list is full now." in str(body) for _, body in replies.values()) == 33
+
+    with server(data):
+        assert sorted(bug["number"] for bug in call("board/listing")["bugs"]) == admitted
+        assert call("board/queue")["total"] == BUG_COUNT - 7
+        assert call("catalog/everything", query={"search": "cafe serial1234"})["total"] == 1
+        best = call("look_alikes/of_title", title="export serial1234")[0]
+        assert best["title"].startswith("serial1234")
