@@ -59,6 +59,10 @@ pub fn ShortList.remove(edit self, number: BugNumber) {
 // out of date, where a rank wouldn't.
 pub fn ShortList.move(edit self, number: BugNumber, above: BugNumber?) {
   claim is_permutation(@ranked, old @ranked)
+  claim if succeeds and above is none { @ranked.last() == number }
+  claim if succeeds and above is some(next) and next != number {
+    any at in 1..@ranked.size { @ranked[at - 1] == number and @ranked[at] == next }
+  }
 
   from = @position(number)
   gap = if above is some(next) { @position(next) } else { @ranked.size }
