@@ -3,11 +3,11 @@ import server/access_test { Customer }
 import server/scenarios { TestClient, anonymous }
 import server/two_worlds
 import ./account { joined, signed_in }
+import ./fixing
 import ./main { play }
 import ./people { invited }
 import ./reports { report, titled }
 import ./triage { admission, admit_last, as_seen, fill, ranked, send_to_archive }
-import ./fixing
 
 // This fails if a user can see or change what's another's, or use what's only for triagers. It
 // finds each export by itself, apart from those that are listed, since the whole team shares its
@@ -29,8 +29,7 @@ test "each route keeps users apart" with scenarios {
 }
 
 // The test above lets a `:shared` route send anything. This one plays a scene twice, changing only
-// a secret, and fails if any route then sends an outsider something different. Copy it for each
-// thing that your app hides, such as a private title or a bid.
+// a secret, and fails if any route then sends an outsider something different.
 test "only triagers can tell what a member's email address is" with scenarios {
   set_time_limit(5m)
   two_worlds.run(play, worlds => {
@@ -43,8 +42,25 @@ test "only triagers can tell what a member's email address is" with scenarios {
       () => admin.post_call(Server.people.invite("Ann", "amy@example.com", :member)),
     )
 
+    // The test can't make up arguments for these.
     _ = bo.post_call(Server.triage.move(1, none))
-    _ = bo.post_call(Server.account.change_password("a-wrong-one", "another-password"))
+    bo.send(Server.fixing.take_on(as_seen(bo, 1)))
+    bo.send(Server.fixing.release(as_seen(bo, 1)))
+    _ = bo.post_call(Server.account.change_password("a-password", "another-password"))
+  })
+}
+
+test "a visitor can't tell that any bug has been reported" with scenarios {
+  set_time_limit(5m)
+  two_worlds.run(play, worlds => {
+    admin = signed_in("admin")
+    _ = worlds.secretly(owner: admin, outsiders: [anonymous()], () => {
+      fill(admin, listed: 1, waiting: 2)
+      admin.post_call(Server.triage.archive(as_seen(admin, 2), "Rare"))
+    })
+
+    // Accepting an invitation is done as a visitor, with a code that the test can't make up.
+    _ = invited("ann")
   })
 }
 
