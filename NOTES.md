@@ -14,7 +14,7 @@ The brief is silent on these, so each has been decided for now.
 ### Who may do what
 - A visitor who hasn't signed in sees no bug and changes nothing.
 - A **member** sees every bug and its history. They report bugs, add sightings, and correct their own reports. They can take on a listed bug, and mark that one fixed.
-- A **triager** also admits, ranks and archives bugs, corrects any report, and marks any listed bug fixed. They invite and disable members. Members don't see email addresses.
+- A **triager** also admits, ranks and archives bugs, corrects any report, and marks any listed or waiting bug fixed. They invite and disable members. Members don't see email addresses.
 - An **admin** also gives out roles, and sets the number of places and the number of people needed.
 - Nobody acts in someone else's name.
 
@@ -40,6 +40,6 @@ The brief is silent on these, so each has been decided for now.
 - A sighting of a fixed bug reopens it for a hearing at once.
 - Nothing is displaced while a place is free. A triager can still archive a listed bug without admitting another.
 - A decision is refused if the bug has been edited, moved to another stage or taken on since the person saw it. A new sighting doesn't stop a decision.
-- One person at a time takes on a listed bug. They or a triager can release it.
+- One person at a time takes on a listed bug. They or a triager can unassign it.
 - The list has 1 to 20 places, and can't be given fewer than it has bugs.
 - The number of people needed is 1 to 20. Lowering it brings back every archived bug that then has enough. Raising it sends none back to the archive.

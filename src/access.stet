@@ -25,14 +25,14 @@ table person_refusal(action: Action, is_triager: Bool, is_fixer: Bool) -> Str? {
 
 // Why nobody can do it now, in words that follow the bug's number.
 table standing_refusal(action: Action, standing: Standing) -> Str? {
-  _                  | :archived(_)     => "is in the archive, and only sightings can bring it back."
-  _                  | :fixed           => "has been fixed."
-  :admit             | :listed(_)       => "is already on the list."
-  :take_on           | :listed(some(_)) => "has already been taken on."
-  :release           | :listed(none)    => "has already been released."
-  _                  | :listed(_)       => none
-  :admit or :archive | _                => none
-  _                  | _                => "isn't on the list."
+  _                    | :archived(_)     => "is in the archive, and only sightings can bring it back."
+  _                    | :fixed           => "has been fixed."
+  :admit               | :listed(_)       => "is already on the list."
+  :take_on             | :listed(some(_)) => "has already been taken on."
+  :release             | :listed(none)    => "has already been unassigned."
+  _                    | :listed(_)       => none
+  :take_on or :release | _                => "isn't on the list."
+  _                    | _                => none
 }
 
 pub fn is_triager(role: Int) -> Bool { role >= Role.triager.rank() }

@@ -22,6 +22,7 @@ export mutation release(edit db: State, edit tx: Tx, seen: Seen<Version>) {
   history.record(edit db, tx, number, :released)
 }
 
+// A triager may also say this of a waiting bug, such as one that was reopened by mistake.
 export mutation mark_fixed(edit db: State, edit tx: Tx, seen: Seen<Version>) {
   number = seen.value.number
   var bug = access.bug_to_decide(db, tx, seen, :mark_fixed)

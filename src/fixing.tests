@@ -33,6 +33,18 @@ test "a member takes on a bug and fixes it, and a sighting then reopens it"
   })
 }
 
+test "a triager closes a waiting bug that's already fixed, and a full list loses nothing"
+    with scenarios, test_tabs {
+  play(() => {
+    tia = triager("tia")
+    fill(tia, listed: 7, waiting: 1)
+    tab = tia.open_tab("/")
+    for button in ["Already fixed: #8", "It's fixed"] { tab.click(button) }
+    expect summary(tia, 8).stage is :fixed and waiting_titles(tab).is_empty()
+    expect ranked(tia) == [1, 2, 3, 4, 5, 6, 7]
+  })
+}
+
 test "a bug that has just been taken on isn't taken again, or displaced unawares" with scenarios {
   play(() => {
     (tia, ann, bo) = (triager("tia"), joined("ann"), joined("bo"))
@@ -62,7 +74,7 @@ table expected_buttons(name: Str, number: Int) -> Str {
   "ann" | 1 => "release mark_fixed"
   "tia" | 2 => "archive take_on mark_fixed"
   _     | 2 => "take_on"
-  "tia" | 4 => "admit archive"
+  "tia" | 4 => "admit archive mark_fixed"
   _     | _ => ""
 }
 

@@ -44,7 +44,7 @@ pub fn stages_follow_in_order(before: State, after: State, user_id: Str, role: I
   after.bugs.all_changes(before.bugs, (_, was, now) => {
     bug = now else return true
     match (was?.standing else :reported, bug.standing) {
-      (:reported | :recalled(_) | :reopened, :listed(none) | :archived(_)) => is_triager
+      (:reported | :recalled(_) | :reopened, :listed(none) | :archived(_) | :fixed) => is_triager
       (:listed(_), :archived(_)) => is_triager
       (:listed(none), :listed(fixer_id)) => fixer_id is none or fixer_id == user_id
       (:listed(fixer_id), :listed(none) | :fixed) => is_triager or fixer_id == user_id

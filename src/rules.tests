@@ -113,7 +113,9 @@ test "a bug moves only to a next stage, and only by someone who may move it" {
   expect broken_rule("ann", :member, db => set(edit db, each(1, 3), :archived(seen_by([])))) == rule
   expect broken_rule("ann", :member, db => set(edit db, 3, :listed(none))) == rule
   expect broken_rule("ann", :admin, db => set(edit db, 1, :reported)) == rule
-  expect broken_rule("ann", :admin, db => set(edit db, 3, :fixed)) == rule
+  expect broken_rule("ann", :triager, db => set(edit db, 3, :fixed)) == ""
+  expect broken_rule("ann", :member, db => set(edit db, 3, :fixed)) == rule
+  expect broken_rule("ann", :admin, db => set(edit db, 4, :fixed)) == rule
   expect broken_rule("ann", :admin, db => set(edit db, 4, :listed(none))) == rule
 }
 

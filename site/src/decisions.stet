@@ -12,7 +12,7 @@ import ./admit_dialog { AdmitDialog }
 pub view Decisions(bug: Summary) {
   <div class="row decisions">
     if bug.allowed.has(:admit) { <AdmitButton bug={bug}/> }
-    if bug.stage is :listed { <FixingButtons bug={bug}/> }
+    <FixingButtons bug={bug}/>
     if bug.allowed.has(:archive) { <ArchiveButton bug={bug}/> }
   </div>
 }
@@ -33,7 +33,7 @@ view FixingButtons(bug: Summary) {
   live decision = calls.deciding_on(bug.version)
 
   fn mark_fixed() {
-    detail = "It leaves the list, which frees its place."
+    detail = "If anyone runs into it again, it gets a new hearing."
     if await dialog.confirm("Is #{bug.number} fixed?", detail: detail, accept: "It's fixed") {
       await Server.fixing.mark_fixed(@decision.seen)
     }
@@ -44,9 +44,17 @@ view FixingButtons(bug: Summary) {
       <Icon name={icons.wrench}/>"I'll fix it"
     </button>
   }
-  if bug.allowed.has(:mark_fixed) {
+  if bug.allowed.has(:mark_fixed) and bug.stage is :listed {
     <button class="small lead" on.click={await mark_fixed()}>
       <Icon name={icons.circle_check}/>"Mark fixed"
+    </button>
+  } else if bug.allowed.has(:mark_fixed) {
+    <button
+      class="small ghost"
+      aria-label="Already fixed: #{bug.number}"
+      on.click={await mark_fixed()}
+    >
+      <Icon name={icons.circle_check}/>"Already fixed"
     </button>
   }
   if bug.allowed.has(:release) {
