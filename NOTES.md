@@ -43,3 +43,4 @@ The brief is silent on these, so each has been decided for now.
 - One person at a time takes on a listed bug. They or a triager can unassign it.
 - The list has 1 to 20 places, and can't be given fewer than it has bugs.
 - The number of people needed is 1 to 20. Lowering it brings back every archived bug that then has enough. Raising it sends none back to the archive.
+- People can change their own name, but not to one that a teammate has.

@@ -1,5 +1,6 @@
 // Joining, signing in, and a user's own account.
 import calls { Edit }
+import unicode
 import server/backend { Password, Session, User }
 import ../share/joining { anyone_may_join }
 import ./access
@@ -23,8 +24,18 @@ export query me(user: User, db: State) -> Me {
 
 export mutation rename(user: User, edit db: State, name: Edit<UserName>) -> UserName {
   new_name = name.over(db.names.get(user.id) else panic("every account is saved with a name"))
+  if is_anothers_name(db, user.id, new_name) {
+    fail calls.invalid("Someone else on the team goes by that name.")
+  }
+
   db.names.put(user.id, new_name)
   new_name
+}
+
+// The history shows people by name, so taking another's would be acting as them.
+fn is_anothers_name(db: State, user_id: Str, name: Str) -> Bool {
+  wanted = unicode.name_key(name)
+  db.names.all().to_list().any(((id, other)) => id != user_id and unicode.name_key(other) == wanted)
 }
 
 // The page calls this twice: the first call mails a code, and the second brings it. Without that, a

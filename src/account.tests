@@ -81,9 +81,13 @@ test "nobody joins without the code that was mailed to their address" with scena
   })
 }
 
-test "a member changes the name that the team sees" with scenarios, test_tabs {
+test "a member changes the name that the team sees, but not to another's"
+    with scenarios, test_tabs {
   play(() => {
     tab = joined("ann").open_tab("/account")
+    tab.type("Your name", "ADMIN ")
+    tab.click("Change name")
+    expect tab.is_visible("Someone else on the team goes by that name.")
     tab.type("Your name", "Ann Lee")
     tab.click("Change name")
     expect tab.is_visible("Signed in as Ann Lee")
