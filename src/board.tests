@@ -64,6 +64,7 @@ test "the board's news has the latest decisions and returns, and no other sighti
 
 test "a triager ranks the list by the keys, and a move that isn't saved goes back"
     with scenarios, test_tabs {
+  set_time_limit(2m)
   play(() => {
     tia = triager("tia")
     fill(tia, listed: 3, waiting: 0)
@@ -76,6 +77,16 @@ test "a triager ranks the list by the keys, and a move that isn't saved goes bac
     expect listed_titles(tab) == ["Bug 2", "Bug 3", "Bug 1"]
     wait(1m)
     expect listed_titles(tab) == ["Bug 2", "Bug 1", "Bug 3"]
+  })
+}
+
+test "a triager drags a bug to the top" with scenarios, test_tabs {
+  set_time_limit(2m)
+  play(() => {
+    tia = triager("tia")
+    fill(tia, listed: 3, waiting: 0)
+    tia.open_tab("/").drag("Move Bug 3", "Move Bug 1")
+    expect ranked(tia) == [3, 1, 2]
   })
 }
 

@@ -94,6 +94,7 @@ test "all bugs can be searched, filtered, sorted and paged" with scenarios, test
       ("filter=stage:reported", "#3 Lag, #2 Typo"),
       ("filter=impact:blocking", "#1 crash"),
       ("sort=-title", "#2 Typo, #3 Lag, #1 crash"),
+      ("sort=stage", "#2 Typo, #3 Lag, #1 crash"),
       ("sort=people", "#1 crash, #3 Lag, #2 Typo"),
       ("sort=impact", "#2 Typo, #3 Lag, #1 crash"),
       ("page_size=2&page=2", "#2 Typo"),

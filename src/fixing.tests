@@ -17,7 +17,9 @@ test "a member takes on a bug and fixes it, and a sighting then reopens it"
     for button in ["I'll fix it", "Unassign", "I'll fix it", "Board"] { tab.click(button) }
     expect tab.texts(css(".fixer")) == ["ann is on it"]
 
-    for button in ["Bug 2", "Mark fixed", "It's fixed", "Board"] { tab.click(button) }
+    tab.click("Bug 2")
+    expect tab.texts(css(".facts dd"))[2..] == ["tia", "Slows work", "ann"]
+    for button in ["Mark fixed", "It's fixed", "Board"] { tab.click(button) }
     expect listed_titles(tab) == ["Bug 1", "Bug 3"] and waiting_titles(tab).is_empty()
 
     tab.visit("/bugs/2")

@@ -45,11 +45,14 @@ test "a lower quorum brings back the bugs that meet it, and a higher one sends n
 
     tab.click("Board")
     expect waiting_titles(tab) == ["Bug 1", "Bug 3"]
+    expect tab.texts(css(".plea"))[0] == "2 people ran into it after it was archived with “Rare”"
     tab.click("Bug 3")
     expect tab.texts(css(".history .deed"))[0]
       == "Admin brought it back, by asking for only 2 people"
     tab.click("Archive")
     expect tab.texts(css(".tally .count")) == ["1 of 5"]
+    tab.click("Bug 2")
+    expect tab.has_text(css(".prospect"), "once 4 more people run into it")
   })
 }
 

@@ -4,6 +4,7 @@ import ./account { joined }
 import ./main { play }
 import ./reports { report }
 import ./summaries { Summary }
+import ./triage { send_to_archive, triager }
 
 pub fn see(member: TestClient, number: BugNumber) -> ignorable Outcome {
   member.send(Server.sightings.add(number, ""))
@@ -30,6 +31,36 @@ test "a bug's screen counts its sightings and its people, and lists what each sa
     expect becomes_true(1s, () => tab.texts(css(".facts dd"))[..2] == ["2 people", "3 times"])
     expect tab.texts(css(".history .deed")) == ["ann saw it", "bo saw it", "ann reported it"]
     expect tab.texts(css(".history blockquote")) == ["On my phone"]
+  })
+}
+
+test "a bug's screen says when it reached its stage, and when each thing happened"
+    with scenarios, test_tabs {
+  play(() => {
+    tia = triager("tia")
+    report(tia, "Crash")
+    wait(10m)
+    send_to_archive(tia, 1)
+    wait(5m)
+    see(tia, 1)
+    tab = tia.open_tab("/bugs/1")
+    expect tab.texts(css("aside time")) == ["5 minutes ago"]
+    expect tab.texts(css(".history time")) == ["now", "5 minutes ago", "15 minutes ago"]
+  })
+}
+
+test "a sighting that's saved just after a displacement counts, and says so"
+    with scenarios, test_tabs {
+  play(() => {
+    tia = triager("tia")
+    tab = joined("ann").open_tab("/bugs/{report(tia, "Crash")}")
+    tab.set_network(:late_request(1s))
+    tab.click("Add my sighting")
+    send_to_archive(tia, 1)
+    expect becomes_true(
+      5s,
+      () => tab.is_visible("Your sighting counts toward another hearing for #1."),
+    )
   })
 }
 
