@@ -1,10 +1,15 @@
 // A triager's decisions, made through the page.
+import calls { Edit }
 import test_tabs { BrowserTab, css }
-import server/scenarios { wait }
+import server/scenarios { TestClient, wait }
 import ./account { joined }
 import ./board { listed_titles, waiting_titles }
+import ./bug { Report }
+import ./fixing
 import ./main { play }
-import ./triage { admit_last, fill, ranked, send_to_archive, triager }
+import ./reports { titled }
+import ./sightings { see, summary }
+import ./triage { admit_last, as_seen, fill, ranked, send_to_archive, triager }
 
 test "a triager admits a bug to a free place, last unless they rank it" with scenarios, test_tabs {
   play(() => {
@@ -84,6 +89,92 @@ test "if a place comes free while a triager is choosing, nothing is displaced"
     wait(2s)
     tab.click("Admit")
     expect ranked(tia) == [2, 3, 4, 5, 6, 7, 8]
+  })
+}
+
+// Fills the list, and leaves the triager one press from displacing #2 with #8.
+fn about_to_displace(member: TestClient) -> BrowserTab {
+  fill(member, listed: 7, waiting: 1)
+  tab = member.open_tab("/")
+  tab.click("Admit #8")
+  name_loser(tab, "Bug 2")
+  tab
+}
+
+fn take_on(member: TestClient, number: Int) {
+  member.send(Server.fixing.take_on(as_seen(member, number)))
+}
+
+fn correct(member: TestClient, number: Int) {
+  was = titled("Bug {number}")
+  _ = member.send(Server.reports.correct(number, Edit.of(was, Report { ..was, impact: :blocking })))
+}
+
+test "a bug that changes after a triager has named it is displaced only if it's named again"
+    with scenarios, test_tabs {
+  play(() => {
+    (tia, uma) = (triager("tia"), triager("uma"))
+    tab = about_to_displace(tia)
+    if each(true, false) { take_on(joined("ann"), 2) } else { correct(uma, 2) }
+    wait(5s)
+    expect tab.is_visible("#2 has changed since you chose it. Look it over, and choose again.")
+    tab.click("Admit")
+    expect tab.is_visible("Choose the bug that has to go.")
+    expect ranked(tia) == [1, 2, 3, 4, 5, 6, 7]
+
+    tab.click("Displace Bug 2")
+    tab.click("Admit, and displace #2")
+    expect ranked(tia) == [1, 3, 4, 5, 6, 7, 8] and summary(tia, 2).stay?.reason == "Rare"
+  })
+}
+
+test "a bug that's taken on while its displacement is on the way isn't displaced unawares"
+    with scenarios, test_tabs {
+  play(() => {
+    (tia, ann) = (triager("tia"), joined("ann"))
+    tab = about_to_displace(tia)
+    tab.set_network(:late_request(1s))
+    tab.click("Admit, and displace #2")
+    take_on(ann, 2)
+    tab.set_network(:ok)
+    wait(5s)
+    expect tab.has_text(css("dialog"), "#2 has changed since you saw it.")
+    expect ranked(tia) == [1, 2, 3, 4, 5, 6, 7] and not tab.is_checked("Displace Bug 2")
+
+    tab.click("Displace Bug 2")
+    tab.click("Admit, and displace #2")
+    expect ranked(tia) == [1, 3, 4, 5, 6, 7, 8]
+  })
+}
+
+test "a bug that's corrected while a triager is admitting it takes a second press"
+    with scenarios, test_tabs {
+  play(() => {
+    (tia, uma) = (triager("tia"), triager("uma"))
+    tab = about_to_displace(tia)
+    correct(uma, 8)
+    wait(5s)
+    tab.click("Admit, and displace #2")
+    expect tab.has_text(css("dialog"), "this has changed since you opened it")
+    expect ranked(tia) == [1, 2, 3, 4, 5, 6, 7]
+    tab.click("Admit, and displace #2")
+    expect ranked(tia) == [1, 3, 4, 5, 6, 7, 8]
+  })
+}
+
+test "a displacement isn't stopped by a sighting, or by a change to a bug that stays"
+    with scenarios, test_tabs {
+  play(() => {
+    (tia, ann) = (triager("tia"), joined("ann"))
+    tab = about_to_displace(tia)
+    take_on(ann, 2)
+    wait(5s)
+    tab.click("Displace Bug 3")
+    see(ann, 3)
+    take_on(ann, 4)
+    wait(5s)
+    tab.click("Admit, and displace #3")
+    expect ranked(tia) == [1, 2, 4, 5, 6, 7, 8]
   })
 }
 

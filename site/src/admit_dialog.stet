@@ -25,10 +25,10 @@ pub view AdmitDialog(bug: Summary, seen: Seen<Version>, on.close) {
 
 // The list may change while this is open, so what it asks for follows the list as it is now.
 view AdmitForm(listing: Listing, seen: Seen<Version>, on.close) {
-  var named: Int? = none
-  var rank: Int? = none  // None is for the last place, whichever that is.
+  var named: Version? = none  // A bug that changes after it's chosen has to be chosen again.
+  var rank: Int? = none       // None is for the last place, whichever that is.
   live is_full = listing.bugs.size == listing.places
-  live loser = listing.bugs.first_where(bug => @is_full and @named == bug.number)
+  live loser = listing.bugs.first_where(bug => @is_full and @named == bug.version)
   live staying = listing.bugs.filter(bug => @loser?.number != bug.number)
 
   fn admit(reason: Reason?) {
@@ -66,22 +66,31 @@ view AdmitForm(listing: Listing, seen: Seen<Version>, on.close) {
   </form>
 }
 
-view LoserChoice(bugs: [Summary], edit named: Int?) {
+view LoserChoice(bugs: [Summary], edit named: Version?) {
+  live changed = bugs.first_where(bug => @named?.number == bug.number and @named != bug.version)
+
   <fieldset class="losers">
     <legend>"The list is full. Which bug has to go?"</legend>
     for bug in bugs {
-      <label class.named={@named == bug.number}>
+      <label class.named={@named == bug.version}>
+        // Without the key, a refused save would leave this ticked after the bug had changed.
         <input
+          key={bug.version.revision}
           type="radio"
           name="loser"
           aria-label="Displace {bug.title}"
-          checked={@named == bug.number}
-          on.change={@named = bug.number}
+          checked={@named == bug.version}
+          on.change={@named = bug.version}
         />
         <span><b class="written">{bug.title}</b><About bug={bug}/></span>
       </label>
     }
   </fieldset>
+  if @changed is some(bug) {
+    <p class="alert warning" role="alert">
+      "#{bug.number} has changed since you chose it. Look it over, and choose again."
+    </p>
+  }
 }
 
 view RankChoice(others: [Summary], edit rank: Int?, disabled: Bool) {
