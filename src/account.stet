@@ -1,10 +1,10 @@
 // Joining, signing in, and a user's own account.
 import calls { Edit }
-import unicode
-import server/backend { Password, Session, User }
+import server/backend { Password, Session, Tx, User }
 import ../share/joining { anyone_may_join }
 import ./access
 import ./account_mail
+import ./names
 import ./state { database, State }
 
 pub type UserName = state.UserName
@@ -22,20 +22,10 @@ export query me(user: User, db: State) -> Me {
   }
 }
 
-export mutation rename(user: User, edit db: State, name: Edit<UserName>) -> UserName {
-  new_name = name.over(db.names.get(user.id) else panic("every account is saved with a name"))
-  if is_anothers_name(db, user.id, new_name) {
-    fail calls.invalid("Someone else on the team goes by that name.")
-  }
-
-  db.names.put(user.id, new_name)
+export mutation rename(edit db: State, edit tx: Tx, name: Edit<UserName>) -> UserName {
+  new_name = name.over(db.names.get(tx.user_id) else panic("every account is saved with a name"))
+  names.give(edit db, tx.user_id, new_name)
   new_name
-}
-
-// The history shows people by name, so taking another's would be acting as them.
-fn is_anothers_name(db: State, user_id: Str, name: Str) -> Bool {
-  wanted = unicode.name_key(name)
-  db.names.all().to_list().any(((id, other)) => id != user_id and unicode.name_key(other) == wanted)
 }
 
 // The page calls this twice: the first call mails a code, and the second brings it. Without that, a
@@ -54,7 +44,7 @@ export mutation join(
   if not anyone_may_join { fail calls.forbidden("You need an invitation to join.") }
   account_mail.check_can_send()
   backend.sign_up_with_code(edit session, email, password, code, database, (draft, user) => {
-    draft.state.names.insert(user.id, name)
+    names.give(edit draft.state, user.id, name)
   })
 }
 

@@ -1,0 +1,93 @@
+import calls { Edit, ExportCall }
+import tasks
+import server/scenarios { TestClient, start }
+import ./account { joined, signed_in }
+import ./main { play }
+import ./people
+
+const taken = "Someone else on the team goes by that name."
+const invisible = "That name has an invisible character in it. Type it again."
+
+// What Bo is told when he asks for this name, or "" if he gets it.
+fn refusal_of(name: UserName) -> Text {
+  var db = State {}
+  team: List<UserName> = ["Tia", "Zoë Lee", "علیرضا", "Bo"]
+  for teammate in team { db.names.put(teammate, teammate) }
+  give(edit db, "Bo", name) catch refusal { return "{refusal.reason}" }
+  expect db.names.get("Bo") == name
+  ""
+}
+
+test "a name can't hide a character" {
+  expect refusal_of(each("T\u{200b}ia", "T\u{200d}ia", "T\u{ad}ia", "Tia\u{2800}")) == invisible
+  expect refusal_of(each("\u{202e}aiT", "\u{3164}")) == invisible
+  expect UserName.of(each("\u{200b}", "\u{feff}")) is none
+}
+
+test "a name can't be a teammate's with other case, spacing, encoding or alphabet" {
+  expect refusal_of(each("Tia", " TIA ", "T\u{200a}ia", "T\u{feff}ia", "Ｔｉａ", "𝖳𝗂𝖺")) == taken
+  expect refusal_of(each("Zoë  Lee", "Zoë\u{a0}Lee", "Zoë\nLee", "Zoe\u{308} Lee")) == taken
+  expect refusal_of(each("Ti\u{430}", "\u{3a4}ia", "\u{422}\u{456}\u{430}", "Zo\u{451} Lee"))
+    == taken
+  expect refusal_of("علی\u{200c}رضا") == taken
+}
+
+test "any other name is accepted, including one's own" {
+  expect refusal_of(each("BO", "Tía", "Tia B. ", "Тая", "山田\u{3000}太郎", "محمد\u{200c}رضا"))
+    == ""
+}
+
+fn renaming(member: TestClient, name: UserName) -> ExportCall<UserName> {
+  Server.account.rename(Edit.of(member.send(Server.account.me()).name, name))
+}
+
+fn team_names(staff: TestClient) -> List<Text> {
+  staff.send(Server.people.list()).map(person => person.name).sorted()
+}
+
+test "neither a new name nor an invitation can pass for a teammate" with scenarios {
+  play(() => {
+    (admin, bo) = (signed_in("admin"), joined("bo"))
+    cases: [(UserName, Str)] = [("Admin", taken), ("Ad\u{200b}min", invisible)]
+    for (name, why) in cases {
+      expect bo.send(renaming(bo, name)) fails e and e.message == why
+      expect admin.send(Server.people.invite(name, "cy@example.com", :member)) fails e
+        and e.message == why
+    }
+
+    expect team_names(admin) == ["Admin", "bo"]
+  })
+}
+
+test "an invitation can be sent again, and holds its name until it's withdrawn" with scenarios {
+  play(() => {
+    (admin, bo) = (signed_in("admin"), joined("bo"))
+    for _ in 0..2 {
+      admin.send(Server.people.invite("Cy", "cy@example.com", :member))
+    }
+
+    expect bo.send(renaming(bo, "Cy")) fails e and e.message == taken
+    for person in admin.send(Server.people.list()).filter(it => it.is_invited) {
+      admin.send(Server.people.withdraw(person.id))
+    }
+
+    expect bo.send(renaming(bo, "Cy")) == "Cy" and team_names(admin) == ["Admin", "Cy"]
+  })
+}
+
+test "of two people who ask for a name at once, one gets it" with scenarios {
+  play(() => {
+    members = ["ann", "bo"].map(joined)
+    requests = members.map(member => renaming(member, "Cy"))
+    replies = simulate(only: [], () => tasks.map_index(2, i => members[i].post_call(requests[i])))
+    expect replies.count(reply => reply.status() == 200) == 1
+    expect replies.count(reply => reply.contains(taken)) == 1
+  })
+}
+
+test "each admin whom the settings add has a name of their own" with scenarios {
+  play(() => {
+    for name in ["second", "third"] { start(["ADMIN_EMAIL={name}@example.com"]) }
+    expect team_names(signed_in("third")) == ["Admin", "Admin 2", "Admin 3"]
+  })
+}
