@@ -1,6 +1,7 @@
 // The rules in NOTES.md, as tests of the saved data before and after a change. state.stet lists
 // them. They don't call the code that makes the changes, so one slip can't be in both.
 import ./bug { Bug, BugNumber }
+import ./names
 import ./roles { Role }
 import ./state { State }
 
@@ -8,6 +9,18 @@ import ./state { State }
 
 pub fn names_are_own(before: State, after: State, user_id: Str, role: Int) -> Bool {
   role >= Role.triager.rank() or after.names.all_changes(before.names, (id, _, _) => id == user_id)
+}
+
+// This looks only at new names, since an earlier release may have saved two that are alike. It
+// does share with the code what makes names alike, which names.tests covers.
+pub fn new_names_are_distinct(before: State, after: State) -> Bool {
+  after.names.all_changes(before.names, (id, _, now) => {
+    name = now else return true
+    wanted = names.likeness(name)
+    everyone = after.names.all().to_list()
+    names.is_all_visible(name)
+      and everyone.all(((other_id, other)) => other_id == id or names.likeness(other) != wanted)
+  })
 }
 
 pub fn only_admins_set_limits(before: State, after: State, role: Int) -> Bool {

@@ -17,6 +17,7 @@ fn sample() -> State {
   set(edit db, 1, :listed(none))
   set(edit db, 2, :listed("ann"))
   set(edit db, 4, :archived(seen_by(["bo"])))
+  db.names.insert("tia", "Tia")
   db.history.insert((1, 0), event_by("ann", :reported))
   db
 }
@@ -45,6 +46,13 @@ test "only a triager can set someone else's name" {
   expect broken_rule("bo", :triager, db => db.names.put("ann", "Ann")) == ""
   expect broken_rule("bo", :member, db => db.names.put("ann", "Ann"))
     == "only a triager can set someone else's name"
+}
+
+test "nobody gets a name that passes for a teammate's" {
+  rule = "nobody gets a name that passes for a teammate's"
+  expect broken_rule("tia", :member, db => db.names.put("tia", "TIA")) == ""
+  expect broken_rule("bo", :admin, db => db.names.put("bo", "TIA")) == rule
+  expect broken_rule("bo", :admin, db => db.names.put("bo", "\u{202e}aiT")) == rule
 }
 
 test "only an admin sets the limits" {

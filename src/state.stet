@@ -67,10 +67,17 @@ pub State is saved_state.Stored {
     // A new table won't compile until it's listed here, as a reminder to give it a rule.
     State { names: _, bugs: _, history: _, list: _, quorum: _ } = after
 
-    tx.guard_rule(
+    own_names = tx.keeps_rule(
       "only a triager can set someone else's name",
       rules.names_are_own(before, after, tx.user_id, tx.role),
     )
+    proved require own_names
+
+    distinct_names = tx.keeps_rule(
+      "nobody gets a name that passes for a teammate's",
+      rules.new_names_are_distinct(before, after),
+    )
+    proved require distinct_names
 
     admins_set_limits = tx.keeps_rule(
       "only an admin sets the limits",
