@@ -1,3 +1,4 @@
 // Whether people can create their own accounts. If not, a triager has to invite each of them.
 // It's off, since one person with several accounts could bring any bug back from the archive.
+// Turning it on breaks a rule in NOTES.md, and so fails the proofs and the tests.
 pub const anyone_may_join = false

@@ -1,5 +1,6 @@
 // Joining, signing in, and a user's own account.
 import calls { Edit }
+import error
 import server/backend { Password, Session, Tx, User }
 import ../share/joining { anyone_may_join }
 import ./access
@@ -41,11 +42,19 @@ export mutation join(
 ) by anyone {
   safe to repeat
 
-  if not anyone_may_join { fail calls.forbidden("You need an invitation to join.") }
+  // Counting each person once rests on this, so it doesn't follow the setting.
+  claim fails and backend.sign_up_with_code never called
+
+  check_may_join()
   account_mail.check_can_send()
   backend.sign_up_with_code(edit session, email, password, code, database, (draft, user) => {
+    check_may_join()  // The rules' proofs see only what the transaction itself checks.
     names.give(edit draft.state, user.id, name)
   })
+}
+
+fn check_may_join() {
+  if not anyone_may_join { fail error.forbidden("You need an invitation to join.") }
 }
 
 export mutation sign_in(edit session: Session, email: Text, password: Password) by anyone {

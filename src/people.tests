@@ -61,3 +61,19 @@ test "an admin can disable another, even the first, but not themselves" with sce
     expect ann.send(Server.people.set_disabled(ann_id, true)) fails e and e.kind is :forbidden
   })
 }
+
+test "a member can't invite anyone, and one address never gets a second account" with scenarios {
+  play(() => {
+    ((ann, ann_id), admin) = (invited("ann"), signed_in("admin"))
+    expect ann.send(Server.people.invite("Annie", "annie@example.com", :member)) fails e
+      and e.kind is :forbidden
+
+    if each(false, true) { admin.send(Server.people.set_disabled(ann_id, true)) }
+    expect admin.post_call(Server.people.withdraw(ann_id)).status() == 409
+    for email in ["ann@example.com", "ANN@Example.com"] {
+      expect admin.post_call(Server.people.invite("Annie", email, :member)).status() == 409
+    }
+
+    expect admin.send(Server.people.list()).map(it => it.name).sorted() == ["Admin", "ann"]
+  })
+}

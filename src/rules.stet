@@ -11,6 +11,17 @@ pub fn names_are_own(before: State, after: State, user_id: Str, role: Int) -> Bo
   role >= Role.triager.rank() or after.names.all_changes(before.names, (id, _, _) => id == user_id)
 }
 
+// Someone who could add themselves could be counted any number of times.
+pub fn only_triagers_add_people(before: State, after: State, role: Int) -> Bool {
+  role >= Role.triager.rank()
+    or after.names.all_changes(before.names, (_, was, _) => was is not none)
+}
+
+// Accounts aren't in the State, so the rule above wouldn't see one that was opened with no name.
+pub fn only_teammates_act(before: State, after: State) -> Bool {
+  after.history.all_new_values(before.history, event => event.actor_id, id => before.names.has(id))
+}
+
 // This looks only at new names, since an earlier release may have saved two that are alike. It
 // does share with the code what makes names alike, which names.tests covers.
 pub fn new_names_are_distinct(before: State, after: State) -> Bool {

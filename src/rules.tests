@@ -17,7 +17,8 @@ fn sample() -> State {
   set(edit db, 1, :listed(none))
   set(edit db, 2, :listed("ann"))
   set(edit db, 4, :archived(seen_by(["bo"])))
-  db.names.insert("tia", "Tia")
+  team: List<state.UserName> = ["ann", "bo", "cy", "tia"]
+  for name in team { db.names.insert(name, name) }
   db.history.insert((1, 0), event_by("ann", :reported))
   db
 }
@@ -46,6 +47,15 @@ test "only a triager can set someone else's name" {
   expect broken_rule("bo", :triager, db => db.names.put("ann", "Ann")) == ""
   expect broken_rule("bo", :member, db => db.names.put("ann", "Ann"))
     == "only a triager can set someone else's name"
+}
+
+test "nobody adds themselves to the team, or acts without being on it" {
+  expect broken_rule("tia", :triager, db => db.names.put("di", "Di")) == ""
+  expect broken_rule("di", :member, db => db.names.put("di", "Di"))
+    == "only a triager adds someone to the team"
+  by_di = event_by("di", :sighted("", :noted))
+  expect broken_rule("di", :member, db => db.history.put((1, 1), by_di))
+    == "only someone on the team acts on a bug"
 }
 
 test "nobody gets a name that passes for a teammate's" {

@@ -73,6 +73,14 @@ pub State is saved_state.Stored {
     )
     proved require own_names
 
+    by_invitation = tx.keeps_rule(
+      "only a triager adds someone to the team",
+      rules.only_triagers_add_people(before, after, tx.role),
+    )
+    proved require by_invitation
+
+    tx.guard_rule("only someone on the team acts on a bug", rules.only_teammates_act(before, after))
+
     distinct_names = tx.keeps_rule(
       "nobody gets a name that passes for a teammate's",
       rules.new_names_are_distinct(before, after),
