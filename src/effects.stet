@@ -1,0 +1,24 @@
+// The words in which a mutation's claims say what it saves. A rule can't see a request, so those
+// claims are what tie the saved data to what was asked for.
+import ./bug { BugNumber, Standing, Version }
+import ./event { Deed }
+import ./state { State }
+
+pub spec fn standing_of(db: State, number: BugNumber) -> Standing? { db.bugs.row(number)?.standing }
+
+// The bug's standing, or none if it has changed since this version was seen.
+pub spec fn standing_as_seen(db: State, version: Version) -> Standing? {
+  bug = try db.bugs.row(version.number)
+  if bug.revision == version.revision { bug.standing } else { none }
+}
+
+// What a change wrote at the end of a bug's history.
+pub spec fn added_deed(before: State, after: State, number: BugNumber) -> Deed? {
+  after.history.row((number, before.history.count_in(:under(number))))?.deed
+}
+
+pub spec fn changes_only(before: State, after: State, numbers: [BugNumber]) -> Bool {
+  every other: BugNumber {
+    numbers.has(other) or identical(after.bugs.row(other), before.bugs.row(other))
+  }
+}
