@@ -30,15 +30,18 @@ The brief is silent on these, so each has been decided for now.
 - Each person counts once, however often they report it.
 - A bug comes back for another hearing as soon as enough people have seen it. It leaves the archive in no other way.
 
+### Fixed bugs
+- A sighting of a fixed bug reopens it for a hearing at once. Nothing else does.
+
 ### The record
 - No bug is deleted, and nothing in a bug's history is changed or removed.
+- A bug's `revision` goes up exactly when its report, its stage or who has taken it on changes.
 
 ## Other rules
 - A new report waits for a hearing. So does a bug that comes back: it gets no place by itself.
 - Bugs that have come back are heard first. Then come those that the most people have seen, and then the oldest.
 - Reporting a bug counts as its first sighting.
 - Everyone's sighting counts toward another hearing, including the reporter's and that of the triager who displaced the bug. It still counts if their account is disabled later.
-- A sighting of a fixed bug reopens it for a hearing at once.
 - Nothing is displaced while a place is free. A triager can still archive a listed bug without admitting another.
 - A decision is refused if the bug has been edited, moved to another stage or taken on since the person saw it. A new sighting doesn't stop a decision.
 - If the bug that a triager has chosen to displace changes in one of those ways, they're told, and have to choose again.

@@ -138,6 +138,22 @@ fn people_counted(bug: Bug) -> Int {
   if bug.standing is :archived(stay) { stay.witnesses.size } else { 0 }
 }
 
+// ## Fixed bugs
+
+pub fn reopens_exactly_when_sighted(before: State, after: State) -> Bool {
+  only_when_sighted = after.bugs.all_changes(before.bugs, (number, was, now) => {
+    was?.standing is not some(:fixed)
+      or now?.standing is some(:fixed)
+      or adds_sighting(before, after, number)
+  })
+
+  only_when_sighted and after.history.all_changes(before.history, (key, _, now) => {
+    now?.deed is not some(:sighted(_, _))
+      or before.bugs.get(key.0)?.standing is not some(:fixed)
+      or after.bugs.get(key.0)?.standing is some(:reopened)
+  })
+}
+
 // ## The record
 
 pub fn bugs_stay(before: State, after: State, user_id: Str) -> Bool {
@@ -157,6 +173,26 @@ pub fn history_stays(before: State, after: State, user_id: Str) -> Bool {
   after.history.all_changes(before.history, (_, was, now) => {
     was is none and now is some(event) and event.actor_id == user_id
   })
+}
+
+// A decision carries the revision that it was made on. So this refuses a stale one, and lets one
+// through after a mere sighting.
+pub fn revisions_follow_changes(before: State, after: State) -> Bool {
+  after.bugs.all_changes(before.bugs, (_, was, now) => {
+    (some(earlier), some(bug)) = (was, now) else return true
+    if could_alter_decision(earlier, bug) {
+      bug.revision > earlier.revision
+    } else {
+      bug.revision == earlier.revision
+    }
+  })
+}
+
+fn could_alter_decision(was: Bug, now: Bug) -> Bool {
+  was.report != now.report or match (was.standing, now.standing) {
+    (:archived(_), :archived(_)) => false
+    (from, to) => from != to
+  }
 }
 
 // ## Every state

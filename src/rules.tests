@@ -6,17 +6,18 @@ import ./event { Deed, Event }
 import ./reports { titled }
 import ./short_list { ShortList }
 
-// Ann reported all of these. Bugs 1 and 2 fill the list, 3 is waiting, and 4 is in the archive,
-// where Bo has seen it. Three people are needed.
+// Ann reported all of these. Bugs 1 and 2 fill the list, 3 is waiting, 4 is in the archive,
+// where Bo has seen it, and 5 is fixed. Three people are needed.
 fn sample() -> State {
   var db = State { list: ShortList { places: 2, ranked: [1, 2] } }
-  for number in 1..=4 {
+  for number in 1..=5 {
     db.bugs.insert(number, Bug(titled("Crash"), "ann", Moment.epoch()))
   }
 
   set(edit db, 1, :listed(none))
   set(edit db, 2, :listed("ann"))
   set(edit db, 4, :archived(seen_by(["bo"])))
+  set(edit db, 5, :fixed)
   team: List<state.UserName> = ["ann", "bo", "cy", "tia"]
   for name in team { db.names.insert(name, name) }
   db.history.insert((1, 0), event_by("ann", :reported))
@@ -24,7 +25,10 @@ fn sample() -> State {
 }
 
 fn set(edit db: State, number: BugNumber, standing: Standing) {
-  _ = db.bugs.update(number, bug => { bug.standing = standing })
+  _ = db.bugs.update(number, bug => {
+    if (bug.standing, standing) is not (:archived(_), :archived(_)) { bug.revision += 1 }
+    bug.standing = standing
+  })
 }
 
 fn seen_by(people: List<Text>) -> Stay {
@@ -82,7 +86,10 @@ test "a bug stays on record, in its reporter's name" {
 }
 
 fn retitle(edit db: State) {
-  _ = db.bugs.update(1, bug => { bug.report = titled("Typo") })
+  _ = db.bugs.update(1, bug => {
+    bug.report = titled("Typo")
+    bug.revision += 1
+  })
 }
 
 test "only its reporter or a triager corrects a report" {
@@ -152,11 +159,14 @@ test "a member takes on a bug only for themselves, and finishes only their own" 
   expect broken_rule("bo", :member, db => finish(edit db, each(1, 2))) == rule
 }
 
-// Saves a sighting of bug 4, and leaves the bug as `standing` says.
-fn sighting_breaks(person: Str, standing: Standing) -> Text {
+// Saves a sighting, and leaves the bug as `standing` says.
+fn sighting_breaks(person: Str, standing: Standing, number: BugNumber = 4) -> Text {
   broken_rule(person, :member, db => {
-    db.history.insert((4, 0), event_by(person, :sighted("", :counted)))
-    set(edit db, 4, standing)
+    db.history.insert(
+      (number, 0),
+      event_by(person, :sighted("", if standing is :reopened { :reopened } else { :counted })),
+    )
+    set(edit db, number, standing)
   })
 }
 
@@ -179,4 +189,28 @@ test "a bug comes back when enough people have seen it, and no sooner" {
     == "a bug leaves the archive only when enough people have seen it"
   expect broken_rule("ann", :admin, db => { db.quorum = 1 })
     == "a bug comes back as soon as enough people have seen it"
+}
+
+test "a fixed bug reopens exactly when it gets a sighting" {
+  rule = "a fixed bug reopens exactly when it gets a sighting"
+  expect sighting_breaks("cy", :reopened, number: 5) == ""
+  expect sighting_breaks("cy", :fixed, number: 5) == rule
+  expect broken_rule("ann", :admin, db => set(edit db, 5, :reopened)) == rule
+}
+
+// Makes the edit, and then leaves bug 1 at this revision. It starts at 2.
+fn revision_breaks(revision: Int, make_edit: fn(edit State)) -> Text {
+  broken_rule("ann", :admin, db => {
+    make_edit(edit db)
+    _ = db.bugs.update(1, bug => { bug.revision = revision })
+  })
+}
+
+test "a bug's revision goes up exactly when its report, stage or fixer changes" {
+  rule = "a bug's revision goes up exactly when its report, stage or fixer changes"
+  expect revision_breaks(3, retitle) == ""
+  expect revision_breaks(each(1, 2), retitle) == rule
+  expect revision_breaks(2, db => finish(edit db, 1)) == rule
+  expect revision_breaks(2, db => set(edit db, 1, :listed("ann"))) == rule
+  expect revision_breaks(3, _ => {}) == rule
 }

@@ -141,6 +141,18 @@ pub State is saved_state.Stored {
     )
     proved require not_early
 
+    reopens = tx.keeps_rule(
+      "a fixed bug reopens exactly when it gets a sighting",
+      rules.reopens_exactly_when_sighted(before, after),
+    )
+    proved require reopens
+
+    revised = tx.keeps_rule(
+      "a bug's revision goes up exactly when its report, stage or fixer changes",
+      rules.revisions_follow_changes(before, after),
+    )
+    proved require revised
+
     // A new server starts out valid, so with this it always is.
     if not tx.skips_proof {
       proved require if rules.is_valid(before) { rules.is_valid(after) }
