@@ -12,9 +12,13 @@ pub spec fn standing_as_seen(db: State, version: Version) -> Standing? {
   if bug.revision == version.revision { bug.standing } else { none }
 }
 
+pub spec fn history_size(db: State, number: BugNumber) -> Int {
+  db.history.count_in(:under(number))
+}
+
 // What a change wrote at the end of a bug's history.
 pub spec fn added_deed(before: State, after: State, number: BugNumber) -> Deed? {
-  after.history.row((number, before.history.count_in(:under(number))))?.deed
+  after.history.row((number, history_size(before, number)))?.deed
 }
 
 pub spec fn changes_only(before: State, after: State, numbers: [BugNumber]) -> Bool {

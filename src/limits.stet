@@ -3,9 +3,11 @@ import calls { Edit }
 import server/backend { Tx, User }
 import ./access
 import ./bug { Bug, BugNumber, Quorum }
+import ./effects { history_size, standing_of }
 import ./history
 import ./short_list { Places }
 import ./state { State }
+import ./event { Event }
 
 pub data Limits { places: Places, quorum: Quorum }
 
@@ -43,6 +45,21 @@ fn recall_those_due(edit db: State, tx: Tx) {
       is_same_or_recalled((old db).bugs.row(other), db.bugs.row(other))
     }
 
+    // Each bug that has come back has one more line in its history, and no other line is new.
+    invariant every other: BugNumber {
+      has_come_back(old db, db, other) or history_size(db, other) == history_size(old db, other)
+    }
+
+    invariant every key: (BugNumber, Int) {
+      if has_come_back(old db, db, key.0) and key.1 == history_size(old db, key.0) {
+        (old db).history.row(key) is none
+          and db.history.row(key)
+            == Event { actor_id: tx.user_id, at: tx.now, deed: :lowered_quorum(db.quorum) }
+      } else {
+        identical(db.history.row(key), (old db).history.row(key))
+      }
+    }
+
     var bug = access.find(db, number)
     if bug.recall_if_due(db.quorum, tx.now) {
       db.bugs.put(number, bug)
@@ -51,9 +68,15 @@ fn recall_those_due(edit db: State, tx: Tx) {
   }
 }
 
+spec fn has_come_back(before: State, after: State, number: BugNumber) -> Bool {
+  standing_of(before, number) is some(:archived(_))
+    and standing_of(after, number) is some(:recalled(_))
+}
+
 spec fn is_same_or_recalled(was: Bug?, now: Bug?) -> Bool {
   identical(was, now)
     or (was?.standing is some(:archived(stay))
       and now?.standing is some(:recalled(kept))
-      and identical(stay, kept))
+      and identical(stay, kept)
+      and was?.report == now?.report)
 }

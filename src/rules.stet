@@ -1,6 +1,7 @@
 // The rules in NOTES.md, as tests of the saved data before and after a change. state.stet lists
 // them. They don't call the code that makes the changes, so one slip can't be in both.
 import ./bug { Bug, BugNumber }
+import ./event { Deed }
 import ./names
 import ./roles { Role }
 import ./state { State }
@@ -95,10 +96,7 @@ pub fn only_new_sightings_count(before: State, after: State, user_id: Str) -> Bo
 }
 
 fn adds_sighting(before: State, after: State, number: BugNumber) -> Bool {
-  next = (number, before.history.count_under(number))
-  not before.history.has(next)
-    and after.history.get(next) is some(event)
-    and event.deed is :sighted(_, _)
+  added_deed(before, after, number) is some(:sighted(_, _))
 }
 
 pub fn every_new_sighting_counts(before: State, after: State) -> Bool {
@@ -173,6 +171,50 @@ pub fn history_stays(before: State, after: State, user_id: Str) -> Bool {
   after.history.all_changes(before.history, (_, was, now) => {
     was is none and now is some(event) and event.actor_id == user_id
   })
+}
+
+pub fn changes_are_recorded(before: State, after: State) -> Bool {
+  after.bugs.all_changes(before.bugs, (number, was, now) => {
+    (was is some(earlier) and now is some(bug) and not could_alter_decision(earlier, bug))
+      or added_deed(before, after, number) is not none
+  })
+}
+
+// What this change wrote at the end of the bug's history.
+fn added_deed(before: State, after: State, number: BugNumber) -> Deed? {
+  next = (number, before.history.count_under(number))
+  if before.history.has(next) { none } else { after.history.get(next)?.deed }
+}
+
+pub fn history_is_true(before: State, after: State, time: Moment) -> Bool {
+  after.history.all_changes(before.history, ((number, position), _, now) => {
+    event = now else return true
+    position == before.history.count_under(number)
+      and event.at == time
+      and after.bugs.get(number) is some(bug)
+      and describes(event.deed, before.bugs.get(number), bug)
+  })
+}
+
+fn describes(deed: Deed, was: Bug?, bug: Bug) -> Bool {
+  earlier = was else return deed is :reported and bug.standing is :reported
+  if earlier.report != bug.report {
+    return deed == :corrected(earlier.report) and earlier.standing == bug.standing
+  }
+
+  match (earlier.standing, bug.standing) {
+    (:reported | :recalled(_) | :reopened, :listed(none)) => deed is :admitted(_)
+    (:reported | :recalled(_) | :reopened | :listed(_), :archived(stay)) =>
+      deed == :archived(stay.cause, stay.reason)
+    (:reported | :recalled(_) | :reopened | :listed(_), :fixed) => deed is :fixed
+    (:listed(none), :listed(some(_))) => deed is :taken_on
+    (:listed(some(_)), :listed(none)) => deed is :released
+    (:archived(from), :archived(to)) if from == to => deed is :sighted(_, :counted_before)
+    (:archived(_), :archived(_)) => deed is :sighted(_, :counted)
+    (:archived(_), :recalled(_)) => deed is :sighted(_, :recalled) | :lowered_quorum(_)
+    (:fixed, :reopened) => deed is :sighted(_, :reopened)
+    (from, to) => from == to and deed is :sighted(_, :noted)
+  }
 }
 
 // A decision carries the revision that it was made on. So this refuses a stale one, and lets one

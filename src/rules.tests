@@ -1,8 +1,8 @@
 // These tests break each rule on purpose. The mutations never do, so nothing else would notice if a
 // rule were weakened or removed.
 import server/saved_state
-import ./bug { Standing, Stay }
-import ./event { Deed, Event }
+import ./bug { Cause, Standing, Stay }
+import ./event { Event }
 import ./reports { titled }
 import ./short_list { ShortList }
 
@@ -36,6 +36,15 @@ fn seen_by(people: List<Text>) -> Stay {
 }
 
 fn event_by(actor_id: Str, deed: Deed) -> Event { Event { actor_id, at: Moment.epoch(), deed } }
+
+fn record(edit db: State, person: Str, number: BugNumber, deed: Deed) {
+  db.history.insert((number, db.history.count_under(number)), event_by(person, deed))
+}
+
+fn act(edit db: State, person: Str, number: BugNumber, standing: Standing, deed: Deed) {
+  set(edit db, number, standing)
+  record(edit db, person, number, deed)
+}
 
 // Returns the name of the rule that stops this edit to the sample, or "" if none does.
 fn broken_rule(user_id: Str, role: Role, make_edit: fn(edit State)) -> Text {
@@ -79,13 +88,18 @@ test "only an admin sets the limits" {
 test "a bug stays on record, in its reporter's name" {
   rule = "a bug stays on record, in its reporter's name"
   by_bo = Bug(titled("Typo"), "bo", Moment.epoch())
-  expect broken_rule("bo", :member, db => db.bugs.put(9, by_bo)) == ""
+  expect "" == broken_rule("bo", :member, db => {
+    db.bugs.put(9, by_bo)
+    record(edit db, "bo", 9, :reported)
+  })
+
   expect broken_rule("ann", :admin, db => db.bugs.put(9, by_bo)) == rule
   expect broken_rule("bo", :admin, db => db.bugs.put(1, by_bo)) == rule
   expect broken_rule("ann", :admin, db => db.bugs.remove(1)) == rule
 }
 
-fn retitle(edit db: State) {
+fn retitle(edit db: State, person: Str = "ann") {
+  record(edit db, person, 1, :corrected(titled("Crash")))
   _ = db.bugs.update(1, bug => {
     bug.report = titled("Typo")
     bug.revision += 1
@@ -93,8 +107,10 @@ fn retitle(edit db: State) {
 }
 
 test "only its reporter or a triager corrects a report" {
-  expect broken_rule("ann", :member, retitle) == "" and broken_rule("bo", :triager, retitle) == ""
-  expect broken_rule("bo", :member, retitle) == "only its reporter or a triager corrects a report"
+  expect broken_rule("ann", :member, db => retitle(edit db)) == ""
+  expect broken_rule("bo", :triager, db => retitle(edit db, "bo")) == ""
+  expect broken_rule("bo", :member, db => retitle(edit db, "bo"))
+    == "only its reporter or a triager corrects a report"
 }
 
 test "history is only added to, and only in one's own name" {
@@ -111,7 +127,7 @@ test "the list never has more bugs than places" {
   expect broken_rule("ann", :admin, db => { db.list.places = 1 }) == rule
   expect rule == broken_rule("ann", :admin, db => {
     db.list.ranked.push(3)
-    set(edit db, 3, :listed(none))
+    act(edit db, "ann", 3, :listed(none), :admitted(none))
   })
 }
 
@@ -122,8 +138,9 @@ test "the list has each listed bug once" {
     expect broken_rule("ann", :admin, db => { db.list = ShortList { places: 3, ranked } }) == rule
   }
 
-  expect broken_rule("ann", :admin, db => set(edit db, 3, :listed(none))) == rule
-  expect broken_rule("ann", :admin, db => set(edit db, 1, :fixed)) == rule
+  expect broken_rule("ann", :admin, db => act(edit db, "ann", 3, :listed(none), :admitted(none)))
+    == rule
+  expect broken_rule("ann", :admin, db => act(edit db, "ann", 1, :fixed, :fixed)) == rule
 }
 
 test "only a triager ranks the list" {
@@ -134,29 +151,33 @@ test "only a triager ranks the list" {
 
 test "a bug moves only to a next stage, and only by someone who may move it" {
   rule = "a bug moves only to a next stage, and only by someone who may move it"
-  expect broken_rule("ann", :triager, db => set(edit db, 3, :archived(seen_by([])))) == ""
+  expect broken_rule("ann", :triager, db => archive(edit db, 3, :turned_down)) == ""
   expect broken_rule("ann", :member, db => set(edit db, each(1, 3), :archived(seen_by([])))) == rule
   expect broken_rule("ann", :member, db => set(edit db, 3, :listed(none))) == rule
   expect broken_rule("ann", :admin, db => set(edit db, 1, :reported)) == rule
-  expect broken_rule("ann", :triager, db => set(edit db, 3, :fixed)) == ""
+  expect broken_rule("ann", :triager, db => finish(edit db, 3)) == ""
   expect broken_rule("ann", :member, db => set(edit db, 3, :fixed)) == rule
   expect broken_rule("ann", :admin, db => set(edit db, 4, :fixed)) == rule
   expect broken_rule("ann", :admin, db => set(edit db, 4, :listed(none))) == rule
 }
 
-fn finish(edit db: State, number: BugNumber) {
+fn archive(edit db: State, number: BugNumber, cause: Cause) {
+  act(edit db, "ann", number, :archived(Stay { cause, reason: "Rare" }), :archived(cause, "Rare"))
+}
+
+fn finish(edit db: State, number: BugNumber, person: Str = "ann") {
   db.list.remove(number)
-  set(edit db, number, :fixed)
+  act(edit db, person, number, :fixed, :fixed)
 }
 
 test "a member takes on a bug only for themselves, and finishes only their own" {
   rule = "a bug moves only to a next stage, and only by someone who may move it"
-  expect broken_rule("bo", :member, db => set(edit db, 1, :listed("bo"))) == ""
+  expect broken_rule("bo", :member, db => act(edit db, "bo", 1, :listed("bo"), :taken_on)) == ""
   expect broken_rule("bo", :member, db => set(edit db, 1, :listed("ann"))) == rule
   expect broken_rule("bo", :member, db => set(edit db, 2, :listed("bo"))) == rule
   expect broken_rule("bo", :member, db => set(edit db, 2, :listed(none))) == rule
   expect broken_rule("ann", :member, db => finish(edit db, 2)) == ""
-  expect broken_rule("bo", :member, db => finish(edit db, each(1, 2))) == rule
+  expect broken_rule("bo", :member, db => finish(edit db, each(1, 2), "bo")) == rule
 }
 
 // Saves a sighting, and leaves the bug as `standing` says.
@@ -208,9 +229,39 @@ fn revision_breaks(revision: Int, make_edit: fn(edit State)) -> Text {
 
 test "a bug's revision goes up exactly when its report, stage or fixer changes" {
   rule = "a bug's revision goes up exactly when its report, stage or fixer changes"
-  expect revision_breaks(3, retitle) == ""
-  expect revision_breaks(each(1, 2), retitle) == rule
+  expect revision_breaks(3, db => retitle(edit db)) == ""
+  expect revision_breaks(each(1, 2), db => retitle(edit db)) == rule
   expect revision_breaks(2, db => finish(edit db, 1)) == rule
   expect revision_breaks(2, db => set(edit db, 1, :listed("ann"))) == rule
   expect revision_breaks(3, _ => {}) == rule
+}
+
+test "a new bug, or a change of report, stage or fixer, gets a line in the history" {
+  rule = "a new bug, or a change of report, stage or fixer, gets a line in the history"
+  by_ann = Bug(titled("Typo"), "ann", Moment.epoch())
+  expect broken_rule("ann", :admin, db => db.bugs.put(9, by_ann)) == rule
+  expect broken_rule("ann", :admin, db => db.bugs.put(3, Bug { ..by_ann, revision: 2 })) == rule
+  expect broken_rule("ann", :admin, db => set(edit db, 3, :fixed)) == rule
+  expect broken_rule("ann", :admin, db => set(edit db, 2, :listed(none))) == rule
+}
+
+test "a new line in the history comes last, and says what happened and when" {
+  rule = "a new line in the history comes last, and says what happened and when"
+  seen = event_by("ann", :sighted("", :noted))
+  late = Event { ..seen, at: Moment.epoch() + 1s }
+  expect broken_rule("ann", :admin, db => db.history.put((1, each(-1, 2)), seen)) == rule
+  expect broken_rule("ann", :admin, db => db.history.put((1, 1), late)) == rule
+
+  untrue: List<Deed> = [
+    :reported, :corrected(titled("Typo")), :sighted("", :counted), :admitted(none),
+    :archived(:dropped, "Another reason"), :lowered_quorum(1), :taken_on, :released, :fixed,
+  ]
+
+  for deed in untrue {
+    expect broken_rule("ann", :admin, db => record(edit db, "ann", 1, deed)) == rule
+    expect rule == broken_rule("ann", :admin, db => {
+      db.list.remove(1)
+      act(edit db, "ann", 1, :archived(seen_by([])), deed)
+    })
+  }
 }

@@ -153,6 +153,18 @@ pub State is saved_state.Stored {
     )
     proved require revised
 
+    recorded = tx.keeps_rule(
+      "a new bug, or a change of report, stage or fixer, gets a line in the history",
+      rules.changes_are_recorded(before, after),
+    )
+    proved require recorded
+
+    truthful = tx.keeps_rule(
+      "a new line in the history comes last, and says what happened and when",
+      rules.history_is_true(before, after, tx.now),
+    )
+    proved require truthful
+
     // A new server starts out valid, so with this it always is.
     if not tx.skips_proof {
       proved require if rules.is_valid(before) { rules.is_valid(after) }
