@@ -79,6 +79,22 @@ pub fn stages_follow_in_order(before: State, after: State, user_id: Str, role: I
   })
 }
 
+// triage.admit claims more, but this also covers a mutation that's added later.
+pub fn full_list_takes_a_displacement(before: State, after: State) -> Bool {
+  was_full = before.list.ranked.size >= before.list.places
+  after.bugs.all_changes(before.bugs, (number, was, _) => match added_deed(before, after, number) {
+    some(:admitted(none)) => not was_full
+    some(:admitted(some(loser))) => was_full
+      and before.list.ranked.has(loser)
+      and added_deed(before, after, loser) is some(:archived(:displaced(winner), _))
+      and winner == number
+    some(:archived(:displaced(winner), _)) =>
+      added_deed(before, after, winner) == some(:admitted(number))
+    some(:archived(cause, _)) => (cause is :dropped) == (was?.standing is some(:listed(_)))
+    else => true
+  })
+}
+
 // ## The archive
 
 // A bug arrives in the archive with nobody counted. After that, its count changes only by taking in

@@ -122,12 +122,38 @@ test "history is only added to, and only in one's own name" {
   expect broken_rule("ann", :admin, db => db.history.remove((1, 0))) == rule
 }
 
+// Puts bug 3 on the list in place of bug 1, and records that as the arguments say.
+fn exchange(edit db: State, displacing: BugNumber?, cause: Cause) {
+  db.list.ranked = [3, 2]
+  act(edit db, "ann", 3, :listed(none), :admitted(displacing))
+  archive(edit db, 1, cause)
+}
+
+test "a bug gets onto a full list only by displacing one, and each names the other" {
+  rule = "a bug gets onto a full list only by displacing one, and each names the other"
+  expect broken_rule("ann", :triager, db => exchange(edit db, 1, :displaced(3))) == ""
+  expect broken_rule("ann", :triager, db => exchange(edit db, 2, :displaced(3))) == rule
+  expect broken_rule("ann", :triager, db => exchange(edit db, 1, each(:displaced(2), :dropped)))
+    == rule
+  expect broken_rule("ann", :triager, db => exchange(edit db, none, :dropped)) == rule
+  expect broken_rule("ann", :triager, db => archive(edit db, 3, :dropped)) == rule
+  expect rule == broken_rule("ann", :triager, db => {
+    db.list.remove(1)
+    archive(edit db, 1, each(:displaced(3), :turned_down))
+  })
+
+  expect rule == broken_rule("ann", :admin, db => {
+    if each(true, false) { db.list.ranked.push(3) }
+    act(edit db, "ann", 3, :listed(none), :admitted(none))
+  })
+}
+
 test "the list never has more bugs than places" {
   rule = "the list never has more bugs than places"
   expect broken_rule("ann", :admin, db => { db.list.places = 1 }) == rule
   expect rule == broken_rule("ann", :admin, db => {
-    db.list.ranked.push(3)
-    act(edit db, "ann", 3, :listed(none), :admitted(none))
+    exchange(edit db, displacing: 1, cause: :displaced(3))
+    db.list.ranked.push(1)
   })
 }
 
@@ -138,8 +164,11 @@ test "the list has each listed bug once" {
     expect broken_rule("ann", :admin, db => { db.list = ShortList { places: 3, ranked } }) == rule
   }
 
-  expect broken_rule("ann", :admin, db => act(edit db, "ann", 3, :listed(none), :admitted(none)))
-    == rule
+  expect rule == broken_rule("ann", :admin, db => {
+    exchange(edit db, displacing: 1, cause: :displaced(3))
+    db.list.remove(3)
+  })
+
   expect broken_rule("ann", :admin, db => act(edit db, "ann", 1, :fixed, :fixed)) == rule
 }
 

@@ -165,6 +165,12 @@ pub State is saved_state.Stored {
     )
     proved require truthful
 
+    displaces = tx.keeps_rule(
+      "a bug gets onto a full list only by displacing one, and each names the other",
+      rules.full_list_takes_a_displacement(before, after),
+    )
+    proved require displaces
+
     // A new server starts out valid, so with this it always is.
     if not tx.skips_proof {
       proved require if rules.is_valid(before) { rules.is_valid(after) }
