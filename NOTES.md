@@ -17,7 +17,8 @@ The brief is silent on these, so each has been decided for now.
 - A **member** sees every bug and its history. They report bugs, add sightings, and correct their own reports. They can take on a listed bug, and mark that one fixed.
 - A **triager** also admits, ranks and archives bugs, corrects any report, and marks any listed or waiting bug fixed. They invite and disable members. Members don't see email addresses.
 - An **admin** also gives out roles, and sets the number of places and the number of people needed.
-- Nobody acts in someone else's name.
+- Nobody joins without an invitation, apart from an admin whom the server's settings add.
+- Nobody acts in someone else's name, or gets a name that passes for a teammate's.
 
 ### The list
 - The list never has more bugs than places, even when two triagers admit bugs at once.

@@ -10,25 +10,43 @@ Then sign in at http://127.0.0.1:8081, and invite people from Team. Their mail i
 `stet prove` shows these of every change that the server can save, starting from no data. They're also checked before each save. The proofs trust Stet's store, which makes changes one at a time.
 
 - The list never has more bugs than places. It has each listed bug once, and no others.
+- A bug gets onto a full list only by displacing one, and each one's history names the other. Nothing is displaced while a place is free.
 - A bug leaves the list only by being marked fixed, or by going to the archive with a reason.
 - A bug enters the archive with nobody counted. Everyone who then adds a sighting is counted, once for each account, and nobody else is.
 - No bug stays in the archive once enough people are counted, and none leaves sooner.
+- A fixed bug reopens exactly when it gets a sighting.
 - Only a triager admits, archives or ranks a bug. Only a triager, or whoever took it on, marks it fixed. Only a triager or its reporter corrects it. Only an admin sets the limits.
 - No bug is deleted. History is only added to, and only under the caller's own account.
+- Each new bug, and each change to a bug's report, stage or fixer, adds a line to its history. Each line comes last, has the time of its change, and names the kind of change that was made.
+- A bug's revision goes up exactly when its report, stage or fixer changes.
+- Only a triager adds a name to the team, or changes someone else's. An admin whom the settings add counts as a triager.
+- Nobody gets a name that has an invisible character, or that passes for a teammate's. Which characters are invisible, and which names pass for each other, is only tested.
 
-The list's own functions have proofs too. A full list takes a new bug exactly when one of its own is named, and only that one goes. A list with room takes one exactly when none is named. A bug that's moved lands where it was put. That the mutations pass them the right bugs, and save the reason that was typed, is only tested.
+Those rules can't see a request, so these mutations have proofs of their own. The proofs say nothing of a call that panics, which saves nothing.
+
+- Every request to join without an invitation is refused.
+- **On a full list, the bug that's named is the one archived,** with the reason given and the winner's number. No third bug changes.
+- An admitted bug lands at the rank that was asked for, or the nearest one. A bug that's moved lands where it was put. Admitting, moving, archiving and fixing leave the other bugs in their order.
+- Archiving, taking on, releasing, fixing and sighting change the bug that was named, and no other. The reason or the note is saved as it was sent.
+- Each of those calls about a bug is accepted exactly when the person may make it, the bug's stage and the list allow it, and any revision that it carries is the latest. For an admission, that includes the displaced bug's revision.
+
+## What's only checked as it runs
+- Before each save, that whoever acts on a bug has a name on the team. The proofs don't see Stet's own table of accounts, so this is what would stop an account that a later feature opened with no name.
+- When a new release starts on saved data, that the list fits and has just the listed bugs, and that no archived bug is due back. The other rules aren't applied to older rows, so two names that were already alike stay so.
 
 ## What's only tested
 `stet test --scripts` runs these. Nothing about the page is proved.
 
 - What each screen shows, including the order of hearings, the history, search and look-alikes.
-- That the server accepts what each person may do, and refuses a decision about a bug that has changed since they saw it.
+- That the page sends the bug, rank and reason that the triager chose, and stops them if the newcomer or the bug that they've named changes meanwhile.
+- That reports, corrections, limits, names and invitations are accepted and saved as they were sent, and who may give roles or disable whom.
+- That one email address gets one account. Nothing can tell that two invited addresses are one person's.
 - People acting at once, lost replies, crashes and restarts.
 - That a visitor learns nothing about any bug, and a member learns nobody's email address. The whole team may see every bug, so no table is private.
 - The built server with 2,000 long reports. A search reads every bug, so this suits thousands of them, and not millions.
 
 ## Where things are
-Start with src/bug.stet and src/short_list.stet, which are the two ideas. src/state.stet has what's saved, src/rules.stet what every change has to keep true, and src/access.stet who may do what. Most other files in src/ export what the screens in site/src/ call.
+Start with src/bug.stet and src/short_list.stet, which are the two ideas. src/state.stet has what's saved, src/rules.stet what every change has to keep true, and src/access.stet who may do what. src/triage.stet has the claims about a displacement. Most other files in src/ export what the screens in site/src/ call.
 
 The page uses Stet's look, sortable, data_table, dialog, menus, toasts, tooltips, relative_time, avatar and icons. It leaves out three parts that might have fitted:
 - combobox, since look-alikes are links to read, and not values for the title, and a triager should see the whole list when choosing a bug to displace.
