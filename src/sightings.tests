@@ -49,18 +49,24 @@ test "a bug's screen says when it reached its stage, and when each thing happene
   })
 }
 
-test "a sighting that's saved just after a displacement counts, and says so"
+test "a sighting that was sent before a displacement doesn't count, even if it arrives after it"
     with scenarios, test_tabs {
   play(() => {
     tia = triager("tia")
     tab = joined("ann").open_tab("/bugs/{report(tia, "Crash")}")
+    tab.type("Where did you run into it?", "On my phone")
     tab.set_network(:late_request(1s))
     tab.click("Add my sighting")
     send_to_archive(tia, 1)
-    expect becomes_true(
-      5s,
-      () => tab.is_visible("Your sighting counts toward another hearing for #1."),
-    )
+    tab.set_network(:ok)
+    wait(5s)
+    expect summary(tia, 1).stay?.witnesses.size == 0
+    expect tab.has_text(css("main"), "#1 has changed since you saw it, and is in the archive.")
+
+    // Now that she knows, she can say that she has run into it again.
+    tab.click("Add my sighting")
+    expect tab.is_visible("Your sighting counts toward another hearing for #1.")
+    expect tab.texts(css(".history blockquote")) == ["On my phone", "Rare"]
   })
 }
 
