@@ -1,22 +1,28 @@
 // Saying "I've run into this too".
+import calls { Seen }
 import server/backend { Tx }
 import ./access
-import ./bug { BugNumber, Outcome }
-import ./effects { added_deed, changes_only, standing_of }
+import ./bug { Outcome, Version }
+import ./effects { added_deed, changes_only, standing_as_seen, standing_of }
 import ./event { Note }
 import ./history
 import ./state { State }
 
-// A sighting is true whatever the person's screen showed, so this takes no `Seen`. Its result tells
-// them what came of it.
-export mutation add(edit db: State, edit tx: Tx, number: BugNumber, note: Note) -> Outcome {
-  claim succeeds == (standing_of(old db, number) is not none)
+// Its result tells the person what came of it.
+export mutation add(edit db: State, edit tx: Tx, seen: Seen<Version>, note: Note) -> Outcome {
+  spec named = seen.value.number
+  spec is_up_to_date = standing_as_seen(old db, seen.value) is not none
+  claim succeeds == (standing_of(old db, named) is not none)
   claim if succeeds {
-    added_deed(old db, db, number) == some(:sighted(note, result))
+    added_deed(old db, db, named) == some(:sighted(note, result))
   }
 
-  claim changes_only(old db, db, [number])
+  claim changes_only(old db, db, [named])
 
+  // One that was made before a displacement or a fix does nothing toward undoing it.
+  claim is_up_to_date or identical(standing_of(db, named), standing_of(old db, named))
+
+  number = seen.value.number
   var bug = access.find(db, number)
   outcome = bug.add_sighting(tx.user_id, db.quorum, tx.now)
   db.bugs.put(number, bug)

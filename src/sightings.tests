@@ -1,13 +1,14 @@
 import test_tabs { css }
 import server/scenarios { TestClient, anonymous, becomes_true, wait }
 import ./account { joined }
+import ./bug { BugNumber }
 import ./main { play }
 import ./reports { report }
 import ./summaries { Summary }
-import ./triage { send_to_archive, triager }
+import ./triage { as_seen, send_to_archive, triager }
 
 pub fn see(member: TestClient, number: BugNumber) -> ignorable Outcome {
-  member.send(Server.sightings.add(number, ""))
+  member.send(Server.sightings.add(as_seen(member, number), ""))
 }
 
 pub fn summary(member: TestClient, number: BugNumber) -> Summary {
@@ -85,7 +86,10 @@ test "a long history goes on where its first page ends" with scenarios, test_tab
   play(() => {
     ann = joined("ann")
     report(ann, "Crash")
-    for count in 1..=51 { _ = ann.send(Server.sightings.add(1, "{count}")) }
+    for count in 1..=51 {
+      _ = ann.send(Server.sightings.add(as_seen(ann, 1), "{count}"))
+    }
+
     tab = ann.open_tab("/bugs/1")
     notes = tab.texts(css(".history blockquote"))
     expect notes.size == 50 and notes[0] == "51" and notes[49] == "2"
@@ -97,8 +101,10 @@ test "a long history goes on where its first page ends" with scenarios, test_tab
 test "a sighting needs an account, and a bug that exists" with scenarios, test_tabs {
   play(() => {
     ann = joined("ann")
-    expect see(anonymous(), report(ann, "Crash")) fails e and e.kind is :signed_out
-    expect see(ann, 2) fails e and e.message == "There's no bug #2."
+    of_first = Server.sightings.add(as_seen(ann, report(ann, "Crash")), "")
+    of_second = Server.sightings.add(Seen.of(Version { number: 2, revision: 1 }), "")
+    expect anonymous().send(of_first) fails e and e.kind is :signed_out
+    expect ann.send(of_second) fails e and e.message == "There's no bug #2."
     expect ann.open_tab("/bugs/2").is_visible("There's no bug #2.")
   })
 }

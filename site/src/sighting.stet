@@ -1,4 +1,5 @@
 // Adding a sighting, and hearing what came of it.
+import calls { Seen }
 import icons { Icon }
 import widgets/toasts
 import ../../src/bug { BugNumber, Outcome }
@@ -6,9 +7,10 @@ import ../../src/event { Note }
 import ../../src/sightings
 import ../../src/summaries { Summary }
 
-fn add_sighting(number: BugNumber, note: Note) {
-  outcome = await Server.sightings.add(number, note)
-  toasts.show(thanks(number, outcome), kind: :success)
+fn add_sighting(bug: Summary, note: Note) {
+  // allow(unchecked-edit): a sighting is made at the press, so only a later change can outdate it.
+  outcome = await Server.sightings.add(Seen.of(bug.version), note)
+  toasts.show(thanks(bug.number, outcome), kind: :success)
 }
 
 fn thanks(number: BugNumber, outcome: Outcome) -> Text {
@@ -27,7 +29,7 @@ pub view SeenButton(bug: Summary) {
     class="ghost small"
     aria-label="Seen it: #{bug.number}"
     data-tip="I've run into this too"
-    on.click={await add_sighting(bug.number, "")}
+    on.click={await add_sighting(bug, "")}
   >
     <Icon name={icons.eye}/><span class="seen-label">"Seen it"</span>
   </button>
@@ -36,7 +38,7 @@ pub view SeenButton(bug: Summary) {
 pub view SightingForm(bug: Summary) {
   <form
     on.submit={
-      await add_sighting(bug.number, form)
+      await add_sighting(bug, form)
       form.reset()
     }
   >
