@@ -6,7 +6,7 @@ The brief is silent on these, so each has been decided for now.
 - **May a triager take a bug straight out of the archive?** No, or sightings wouldn't decide anything. So a bug that's displaced by mistake stays there until enough people see it.
 - **Who is on the team?** Only people who have been invited. If anyone could join, one person could open three accounts and bring back any bug. A triager can still invite a second address of their own.
 - **What happens to a bug that loses its hearing?** A triager archives it with a reason. That counts as a displacement, so its count starts again from nobody.
-- **When is a sighting "made"?** When the server saves it. It can't be given an earlier date, and what comes after a displacement goes by the order of saving, not by the clock.
+- **When is a sighting "made"?** When the person presses the button. It can't be given an earlier date. If the bug is archived or fixed before their screen shows that, or while the sighting is on its way, it's refused, and they may add it again. The alternative is to save it uncounted.
 - **How alike may two names be?** Those under "Other rules" are refused. Near misses, such as "AIice" with a capital I beside "Alice", aren't, since that would also refuse "Ian" beside "Lan". Names that were saved earlier stay as they are.
 - **How many places, and how many people are enough?** Seven places and three people, until an admin changes them.
 
@@ -44,6 +44,7 @@ The brief is silent on these, so each has been decided for now.
 - Bugs that have come back are heard first. Then come those that the most people have seen, and then the oldest.
 - Reporting a bug counts as its first sighting.
 - Everyone's sighting counts toward another hearing, including the reporter's and that of the triager who displaced the bug. It still counts if their account is disabled later.
+- A sighting of an archived or fixed bug is refused if the bug has been edited or moved to another stage since the person's screen showed it. Their note stays.
 - Nothing is displaced while a place is free. A triager can still archive a listed bug without admitting another.
 - A decision is refused if the bug has been edited, moved to another stage or taken on since the person saw it. A new sighting doesn't stop a decision.
 - If the bug that a triager has chosen to displace changes in one of those ways, they're told, and have to choose again.

@@ -27,8 +27,9 @@ Those rules can't see a request, so these mutations have proofs of their own. Th
 - Every request to join without an invitation is refused.
 - **On a full list, the bug that's named is the one archived,** with the reason given and the winner's number. No third bug changes.
 - An admitted bug lands at the rank that was asked for, or the nearest one. A bug that's moved lands where it was put. Admitting, moving, archiving and fixing leave the other bugs in their order.
+- **A sighting is counted, or reopens a bug, only if it carries the bug's latest revision.** So one that was sent before a displacement or a fix does neither, however late it arrives. A sighting of a waiting or listed bug is always accepted.
 - Archiving, taking on, releasing, fixing and sighting change the bug that was named, and no other. The reason or the note is saved as it was sent.
-- Each of those calls about a bug is accepted exactly when the person may make it, the bug's stage and the list allow it, and any revision that it carries is the latest. For an admission, that includes the displaced bug's revision.
+- Each decision about a bug is accepted exactly when the person may make it, the bug's stage and the list allow it, and any revision that it carries is the latest. For an admission, that includes the displaced bug's revision.
 
 ## What's only checked as it runs
 - Before each save, that whoever acts on a bug has a name on the team. The proofs don't see Stet's own table of accounts, so this is what would stop an account that a later feature opened with no name.

@@ -11,6 +11,25 @@ pub fn find(db: State, number: BugNumber) -> Bug {
   db.bugs.get(number) else fail calls.not_found("There's no bug #{number}.")
 }
 
+// A sighting that was on its way when a bug was archived or fixed mustn't count as one made since.
+// At any other stage, it's true whatever the person's screen showed.
+pub fn bug_to_sight(db: State, seen: Seen<Version>) -> Bug {
+  number = seen.value.number
+  bug = find(db, number)
+  stage: Str = match bug.standing {
+    :archived(_) => "in the archive"
+    :fixed => "marked fixed"
+    else => return bug
+  }
+
+  advice = "If you've run into it since, add your sighting again."
+  seen.check_unchanged(
+    Version { number, revision: bug.revision },
+    message: "#{number} has changed since you saw it, and is {stage}. {advice}",
+  )
+  bug
+}
+
 pub type Action = admit | archive | take_on | release | mark_fixed
 
 // Why this person may not do it. The first row that matches wins.

@@ -12,7 +12,12 @@ import ./state { State }
 export mutation add(edit db: State, edit tx: Tx, seen: Seen<Version>, note: Note) -> Outcome {
   spec named = seen.value.number
   spec is_up_to_date = standing_as_seen(old db, seen.value) is not none
-  claim succeeds == (standing_of(old db, named) is not none)
+  claim succeeds == match standing_of(old db, named) {
+    none => false
+    some(:archived(_) | :fixed) => is_up_to_date
+    else => true
+  }
+
   claim if succeeds {
     added_deed(old db, db, named) == some(:sighted(note, result))
   }
@@ -23,7 +28,7 @@ export mutation add(edit db: State, edit tx: Tx, seen: Seen<Version>, note: Note
   claim is_up_to_date or identical(standing_of(db, named), standing_of(old db, named))
 
   number = seen.value.number
-  var bug = access.find(db, number)
+  var bug = access.bug_to_sight(db, seen)
   outcome = bug.add_sighting(tx.user_id, db.quorum, tx.now)
   db.bugs.put(number, bug)
   history.record(edit db, tx, number, :sighted(note, outcome))

@@ -5,7 +5,8 @@ import ./bug { BugNumber }
 import ./main { play }
 import ./reports { report }
 import ./summaries { Summary }
-import ./triage { as_seen, send_to_archive, triager }
+import ./triage { admit_last, as_seen, send_to_archive, triager }
+import ./fixing
 
 pub fn see(member: TestClient, number: BugNumber) -> ignorable Outcome {
   member.send(Server.sightings.add(as_seen(member, number), ""))
@@ -68,6 +69,19 @@ test "a sighting that was sent before a displacement doesn't count, even if it a
     tab.click("Add my sighting")
     expect tab.is_visible("Your sighting counts toward another hearing for #1.")
     expect tab.texts(css(".history blockquote")) == ["On my phone", "Rare"]
+  })
+}
+
+test "a late sighting is added to a bug that has been admitted, but doesn't reopen a fixed one"
+    with scenarios {
+  play(() => {
+    tia = triager("tia")
+    late = Server.sightings.add(as_seen(tia, report(tia, "Crash")), "")
+    admit_last(tia, 1)
+    expect tia.send(late) is :noted
+    tia.send(Server.fixing.mark_fixed(as_seen(tia, 1)))
+    expect tia.send(late) fails e and e.message.contains("is marked fixed")
+    expect summary(tia, 1).stage is :fixed
   })
 }
 
