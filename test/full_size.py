@@ -1,5 +1,5 @@
 #!/usr/bin/env python3
-"""Runs the built server with 2,000 of the longest reports, races admissions on real threads, and
+"""Runs the built server with 5,500 of the longest reports, races admissions on real threads, and
 checks what's there after it has been killed."""
 import json
 import os
@@ -14,7 +14,8 @@ from contextlib import contextmanager
 
 URL = os.environ["URL"]
 ADMIN = {"email": "admin@example.com", "password": "a-long-test-password"}
-BUG_COUNT = 2_000
+BUG_COUNT = 5_500
+MEMORY = "256M"  # The reports take 110 MB, and Stet asks that rows stay under half of this.
 
 browser = urllib.request.build_opener(
     urllib.request.ProxyHandler({}), urllib.request.HTTPCookieProcessor()
@@ -48,7 +49,12 @@ def wait_until_serving():
 
 @contextmanager
 def server(data):
-    settings = {"DATA": data, "ADMIN_EMAIL": ADMIN["email"], "ADMIN_PASSWORD": ADMIN["password"]}
+    settings = {
+        "DATA": data,
+        "STET_MEMORY": MEMORY,
+        "ADMIN_EMAIL": ADMIN["email"],
+        "ADMIN_PASSWORD": ADMIN["password"],
+    }
     process = subprocess.Popen(
         [os.environ["PROGRAM"]], env=os.environ | settings, stderr=subprocess.DEVNULL
     )
@@ -63,7 +69,8 @@ def server(data):
 
 def report(serial):
     title = f"serial{serial:04} {'export crashes ' * 8}"[:120]
-    return call("reports/add", report={"title": title, "details": "Café " * 1_000, "impact": "slowing"})
+    details = "Café ".ljust(5_000, "🐛")
+    return call("reports/add", report={"title": title, "details": details, "impact": "slowing"})
 
 
 def admit(number):
