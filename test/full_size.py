@@ -1,8 +1,9 @@
 #!/usr/bin/env python3
 """Runs the built server with 5,500 of the longest reports, races admissions on real threads, and
-checks what's there after it has been killed."""
+checks what's there after it has been killed, and that every query still answers."""
 import json
 import os
+import re
 import subprocess
 import tempfile
 import time
@@ -11,11 +12,29 @@ import urllib.request
 import uuid
 from concurrent.futures import ThreadPoolExecutor
 from contextlib import contextmanager
+from pathlib import Path
 
 URL = os.environ["URL"]
 ADMIN = {"email": "admin@example.com", "password": "a-long-test-password"}
 BUG_COUNT = 5_500
 MEMORY = "256M"  # The reports take 110 MB, and Stet asks that rows stay under half of this.
+
+TABLE_QUERIES = [{}, {"search": "cafe", "sort": "title", "page_size": 1_000}]
+
+# Every query, with the arguments that give it the most to do.
+QUERIES = {
+    "account/me": [{}],
+    "board/listing": [{}],
+    "board/queue": [{}],
+    "catalog/archive": [{"query": query} for query in TABLE_QUERIES],
+    "catalog/everything": [{"query": query} for query in TABLE_QUERIES],
+    "history/news": [{}],
+    "history/of_bug": [{"number": 1}],
+    "limits/current": [{}],
+    "look_alikes/of_title": [{"title": "export crashes"}],
+    "people/list": [{}],
+    "summaries/one": [{"number": 1}],
+}
 
 browser = urllib.request.build_opener(
     urllib.request.ProxyHandler({}), urllib.request.HTTPCookieProcessor()
@@ -77,6 +96,25 @@ def admit(number):
     return attempt("triage/admit", seen={"number": number, "revision": 1}, rank=1)
 
 
+def turn_down(number):
+    call("triage/archive", seen={"number": number, "revision": 1}, reason="Rare")
+
+
+def exported_queries():
+    return {
+        f"{source.stem}/{name}"
+        for source in (Path(__file__).resolve().parent.parent / "src").glob("*.stet")
+        for name in re.findall(r"^export query (\w+)", source.read_text("utf-8"), re.MULTILINE)
+    }
+
+
+def check_every_query_answers():
+    assert set(QUERIES) == exported_queries()
+    statuses = [(name, attempt(name, **case)[0]) for name, cases in QUERIES.items() for case in cases]
+    failures = [(name, status) for name, status in statuses if status != 200]
+    assert not failures, failures
+
+
 with tempfile.TemporaryDirectory() as data, ThreadPoolExecutor(8) as threads:
     with server(data):
         assert sorted(threads.map(report, range(BUG_COUNT))) == list(range(1, BUG_COUNT + 1))
@@ -86,8 +124,13 @@ with tempfile.TemporaryDirectory() as data, ThreadPoolExecutor(8) as threads:
         assert sum("The list is full now." in str(body) for _, body in replies.values()) == 33
 
     with server(data):
+        check_every_query_answers()
         assert sorted(bug["number"] for bug in call("board/listing")["bugs"]) == admitted
         assert call("board/queue")["total"] == BUG_COUNT - 7
         assert call("catalog/everything", query={"search": "cafe serial1234"})["total"] == 1
         best = call("look_alikes/of_title", title="export serial1234")[0]
         assert best["title"].startswith("serial1234")
+
+        list(threads.map(turn_down, set(range(1, BUG_COUNT + 1)) - set(admitted)))
+        check_every_query_answers()
+        assert call("catalog/archive", query={})["total"] == BUG_COUNT - 7
