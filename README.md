@@ -44,7 +44,7 @@ Those rules can't see a request, so these mutations have proofs of their own. Th
 - That one email address gets one account. Nothing can tell that two invited addresses are one person's.
 - People acting at once, lost replies, crashes and restarts.
 - That a visitor learns nothing about any bug, and a member learns nobody's email address. The whole team may see every bug, so no table is private.
-- The built server with 2,000 long reports. A search reads every bug, so this suits thousands of them, and not millions.
+- That the built server answers every query with 5,500 of the longest reports, in 256 MB of memory. A search reads every bug, so this suits thousands of them, and not millions.
 
 ## Where things are
 Start with src/bug.stet and src/short_list.stet, which are the two ideas. src/state.stet has what's saved, src/rules.stet what every change has to keep true, and src/access.stet who may do what. src/triage.stet has the claims about a displacement. Most other files in src/ export what the screens in site/src/ call.

@@ -1,13 +1,13 @@
 // What the first screen shows: the list, and the bugs that are asking for a place on it.
 import server/backend { User }
-import ./access
+import ./bug { Bug }
 import ./state { State }
 import ./summaries { Summary, summarize }
 
 pub data Listing { places: Int, bugs: List<Summary> }
 
 export query listing(user: User, db: State) -> Listing {
-  bugs = db.list.ranked.map(number => summarize(db, user, number, access.find(db, number)))
+  bugs = db.list.ranked.map(number => summarize(db, user, number))
   Listing { places: db.list.places, bugs }
 }
 
@@ -17,9 +17,12 @@ pub data Queue { bugs: List<Summary>, total: Int }
 const queue_size = 12
 
 export query queue(user: User, db: State) -> Queue {
-  var waiting = db.bugs.all_by(it => it.waiting).to_list()
-  waiting.sort_by(((number, bug)) => (bug.standing is :reported, -bug.seen_by.size, number))
+  var waiting = db.bugs.all_by(it => it.waiting).map(row => (turn(row.value()), row.key()))
+  waiting.sort()
   total = waiting.size
   waiting.truncate(queue_size)
-  Queue { bugs: waiting.map(((number, bug)) => summarize(db, user, number, bug)), total }
+  Queue { bugs: waiting.map(((_, number)) => summarize(db, user, number)), total }
 }
+
+// The lowest is heard first.
+fn turn(bug: Bug) -> (Bool, Int) { (bug.standing is :reported, -bug.seen_by.size) }

@@ -2,39 +2,44 @@
 import text_search
 import extra/data_table { Query, ServerPage }
 import server/backend { User }
+import ./access
 import ./bug { Bug, BugNumber }
 import ./state { State }
 import ./summaries { Summary, summarize }
 
 export query everything(user: User, db: State, query: Query) -> ServerPage<Summary> {
-  answer(db, user, db.bugs.all().to_list(), query, default_sort: "-since")
+  answer(db, user, db.bugs.all().keys(), query, default_sort: "-since")
 }
 
 export query archive(user: User, db: State, query: Query) -> ServerPage<Summary> {
-  answer(db, user, db.bugs.all_by(it => it.archived).to_list(), query, default_sort: "-counted")
+  answer(db, user, db.bugs.all_by(it => it.archived).keys(), query, default_sort: "-counted")
 }
 
 fn answer(
   db: State,
   user: User,
-  take rows: List<(BugNumber, Bug)>,
+  numbers: [BugNumber],
   query: Query,
   default_sort: Str,
 ) -> ServerPage<Summary> {
   (stages, impacts) = (query.filter_values("stage"), query.filter_values("impact"))
-  rows.retain(((_, bug)) => stages.is_empty() or stages.has(bug.standing.stage().name))
-  rows.retain(((_, bug)) => impacts.is_empty() or impacts.has(bug.report.impact.name))
   words = query.search_words()
-  if not words.is_empty() {
-    rows.retain(((number, bug)) => has_words(number, bug, words))
-  }
-
   order = query.order(default_sort)
-  sort(edit rows, order.field)
-  if order.is_descending { rows.reverse() }
 
-  page = query.page_of(rows)
-  shown = page.rows.map(((number, bug)) => summarize(db, user, number, bug))
+  // Only one bug is held at a time, since all of them may not fit in a request's memory.
+  var matches = numbers.filter_map(number => {
+    bug = access.find(db, number)
+    is_match = (stages.is_empty() or stages.has(bug.standing.stage().name))
+      and (impacts.is_empty() or impacts.has(bug.report.impact.name))
+      and (words.is_empty() or has_words(number, bug, words))
+    if is_match { (sort_key(bug, order.field), number) } else { none }
+  })
+
+  matches.sort()
+  if order.is_descending { matches.reverse() }
+
+  page = query.page_of(matches)
+  shown = page.rows.map(((_, number)) => summarize(db, user, number))
   ServerPage { rows: shown, total: page.total, query: page.query }
 }
 
@@ -44,14 +49,18 @@ fn has_words(number: BugNumber, bug: Bug, words: [Text]) -> Bool {
   words.all(word => word == "#{number}" or text.contains(word))
 }
 
-fn sort(edit rows: List<(BugNumber, Bug)>, field: Str) {
+data SortKey { text: Text = "", figure: Int = 0, since_ms: Int = 0 }
+
+SortKey is Ordered
+
+fn sort_key(bug: Bug, field: Str) -> SortKey {
   match field {
-    "title" => rows.sort_by(((_, bug)) => text_search.fold(bug.report.title))
-    "stage" => rows.sort_by(((_, bug)) => Int(bug.standing.stage()))
-    "impact" => rows.sort_by(((_, bug)) => Int(bug.report.impact))
-    "people" => rows.sort_by(((_, bug)) => bug.seen_by.size)
-    "counted" => rows.sort_by(((_, bug)) => (people_counted(bug), bug.since.ms()))
-    else => rows.sort_by(((_, bug)) => bug.since.ms())
+    "title" => SortKey { text: text_search.fold(bug.report.title) }
+    "stage" => SortKey { figure: Int(bug.standing.stage()) }
+    "impact" => SortKey { figure: Int(bug.report.impact) }
+    "people" => SortKey { figure: bug.seen_by.size }
+    "counted" => SortKey { figure: people_counted(bug), since_ms: bug.since.ms() }
+    else => SortKey { since_ms: bug.since.ms() }
   }
 }
 

@@ -3,7 +3,6 @@
 import text_search
 import unicode
 import server/backend { User }
-import ./access
 import ./state { State }
 import ./summaries { Summary, summarize }
 
@@ -25,7 +24,7 @@ export query of_title(user: User, db: State, title: Text) -> List<Summary> {
   scores.retain(((score, _)) => score > 0)
   scores.sort_by(((score, number)) => (-score, -number))
   scores.truncate(max_matches)
-  scores.map(((_, number)) => summarize(db, user, number, access.find(db, number)))
+  scores.map(((_, number)) => summarize(db, user, number))
 }
 
 // A word also matches a longer one that it begins, so "crash" finds "crashes", and the reverse.

@@ -3,7 +3,7 @@ import fields
 import server/backend { User }
 import ./access { Action }
 import ./account
-import ./bug { Bug, BugNumber, Cause, Impact, Report, Stage, Stay, Version }
+import ./bug { BugNumber, Cause, Impact, Report, Stage, Stay, Version }
 import ./state { State }
 
 pub data Summary {
@@ -26,7 +26,8 @@ pub Summary is fields.Fields
 
 pub data StaySummary { cause: Cause, reason: Text, witnesses: List<Text>, quorum: Int }
 
-pub fn summarize(db: State, user: User, number: BugNumber, bug: Bug) -> Summary {
+pub fn summarize(db: State, user: User, number: BugNumber) -> Summary {
+  bug = access.find(db, number)
   Summary {
     number,
     version: Version { number, revision: bug.revision },
@@ -61,7 +62,7 @@ pub data Dossier { summary: Summary, report: Report, may_correct: Bool }
 export query one(user: User, db: State, number: BugNumber) -> Dossier {
   bug = access.find(db, number)
   Dossier {
-    summary: summarize(db, user, number, bug),
+    summary: summarize(db, user, number),
     report: bug.report,
     may_correct: access.may_correct(user.id, user.role, bug),
   }
