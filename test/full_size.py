@@ -115,6 +115,10 @@ def check_every_query_answers():
     assert not failures, failures
 
 
+def check_long_filter_is_cheap():
+    call("catalog/everything", query={"filter": "".join(f"stage:{n}," for n in range(150_000))})
+
+
 with tempfile.TemporaryDirectory() as data, ThreadPoolExecutor(8) as threads:
     with server(data):
         assert sorted(threads.map(report, range(BUG_COUNT))) == list(range(1, BUG_COUNT + 1))
@@ -134,3 +138,4 @@ with tempfile.TemporaryDirectory() as data, ThreadPoolExecutor(8) as threads:
         list(threads.map(turn_down, set(range(1, BUG_COUNT + 1)) - set(admitted)))
         check_every_query_answers()
         assert call("catalog/archive", query={})["total"] == BUG_COUNT - 7
+        check_long_filter_is_cheap()
