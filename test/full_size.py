@@ -19,9 +19,12 @@ ADMIN = {"email": "admin@example.com", "password": "a-long-test-password"}
 BUG_COUNT = 5_500
 MEMORY = "256M"  # The reports take 110 MB, and Stet asks that rows stay under half of this.
 
-TABLE_QUERIES = [{}, {"search": "cafe", "sort": "title", "page_size": 1_000}]
+TABLE_QUERIES = [
+    {},
+    {"search": "cafe", "filter": "impact:slowing", "sort": "title", "page_size": 1_000},
+]
 
-# Every query, with the arguments that give it the most to do.
+# Every query, with the arguments that give it the most to do. The last case has all of its texts.
 QUERIES = {
     "account/me": [{}],
     "board/listing": [{}],
@@ -29,7 +32,7 @@ QUERIES = {
     "catalog/archive": [{"query": query} for query in TABLE_QUERIES],
     "catalog/everything": [{"query": query} for query in TABLE_QUERIES],
     "history/news": [{}],
-    "history/of_bug": [{"number": 1}],
+    "history/of_bug": [{"number": 1, "cursor": ""}],
     "limits/current": [{}],
     "look_alikes/of_title": [{"title": "export crashes"}],
     "people/list": [{}],
@@ -115,8 +118,27 @@ def check_every_query_answers():
     assert not failures, failures
 
 
-def check_long_filter_is_cheap():
-    call("catalog/everything", query={"filter": "".join(f"stage:{n}," for n in range(150_000))})
+def with_each_text_replaced(arguments, text):
+    for name, value in arguments.items():
+        if isinstance(value, str):
+            yield name, arguments | {name: text}
+        elif isinstance(value, dict):
+            for field, changed in with_each_text_replaced(value, text):
+                yield field, arguments | {name: changed}
+
+
+def check_long_arguments_are_cheap():
+    """Tries each text that a query takes with as many different parts as a request can hold."""
+    slow = []
+    for separator in ", ":
+        text = separator.join(f"stage:{serial}" for serial in range(150_000))
+        for name, cases in QUERIES.items():
+            for field, arguments in with_each_text_replaced(cases[-1], text):
+                started = time.monotonic()
+                status, _ = attempt(name, **arguments)
+                if status != 200 or time.monotonic() - started > 10:
+                    slow.append((name, field, status))
+    assert not slow, slow
 
 
 with tempfile.TemporaryDirectory() as data, ThreadPoolExecutor(8) as threads:
@@ -138,4 +160,4 @@ with tempfile.TemporaryDirectory() as data, ThreadPoolExecutor(8) as threads:
         list(threads.map(turn_down, set(range(1, BUG_COUNT + 1)) - set(admitted)))
         check_every_query_answers()
         assert call("catalog/archive", query={})["total"] == BUG_COUNT - 7
-        check_long_filter_is_cheap()
+        check_long_arguments_are_cheap()
