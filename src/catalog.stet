@@ -22,9 +22,10 @@ fn answer(
   query: Query,
   default_sort: Str,
 ) -> ServerPage<Summary> {
-  (stages, impacts) = (query.filter_values("stage"), query.filter_values("impact"))
-  words = query.search_words()
-  order = query.order(default_sort)
+  asked = shortened(query)
+  (stages, impacts) = (asked.filter_values("stage"), asked.filter_values("impact"))
+  words = asked.search_words()
+  order = asked.order(default_sort)
 
   // Only one bug is held at a time, since all of them may not fit in a request's memory.
   var matches = numbers.filter_map(number => {
@@ -41,6 +42,19 @@ fn answer(
   page = query.page_of(matches)
   shown = page.rows.map(((_, number)) => summarize(db, user, number))
   ServerPage { rows: shown, total: page.total, query: page.query }
+}
+
+// Taking a query's texts apart costs the square of their length.
+const max_query_bytes = 2_000
+
+// A longer search isn't refused, since someone may paste a whole error message into it.
+fn shortened(query: Query) -> Query {
+  Query {
+    ..query,
+    search: query.search.first_bytes(max_query_bytes),
+    filter: query.filter.first_bytes(max_query_bytes),
+    sort: query.sort.first_bytes(max_query_bytes),
+  }
 }
 
 fn has_words(number: BugNumber, bug: Bug, words: [Text]) -> Bool {
