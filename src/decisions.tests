@@ -7,7 +7,7 @@ import ./board { listed_titles, waiting_titles }
 import ./bug { Report }
 import ./fixing
 import ./main { play }
-import ./reports { titled }
+import ./reports { report, titled }
 import ./sightings { see, summary }
 import ./triage { admit_last, as_seen, fill, ranked, send_to_archive, triager }
 
@@ -175,6 +175,35 @@ test "a displacement isn't stopped by a sighting, or by a change to a bug that s
     wait(5s)
     tab.click("Admit, and displace #3")
     expect ranked(tia) == [1, 2, 4, 5, 6, 7, 8]
+  })
+}
+
+test "a decision stays open if a sighting takes its bug out of the board's first twelve"
+    with scenarios, test_tabs {
+  play(() => {
+    tia = triager("tia")
+    fill(tia, listed: 0, waiting: 13)
+    tab = tia.open_tab("/")
+    tab.click("Turn down #12")
+    tab.type("Why won't it be fixed now?", "By design")
+    see(joined("ann"), 13)
+    wait(5s)
+    tab.click("Archive it")
+    expect summary(tia, 12).stay?.reason == "By design" and not waiting_titles(tab).has("Bug 12")
+  })
+}
+
+test "a triager's reason stays if a place comes free and is filled again"
+    with scenarios, test_tabs {
+  play(() => {
+    (tia, uma) = (triager("tia"), triager("uma"))
+    tab = about_to_displace(tia)
+    send_to_archive(uma, 1)
+    wait(5s)
+    expect not tab.is_visible("Why is it losing its place?")
+    admit_last(uma, report(uma, "Crash"))
+    wait(5s)
+    expect tab.value("Why is it losing its place?") == "Rare"
   })
 }
 
