@@ -207,6 +207,73 @@ test "a triager's reason stays if a place comes free and is filled again"
   })
 }
 
+type Verdict = admit | turn_down | already_fixed
+
+// What the team may do meanwhile. None of it changes a report, stage or fixer that's being decided.
+type Bustle = see_it | see_another | rerank | free_or_fill_a_place | take_on_another
+type Meanwhile = List<Bustle> where 1 <= it.size <= 4
+
+fn do_meanwhile(uma: TestClient, bustle: Bustle) {
+  other = ranked(uma).first_where(number => number != 2) else panic("six are always listed")
+  match bustle {
+    :see_it => see(uma, 19)
+    :see_another => see(uma, 20)
+    :rerank => uma.send(Server.triage.move(other, none))
+    :free_or_fill_a_place if ranked(uma).size == 7 => send_to_archive(uma, other)
+    :free_or_fill_a_place => admit_last(uma, report(uma, "Crash"))
+    :take_on_another => if summary(uma, other).fixer is none { take_on(uma, other) }
+  }
+}
+
+test "a decision is saved as it was made, whatever else the team does while it's open" (
+  verdict: Verdict,
+  meanwhile: Meanwhile,
+) with scenarios, test_tabs {
+  set_time_limit(5m)
+  play(() => {
+    (tia, uma) = (triager("tia"), triager("uma"))
+    fill(tia, listed: 7, waiting: 13)  // #19 is the last that the board has room for.
+    tab = tia.open_tab("/")
+    match verdict {
+      :admit => {
+        tab.click("Admit #19")
+        name_loser(tab, "Bug 2")
+      }
+      :turn_down => {
+        tab.click("Turn down #19")
+        tab.type("Why won't it be fixed now?", "By design")
+      }
+      :already_fixed => tab.click("Already fixed: #19")
+    }
+
+    for bustle in meanwhile {
+      do_meanwhile(uma, bustle)
+      wait(2s)
+    }
+
+    match verdict {
+      :admit if ranked(tia).size == 7 => {
+        tab.click("Admit, and displace #2")
+        expect ranked(tia).last() == 19 and summary(tia, 2).stay?.reason == "Rare"
+      }
+      :admit => {
+        tab.click("Admit")
+        expect ranked(tia).last() == 19 and ranked(tia).has(2)
+      }
+      :turn_down => {
+        tab.click("Archive it")
+        expect summary(tia, 19).stay?.reason == "By design"
+      }
+      :already_fixed => {
+        tab.click("It's fixed")
+        expect summary(tia, 19).stage is :fixed
+      }
+    }
+
+    expect not waiting_titles(tab).has("Bug 19")
+  })
+}
+
 test "turning a bug down takes a reason, and is stopped if it has just been admitted"
     with scenarios, test_tabs {
   play(() => {
