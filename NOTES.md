@@ -47,6 +47,7 @@ The brief is silent on these, so each has been decided for now.
 - A sighting of an archived or fixed bug is refused if the bug has been edited or moved to another stage since the person's screen showed it. Their note stays.
 - Nothing is displaced while a place is free. A triager can still archive a listed bug without admitting another.
 - A decision is refused if the bug has been edited, moved to another stage or taken on since the person saw it. A new sighting doesn't stop a decision.
+- The board shows the first twelve waiting bugs, and also the one that its triager last began to decide about.
 - If the bug that a triager has chosen to displace changes in one of those ways, they're told, and have to choose again.
 - One person at a time takes on a listed bug. They or a triager can unassign it.
 - The list has 1 to 20 places, and can't be given fewer than it has bugs.

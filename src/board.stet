@@ -1,6 +1,6 @@
 // What the first screen shows: the list, and the bugs that are asking for a place on it.
 import server/backend { User }
-import ./bug { Bug }
+import ./bug { Bug, BugNumber }
 import ./state { State }
 import ./summaries { Summary, summarize }
 
@@ -16,12 +16,16 @@ pub data Queue { bugs: List<Summary>, total: Int }
 
 const queue_size = 12
 
-export query queue(user: User, db: State) -> Queue {
+// The bug that's `kept` is included for as long as it's waiting, even if others overtake it.
+export query queue(user: User, db: State, kept: BugNumber?) -> Queue {
   var waiting = db.bugs.all_by(it => it.waiting).map(row => (turn(row.value()), row.key()))
   waiting.sort()
-  total = waiting.size
-  waiting.truncate(queue_size)
-  Queue { bugs: waiting.map(((_, number)) => summarize(db, user, number)), total }
+  var bugs = List<Summary>()
+  for position, (_, number) in waiting {
+    if position < queue_size or kept == number { bugs.push(summarize(db, user, number)) }
+  }
+
+  Queue { bugs, total: waiting.size }
 }
 
 // The lowest is heard first.

@@ -193,6 +193,23 @@ test "a decision stays open if a sighting takes its bug out of the board's first
   })
 }
 
+test "the hearings catch up after an outage in which a decision was begun"
+    with scenarios, test_tabs {
+  play(() => {
+    tia = triager("tia")
+    fill(tia, listed: 0, waiting: 1)
+    tab = tia.open_tab("/")
+    tab.set_network(:offline)
+    tab.click("Turn down #1")
+    wait(2m)
+    tab.click("Cancel")
+    report(tia, "Crash")
+    tab.set_network(:ok)
+    wait(1m)
+    expect waiting_titles(tab) == ["Bug 1", "Crash"]
+  })
+}
+
 test "a triager's reason stays if a place comes free and is filled again"
     with scenarios, test_tabs {
   play(() => {

@@ -27,6 +27,7 @@ pub view AdmitDialog(bug: Summary, seen: Seen<Version>, on.close) {
 view AdmitForm(listing: Listing, seen: Seen<Version>, on.close) {
   var named: Version? = none  // A bug that changes after it's chosen has to be chosen again.
   var rank: Int? = none       // None is for the last place, whichever that is.
+  var typed_reason = ""       // This outlasts its field, which goes while a place is free.
   live is_full = listing.bugs.size == listing.places
   live loser = listing.bugs.first_where(bug => @is_full and @named == bug.version)
   live staying = listing.bugs.filter(bug => @loser?.number != bug.number)
@@ -52,7 +53,11 @@ view AdmitForm(listing: Listing, seen: Seen<Version>, on.close) {
       <div>
         <label>
           "Why is it losing its place?"
-          <textarea name="reason" placeholder="The team will read this in the archive"></textarea>
+          <textarea
+            name="reason"
+            value={edit @typed_reason}
+            placeholder="The team will read this in the archive"
+          ></textarea>
         </label>
       </div>
     }

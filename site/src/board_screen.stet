@@ -9,13 +9,13 @@ import ./timeline { NewsFeed }
 
 view BoardScreen() at "/" in Shell {
   live listing = await Server.board.listing()
-  live queue = await Server.board.queue()
+  live queue = await Server.board.queue(none)
   live news = await Server.history.news()
   live me = await Server.account.me()
 
   <div class="board">
     <Ranking listing={@listing} may_rank={@me.is_triager}/>
-    <Hearings queue={@queue}/>
+    <Hearings loaded={@queue}/>
     if not @news.is_empty() {
       <div class="stack">
         <h2>"Lately"</h2>

@@ -9,19 +9,27 @@ import ../../src/summaries { Summary }
 import ../../src/triage
 import ./admit_dialog { AdmitDialog }
 
-pub view Decisions(bug: Summary) {
+// `on.open` is sent when one of their dialogs opens.
+pub view Decisions(bug: Summary, on.open) {
   <div class="row decisions">
-    if bug.allowed.has(:admit) { <AdmitButton bug={bug}/> }
-    <FixingButtons bug={bug}/>
-    if bug.allowed.has(:archive) { <ArchiveButton bug={bug}/> }
+    if bug.allowed.has(:admit) { <AdmitButton bug={bug} on.open={on.open()}/> }
+    <FixingButtons bug={bug} on.open={on.open()}/>
+    if bug.allowed.has(:archive) { <ArchiveButton bug={bug} on.open={on.open()}/> }
   </div>
 }
 
-view AdmitButton(bug: Summary) {
+view AdmitButton(bug: Summary, on.open) {
   live decision = calls.deciding_on(bug.version)
   var is_open = false
 
-  <button class="small lead" aria-label="Admit #{bug.number}" on.click={@is_open = true}>
+  <button
+    class="small lead"
+    aria-label="Admit #{bug.number}"
+    on.click={
+      @is_open = true
+      on.open()
+    }
+  >
     <Icon name={icons.list_plus}/>"Admit"
   </button>
   if @is_open {
@@ -29,10 +37,11 @@ view AdmitButton(bug: Summary) {
   }
 }
 
-view FixingButtons(bug: Summary) {
+view FixingButtons(bug: Summary, on.open) {
   live decision = calls.deciding_on(bug.version)
 
   fn mark_fixed() {
+    on.open()
     detail = "If anyone runs into it again, it gets a new hearing."
     if await dialog.confirm("Is #{bug.number} fixed?", detail: detail, accept: "It's fixed") {
       await Server.fixing.mark_fixed(@decision.seen)
@@ -64,12 +73,19 @@ view FixingButtons(bug: Summary) {
   }
 }
 
-view ArchiveButton(bug: Summary) {
+view ArchiveButton(bug: Summary, on.open) {
   live decision = calls.deciding_on(bug.version)
   live verb = if bug.stage is :listed { "Archive" } else { "Turn down" }
   var is_open = false
 
-  <button class="small ghost" aria-label="{@verb} #{bug.number}" on.click={@is_open = true}>
+  <button
+    class="small ghost"
+    aria-label="{@verb} #{bug.number}"
+    on.click={
+      @is_open = true
+      on.open()
+    }
+  >
     <Icon name={icons.archive}/>{@verb}
   </button>
   if @is_open {
