@@ -9,9 +9,9 @@ const taken = "Someone else on the team goes by that name."
 const invisible = "That name has an invisible character in it. Type it again."
 
 // What Bo is told when he asks for this name, or "" if he gets it.
-fn refusal_of(name: UserName) -> Text {
+fn refusal_of(name: UserName, beside: UserName = "Tia") -> Text {
   var db = State {}
-  team: List<UserName> = ["Tia", "Zoë Lee", "علیرضا", "Bo"]
+  team: List<UserName> = [beside, "Zoë Lee", "علیرضا", "Bo"]
   for teammate in team { db.names.put(teammate, teammate) }
   give(edit db, "Bo", name) catch refusal { return "{refusal.reason}" }
   expect db.names.get("Bo") == name
@@ -30,6 +30,14 @@ test "a name can't be a teammate's with other case, spacing, encoding or alphabe
   expect refusal_of(each("Ti\u{430}", "\u{3a4}ia", "\u{422}\u{456}\u{430}", "Zo\u{451} Lee"))
     == taken
   expect refusal_of("علی\u{200c}رضا") == taken
+}
+
+test "a name can't be a teammate's with one letter swapped for another of the same shape" {
+  expect refusal_of(each("Da\u{3bd}e", "Da\u{475}e"), beside: "Dave") == taken
+  expect refusal_of("A\u{501}min", beside: "Admin") == taken
+  expect refusal_of("\u{3f9}hris", beside: "Chris") == taken
+  expect refusal_of("AIice", beside: "Alice") == taken
+  expect refusal_of("Ian", beside: "Lan") == ""
 }
 
 test "any other name is accepted, including one's own" {
