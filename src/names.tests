@@ -40,6 +40,56 @@ test "a name can't be a teammate's with one letter swapped for another of the sa
   expect refusal_of("Ian", beside: "Lan") == ""
 }
 
+// Each has a Latin letter, and then the characters that a reader could take for it. Most of those
+// are Cyrillic or Greek.
+const shapes: List<Text> = [
+  "AАΑ", "BВΒ", "CСϹ", "EЕΕ", "FϜ", "GԌ", "HНΗ", "Il1|ІӀӏΙ", "JЈͿ", "KКΚ", "MМΜϺ",
+  "NΝ", "O0ОΟ", "PРΡ", "QԚ", "SЅ", "TТΤ", "VѴ", "WԜ", "XХΧ", "YУҮΥ", "ZΖ",
+  "aаαɑ", "cсϲ", "dԁ", "eеҽ", "gɡ", "hһ", "iіιı", "jјϳȷ", "kкκ", "lI1|ІӀӏΙ", "nηп",
+  "oоοσ", "pрρ", "qԛ", "rг", "sѕ", "uυ", "vνѵ", "wԝѡ", "xхχ", "yуүγ",
+]
+
+expect shapes.all(shape => Set.of(shape.chars.list()).size == shape.char_count())
+
+data Disguise { shape: u8, twin: u8, is_other_case: Bool, is_accented: Bool, is_spaced: Bool }
+type Disguises = List<Disguise> where 1 <= it.size <= 20
+
+test "a name is refused however each of a teammate's letters is disguised" (letters: Disguises) {
+  var real = "", fake = ""
+  for disguise in letters {
+    shape = shapes[Int(disguise.shape) % shapes.size].chars.list()
+    (letter, twin) = (shape[0], shape[Int(disguise.twin) % shape.size])
+    accent: Str = if disguise.is_accented { "\u{308}" } else { "" }
+    real.add("{letter}{accent}")
+    fake.add("{if disguise.is_other_case { other_case(letter) } else { twin }}{accent}")
+    if disguise.is_spaced { fake.add("\u{200a}") }
+  }
+
+  expect refusal_of(fake, beside: real) == taken and refusal_of(real, beside: fake) == taken
+}
+
+fn other_case(c: Char) -> Char {
+  if unicode.is_upper(c) { unicode.lower_char(c) } else { unicode.upper_char(c) }
+}
+
+test "each character passes for the letter that it looks like, and other Latin letters don't" {
+  for shape in shapes {
+    for twin in shape.chars {
+      expect refusal_of("Jo{twin}", beside: "Jo{shape.first_bytes(1)}") == taken
+    }
+  }
+
+  expect refusal_of(each("Ti\u{307}a", "T\u{131}\u{307}a")) == taken
+
+  alphabet = "abcdefghijklmnopqrstuvwxyzABCDEFGHIJKLMNOPQRSTUVWXYZ"
+  for a in alphabet.chars {
+    for b in alphabet.chars {
+      is_alike = a == b or a == other_case(b) or "{a}{b}" is "Il" | "lI"
+      expect refusal_of("Jo{a}", beside: "Jo{b}") == (if is_alike { taken } else { "" })
+    }
+  }
+}
+
 test "any other name is accepted, including one's own" {
   expect refusal_of(each("BO", "Tía", "Tia B. ", "Тая", "山田\u{3000}太郎", "محمد\u{200c}رضا"))
     == ""
