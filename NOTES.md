@@ -7,7 +7,7 @@ The brief is silent on these, so each has been decided for now.
 - **Who is on the team?** Only people who have been invited. If anyone could join, one person could open three accounts and bring back any bug. A triager can still invite a second address of their own.
 - **What happens to a bug that loses its hearing?** A triager archives it with a reason. That counts as a displacement, so its count starts again from nobody.
 - **When is a sighting "made"?** When the person presses the button. It can't be given an earlier date. If the bug is archived or fixed before their screen shows that, or while the sighting is on its way, it's refused, and they may add it again. The alternative is to save it uncounted.
-- **How alike may two names be?** Those under "Other rules" are refused. Near misses, such as "AIice" with a capital I beside "Alice", aren't, since that would also refuse "Ian" beside "Lan". Names that were saved earlier stay as they are.
+- **How alike may two names be?** Those under "Other rules" are refused. A teammate's name is still accepted with "rn" for "m", an added full stop, or a look-alike from a third alphabet such as Armenian. Only having a triager approve each new name would stop all of those. Names that were saved earlier stay as they are.
 - **How many places, and how many people are enough?** Seven places and three people, until an admin changes them.
 
 ## Rules that always hold
@@ -53,5 +53,5 @@ The brief is silent on these, so each has been decided for now.
 - The list has 1 to 20 places, and can't be given fewer than it has bugs.
 - The number of people needed is 1 to 20. Lowering it brings back every archived bug that then has enough. Raising it sends none back to the archive.
 - A search goes by its first 2,000 bytes.
-- People can change their own name. Neither that nor an invitation may use a name that has an invisible character, or that passes for a teammate's. Names pass for each other if they differ only in case, spacing, a letter's style (such as full-width), or a Cyrillic or Greek letter that looks Latin. Accents count as a difference.
+- People can change their own name. Neither that nor an invitation may use a name that has an invisible character, or that passes for a teammate's. Names pass for each other if they differ only in case, spacing, a letter's style (such as full-width), a Cyrillic or Greek letter that looks Latin, or the dot on an i. So do those that swap I, l and 1, or O and 0. Accents count as a difference.
 - A name stays taken while its owner is invited or disabled. If "Admin" is taken, the next admin whom the settings add is "Admin 2".

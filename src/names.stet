@@ -29,43 +29,83 @@ pub fn free_for_admin(db: State, user_id: Str) -> UserName {
 }
 
 fn is_anothers(db: State, user_id: Str, name: Str) -> Bool {
-  wanted = likeness(name)
-  db.names.all().to_list().any(((id, other)) => id != user_id and likeness(other) == wanted)
+  wanted = letters(name)
+  db.names.all().to_list().any(((id, other)) => id != user_id and are_alike(wanted, letters(other)))
 }
 
 // Ignoring invisible characters wouldn't be enough, since one of them shows "aiT" as "Tia".
 pub fn is_all_visible(name: Str) -> Bool { logins.is_visible_name(unicode.words(name).join(" ")) }
 
-// Names that a reader could take for each other have the same likeness. Spaces don't count, since
-// some are too thin to see.
-pub fn likeness(name: Str) -> Text {
-  var letters = ""
-  for c in unicode.nfd(unicode.name_key(unicode.nfkc(name))).chars {
-    if not c.is_space() and not unicode.is_default_ignorable(c) { letters.push_char(as_latin(c)) }
-  }
-
-  letters
+// Whether a reader could take one name for the other.
+pub fn are_alike(ours: [Letter], theirs: [Letter]) -> Bool {
+  ours.size == theirs.size and every at in 0..ours.size { ours[at].passes_for(theirs[at]) }
 }
 
-// The Cyrillic and Greek letters that look like a Latin one, or whose capitals do.
+// A character can be read in two ways. "I" is the letter i, and has the shape of "l". So it passes
+// for both, though they don't for each other.
+pub type Letter { spelling: Char, shape: Char }
+
+fn Letter.passes_for(self, other: Letter) -> Bool {
+  [@spelling, @shape].any(reading => reading == other.spelling or reading == other.shape)
+}
+
+const dot_above: Char = '\u{307}'
+
+// Spaces don't count, since some are too thin to see. Nor does a dot that replaces a letter's own.
+pub fn letters(name: Str) -> List<Letter> {
+  var found = List<Letter>()
+
+  // Decomposing would turn the sigma that looks like a C into an ordinary one.
+  for written in unicode.nfkd(name.replace("\u{3f9}", "C").replace("\u{3f2}", "c")).chars {
+    for c in unicode.nfd(unicode.name_key("{written}")).chars {
+      if c.is_space() or unicode.is_default_ignorable(c) { continue }
+      if c == dot_above and found.last()?.spelling is some('i' | 'j') { continue }
+      found.push(Letter { spelling: as_latin(c), shape: other_shape(written) else as_latin(c) })
+    }
+  }
+
+  found
+}
+
+// What a character looks like in just this case. The capitals are Latin, Cyrillic and Greek.
+table other_shape(c: Char) -> Char? {
+  'I' or 'І' or 'Ӏ' or 'Ι' or 'l' or 'ӏ' or '1' => '|'
+  'O' or 'О' or 'Ο' => '0'
+  'п' or 'η'        => 'n'
+  'σ'               => 'o'
+  'г'               => 'r'
+  'υ'               => 'u'
+  'ν'               => 'v'
+  'γ'               => 'y'
+  else              => none
+}
+
+// The Cyrillic, Greek and rare Latin letters that look like a plain Latin one, or whose capitals
+// do.
 table as_latin(c: Char) -> Char {
-  'а' or 'α'        => 'a'
+  'а' or 'α' or 'ɑ' => 'a'
   'в' or 'β'        => 'b'
   'с'               => 'c'
-  'е' or 'ε'        => 'e'
+  'ԁ'               => 'd'
+  'е' or 'ҽ' or 'ε' => 'e'
+  'ϝ'               => 'f'
+  'ԍ' or 'ɡ'        => 'g'
   'н' or 'һ' or 'η' => 'h'
-  'і' or 'ι'        => 'i'
-  'ј'               => 'j'
+  'і' or 'ι' or 'ı' => 'i'
+  'ј' or 'ϳ' or 'ȷ' => 'j'
   'к' or 'κ'        => 'k'
   'ӏ'               => 'l'
-  'м' or 'μ'        => 'm'
+  'м' or 'μ' or 'ϻ' => 'm'
   'ν'               => 'n'
   'о' or 'ο'        => 'o'
   'р' or 'ρ'        => 'p'
+  'ԛ'               => 'q'
   'ѕ'               => 's'
   'т' or 'τ'        => 't'
+  'ѵ'               => 'v'
+  'ԝ' or 'ѡ'        => 'w'
   'х' or 'χ'        => 'x'
-  'у' or 'υ'        => 'y'
+  'у' or 'ү' or 'υ' => 'y'
   'ζ'               => 'z'
   else              => c
 }

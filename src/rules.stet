@@ -28,10 +28,12 @@ pub fn only_teammates_act(before: State, after: State) -> Bool {
 pub fn new_names_are_distinct(before: State, after: State) -> Bool {
   after.names.all_changes(before.names, (id, _, now) => {
     name = now else return true
-    wanted = names.likeness(name)
+    wanted = names.letters(name)
     everyone = after.names.all().to_list()
     names.is_all_visible(name)
-      and everyone.all(((other_id, other)) => other_id == id or names.likeness(other) != wanted)
+      and everyone.all(
+        ((other_id, other)) => other_id == id or not names.are_alike(wanted, names.letters(other))
+      )
   })
 }
 
