@@ -138,3 +138,16 @@ test "a decision from an earlier hearing is refused, but a new sighting stops no
     tia.send(late_second)
   })
 }
+
+test "a bug isn't displaced or archived for a reason that shows as nothing" with scenarios {
+  play(() => {
+    tia = triager("tia")
+    fill(tia, listed: 7, waiting: 1)
+    displacement = Displacement { loser: as_seen(tia, 1).value, reason: "\u{200e}" }
+    expect tia.send(Server.triage.admit(as_seen(tia, 8), 1, displacement)) fails e
+      and e.message == "Give a reason that the team can read."
+    expect send_to_archive(tia, 2, "\u{3164} \u{2800}") fails e
+      and e.message == "Give a reason that the team can read."
+    expect ranked(tia) == [1, 2, 3, 4, 5, 6, 7]
+  })
+}
