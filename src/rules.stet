@@ -2,6 +2,7 @@
 // them. They don't call the code that makes the changes, so one slip can't be in both.
 import ./bug { Bug, BugNumber }
 import ./event { Deed }
+import ./legible { is_legible }
 import ./names
 import ./roles { Role }
 import ./state { State }
@@ -182,6 +183,17 @@ pub fn reports_are_own(before: State, after: State, user_id: Str, role: Int) -> 
   role >= Role.triager.rank() or after.bugs.all_changes(before.bugs, (_, was, now) => {
     bug = was else return true
     bug.reporter_id == user_id or now?.report == bug.report
+  })
+}
+
+pub fn new_words_are_legible(before: State, after: State) -> Bool {
+  titles = after.bugs.all_changes(before.bugs, (_, was, now) => {
+    bug = now else return true
+    was?.report.title == bug.report.title or is_legible(bug.report.title)
+  })
+
+  titles and after.history.all_changes(before.history, (_, _, now) => {
+    if now?.deed is some(:archived(_, reason)) { is_legible(reason) } else { true }
   })
 }
 

@@ -113,6 +113,17 @@ test "only its reporter or a triager corrects a report" {
     == "only its reporter or a triager corrects a report"
 }
 
+test "a new title or reason shows as something" {
+  rule = "a new title or reason shows as something"
+  untitled = Bug(titled("\u{200e}"), "ann", Moment.epoch())
+  expect broken_rule("ann", :admin, db => db.bugs.put(each(3, 9), untitled)) == rule
+  expect broken_rule(
+    "ann",
+    :admin,
+    db => record(edit db, "ann", 1, :archived(:dropped, "\u{200e}")),
+  ) == rule
+}
+
 test "history is only added to, and only in one's own name" {
   rule = "history is only added to, and only in one's own name"
   by_ann = event_by("ann", :sighted("", :noted))

@@ -105,6 +105,12 @@ pub State is saved_state.Stored {
     )
     proved require own_reports
 
+    legible = tx.keeps_rule(
+      "a new title or reason shows as something",
+      rules.new_words_are_legible(before, after),
+    )
+    proved require legible
+
     history_stays = tx.keeps_rule(
       "history is only added to, and only in one's own name",
       rules.history_stays(before, after, tx.user_id),
