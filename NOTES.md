@@ -36,6 +36,7 @@ The brief is silent on these, so each has been decided for now.
 
 ### The record
 - No bug is deleted, and nothing in a bug's history is changed or removed.
+- A new title or reason has at least one character that shows.
 - Each report, correction, change of stage and change of who has taken a bug on adds a line to its history, which says what happened and when.
 - A bug's `revision` goes up exactly when its report, its stage or who has taken it on changes.
 

@@ -17,6 +17,7 @@ Then sign in at http://127.0.0.1:8081, and invite people from Team. Their mail i
 - A fixed bug reopens exactly when it gets a sighting.
 - Only a triager admits, archives or ranks a bug. Only a triager, or whoever took it on, marks it fixed. Only a triager or its reporter corrects it. Only an admin sets the limits.
 - No bug is deleted. History is only added to, and only under the caller's own account.
+- A new title or reason has a character that shows. Which characters show is only tested.
 - Each new bug, and each change to a bug's report, stage or fixer, adds a line to its history. Each line comes last, has the time of its change, and names the kind of change that was made.
 - A bug's revision goes up exactly when its report, stage or fixer changes.
 - Only a triager adds a name to the team, or changes someone else's. An admin whom the settings add counts as a triager.

@@ -4,9 +4,11 @@ import server/backend { Tx }
 import ./access
 import ./bug { Bug, BugNumber, Report }
 import ./history
+import ./legible { is_legible }
 import ./state { State }
 
 export mutation add(edit db: State, edit tx: Tx, report: Report) -> BugNumber {
+  check_title(report.title)
   number = db.bugs.size() + 1
   db.bugs.insert(number, Bug(report, tx.user_id, tx.now))
   history.record(edit db, tx, number, :reported)
@@ -22,10 +24,17 @@ export mutation correct(
 ) -> Report {
   bug = access.bug_to_correct(db, tx, number)
   report = change.over(bug.report)
+  if report.title != bug.report.title { check_title(report.title) }
   if report != bug.report {
     db.bugs.put(number, Bug { ..bug, report, revision: bug.revision + 1 })
     history.record(edit db, tx, number, :corrected(bug.report))
   }
 
   report
+}
+
+fn check_title(title: Str) {
+  if not is_legible(title) {
+    fail calls.invalid("Say what's wrong in words that the team can read.")
+  }
 }

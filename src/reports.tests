@@ -46,6 +46,16 @@ test "a report needs a title, and what was typed stays until it has one" with sc
   })
 }
 
+test "a title that shows as nothing is refused, in a report or a correction" with scenarios {
+  play(() => {
+    (ann, refusal) = (joined("ann"), "Say what's wrong in words that the team can read.")
+    expect report(ann, "\u{3164}") fails e and e.message == refusal
+    change = Edit.of(titled("Crash"), titled("\u{3164}"))
+    expect ann.send(Server.reports.correct(report(ann, "Crash"), change)) fails e
+      and e.message == refusal
+  })
+}
+
 test "a correction doesn't overwrite another unasked, and the history keeps the old words"
     with scenarios, test_tabs {
   play(() => {

@@ -6,6 +6,7 @@ import ./access
 import ./bug { Bug, BugNumber, Cause, Reason, Stay, Version }
 import ./effects { added_deed, changes_only, standing_as_seen, standing_of }
 import ./history
+import ./legible { is_legible }
 import ./roles { Role }
 import ./rules
 import ./short_list { without }
@@ -27,8 +28,10 @@ export mutation admit(
   spec has_room = was.ranked.size < was.places
   spec gets_place = match displacement {
     none => has_room
-    some(Displacement { loser, .. }) =>
-      not has_room and was.has(loser.number) and standing_as_seen(old db, loser) is some(:listed(_))
+    some(Displacement { loser, reason }) => not has_room
+      and was.has(loser.number)
+      and standing_as_seen(old db, loser) is some(:listed(_))
+      and is_legible(reason)
   }
 
   claim if rules.is_valid(old db) {
@@ -72,7 +75,8 @@ export mutation archive(edit db: State, edit tx: Tx, seen: Seen<Version>, reason
   spec why = if was is some(:listed(_)) { Cause.dropped } else { :turned_down }
   claim succeeds
     == (tx.role >= Role.triager.rank()
-      and was is some(:reported | :recalled(_) | :reopened | :listed(_)))
+      and was is some(:reported | :recalled(_) | :reopened | :listed(_))
+      and is_legible(reason))
   claim if succeeds {
     standing_of(db, named) == some(:archived(Stay { cause: why, reason }))
       and db.list.ranked == without((old db).list.ranked, named)
@@ -94,6 +98,10 @@ fn put_in_archive(
   cause: Cause,
   reason: Reason,
 ) {
+  if not is_legible(reason) {
+    fail calls.invalid("Give a reason that the team can read.", field: "reason")
+  }
+
   bug.archive(cause, reason, tx.now)
   db.bugs.put(number, bug)
   history.record(edit db, tx, number, :archived(cause, reason))
