@@ -1,7 +1,9 @@
+import calls { Edit }
 import test_tabs { BrowserTab, css }
 import server/scenarios { becomes_true, wait }
 import ./account { joined }
 import ./main { play }
+import ./reports { report }
 import ./sightings { see }
 import ./triage { admit_last, fill, ranked, send_to_archive, triager }
 
@@ -93,4 +95,14 @@ test "a triager drags a bug to the top" with scenarios, test_tabs {
 fn move_down(tab: BrowserTab, title: Str) {
   tab.focus("Move {title}")
   for key in ["space", "down", "space"] { tab.press(key) }
+}
+
+test "a long name doesn't push a bug's facts off the screen" with scenarios, test_tabs {
+  set_time_limit(2m)
+  play(() => {
+    ann = joined("ann")
+    _ = ann.send(Server.account.rename(Edit.of("ann", "W".repeat(100))))
+    tab = ann.open_tab("/bugs/{report(ann, "Crash")}")
+    expect not tab.overflows_horizontally(css("html"))
+  })
 }
