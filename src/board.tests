@@ -2,10 +2,12 @@ import calls { Edit }
 import test_tabs { BrowserTab, css }
 import server/scenarios { becomes_true, wait }
 import ./account { joined }
+import ./bug { Report }
+import ./fixing
 import ./main { play }
 import ./reports { report }
 import ./sightings { see }
-import ./triage { admit_last, fill, ranked, send_to_archive, triager }
+import ./triage { admit_last, as_seen, fill, ranked, send_to_archive, triager }
 
 pub fn listed_titles(tab: BrowserTab) -> List<Text> { tab.texts(css(".places .bug-title")) }
 pub fn waiting_titles(tab: BrowserTab) -> List<Text> { tab.texts(css(".hearings .bug-title")) }
@@ -97,12 +99,32 @@ fn move_down(tab: BrowserTab, title: Str) {
   for key in ["space", "down", "space"] { tab.press(key) }
 }
 
-test "a long name doesn't push a bug's facts off the screen" with scenarios, test_tabs {
-  set_time_limit(2m)
+test "every screen fits its window, with the longest words that people can write"
+    with scenarios, test_tabs {
+  set_time_limit(3m)
   play(() => {
-    ann = joined("ann")
-    _ = ann.send(Server.account.rename(Edit.of("ann", "W".repeat(100))))
-    tab = ann.open_tab("/bugs/{report(ann, "Crash")}")
-    expect not tab.overflows_horizontally(css("html"))
+    tia = triager("tia")
+    (title, reason) = ("W".repeat(120), "W".repeat(500))
+    _ = tia.send(Server.account.rename(Edit.of("tia", "W".repeat(100))))
+    admit_last(tia, tia.send(Server.reports.add(Report { title, details: "W".repeat(5_000) })))
+    for _ in 0..2 { send_to_archive(tia, report(tia, title), reason) }
+    for name in ["ann", "bo"] { see(joined(name), 3) }
+    for number in 1..=3 {
+      _ = tia.send(Server.sightings.add(as_seen(tia, number), "W".repeat(1_000)))
+    }
+
+    tia.send(Server.fixing.take_on(as_seen(tia, 1)))
+
+    tab = tia.open_tab("/")
+    var too_wide = List<Text>()
+    for width in [390, 1280] {
+      tab.resize(width, 800)
+      for address in ["/", "/bugs/1", "/bugs/2", "/archive", "/bugs", "/people", "/account"] {
+        tab.visit(address)
+        if tab.overflows_horizontally(css("html")) { too_wide.push("{address} at {width}") }
+      }
+    }
+
+    expect too_wide == []
   })
 }
