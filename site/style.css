@@ -22,3 +22,6 @@ hgroup p { margin-top: 0.25rem }
 
 /* What people have typed keeps its line breaks, and a long address in it wraps. */
 .written { white-space: pre-wrap; overflow-wrap: anywhere }
+
+/* Any sentence may have a long name in it. */
+p, dd { overflow-wrap: anywhere }
