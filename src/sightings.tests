@@ -48,6 +48,10 @@ test "a bug's screen says when it reached its stage, and when each thing happene
     tab = tia.open_tab("/bugs/1")
     expect tab.texts(css("aside time")) == ["5 minutes ago"]
     expect tab.texts(css(".history time")) == ["now", "5 minutes ago", "15 minutes ago"]
+
+    // Someone who has no mouse can't get these from a tooltip.
+    expect tab.texts(css(".history .date"))
+      == ["Mar 1, 2027, 9:15 AM", "Mar 1, 2027, 9:10 AM", "Mar 1, 2027, 9:00 AM"]
   })
 }
 
