@@ -1,5 +1,6 @@
 // What has happened, to one bug or to any, newest first.
 import icons { Icon }
+import locale
 import widgets/relative_time { RelativeTime }
 import ../../src/event { Deed }
 import ../../src/history { Entry, News }
@@ -8,7 +9,10 @@ import ./labels { impact_label, people_count }
 pub view Timeline(entries: [Entry]) {
   <ol class="history">
     for entry in entries {
-      <Line entry={entry} bug="it"><Particulars deed={entry.deed}/></Line>
+      <Line entry={entry} bug="it">
+        <small class="date muted">{locale.date_time(entry.at)}</small>
+        <Particulars deed={entry.deed}/>
+      </Line>
     }
   </ol>
 }
