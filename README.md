@@ -30,6 +30,7 @@ Those rules can't see a request, so these mutations have proofs of their own. Th
 - An admitted bug lands at the rank that was asked for, or the nearest one. A bug that's moved lands where it was put. Admitting, moving, archiving and fixing leave the other bugs in their order.
 - **A sighting is counted, or reopens a bug, only if it carries the bug's latest revision.** So one that was sent before a displacement or a fix does neither, however late it arrives. A sighting of a waiting or listed bug is always accepted.
 - Archiving, taking on, releasing, fixing and sighting change the bug that was named, and no other. The reason or the note is saved as it was sent.
+- No decision, move or sighting changes either limit. Taking on, releasing and sighting leave the list as it was.
 - Each decision about a bug is accepted exactly when the person may make it, the bug's stage and the list allow it, and any revision that it carries is the latest. For an admission, that includes the displaced bug's revision.
 
 ## What's only checked as it runs

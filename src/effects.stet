@@ -21,8 +21,10 @@ pub spec fn added_deed(before: State, after: State, number: BugNumber) -> Deed? 
   after.history.row((number, history_size(before, number)))?.deed
 }
 
+// The other bugs and both limits are as they were.
 pub spec fn changes_only(before: State, after: State, numbers: [BugNumber]) -> Bool {
-  every other: BugNumber {
+  keeps_limits = after.list.places == before.list.places and after.quorum == before.quorum
+  keeps_limits and every other: BugNumber {
     numbers.has(other) or identical(after.bugs.row(other), before.bugs.row(other))
   }
 }

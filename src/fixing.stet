@@ -13,7 +13,7 @@ export mutation take_on(edit db: State, edit tx: Tx, seen: Seen<Version>) {
   spec named = seen.value.number
   claim succeeds == (standing_as_seen(old db, seen.value) is some(:listed(none)))
   claim if succeeds { standing_of(db, named) == some(:listed(tx.user_id)) }
-  claim changes_only(old db, db, [named])
+  claim changes_only(old db, db, [named]) and db.list.ranked == (old db).list.ranked
 
   number = seen.value.number
   var bug = access.bug_to_decide(db, tx, seen, :take_on)
@@ -28,7 +28,7 @@ export mutation release(edit db: State, edit tx: Tx, seen: Seen<Version>) {
     == (standing_as_seen(old db, seen.value) is some(:listed(some(fixer_id)))
       and (fixer_id == tx.user_id or tx.role >= Role.triager.rank()))
   claim if succeeds { standing_of(db, named) is some(:listed(none)) }
-  claim changes_only(old db, db, [named])
+  claim changes_only(old db, db, [named]) and db.list.ranked == (old db).list.ranked
 
   number = seen.value.number
   var bug = access.bug_to_decide(db, tx, seen, :release)

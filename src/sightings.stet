@@ -22,7 +22,7 @@ export mutation add(edit db: State, edit tx: Tx, seen: Seen<Version>, note: Note
     added_deed(old db, db, named) == some(:sighted(note, result))
   }
 
-  claim changes_only(old db, db, [named])
+  claim changes_only(old db, db, [named]) and db.list.ranked == (old db).list.ranked
 
   // One that was made before a displacement or a fix does nothing toward undoing it.
   claim is_up_to_date or identical(standing_of(db, named), standing_of(old db, named))

@@ -112,7 +112,7 @@ export mutation move(edit db: State, edit tx: Tx, number: BugNumber, above: BugN
   spec was = (old db).list.ranked
   claim succeeds
     == (tx.role >= Role.triager.rank() and was.has(number) and was.has(above else number))
-  claim without(db.list.ranked, number) == without(was, number)
+  claim without(db.list.ranked, number) == without(was, number) and changes_only(old db, db, [])
   claim if succeeds and above is none { db.list.ranked.last() == number }
   claim if succeeds and above is some(next) and next != number {
     any at in 1..was.size {
