@@ -35,7 +35,7 @@ Those rules can't see a request, so these mutations have proofs of their own. Th
 
 ## What's only checked as it runs
 - Before each save, that whoever acts on a bug has a name on the team. The proofs don't see Stet's own table of accounts, so this is what would stop an account that a later feature opened with no name.
-- When a new release starts on saved data, that the list fits and has just the listed bugs, and that no archived bug is due back. The other rules aren't applied to older rows, so two names that were already alike stay so.
+- When a new release starts on saved data, that the list fits and has just the listed bugs, and that no archived bug is due back. That those checks miss nothing is only tested. The other rules aren't applied to older rows, so two names that were already alike stay so.
 
 ## What's only tested
 `stet test --scripts` runs these. Nothing about the page is proved.

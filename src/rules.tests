@@ -1,10 +1,10 @@
 // These tests break each rule on purpose. The mutations never do, so nothing else would notice if a
 // rule were weakened or removed.
 import server/saved_state
-import ./bug { Cause, Standing, Stay }
+import ./bug { Cause, Quorum, Standing, Stay }
 import ./event { Event }
 import ./reports { titled }
-import ./short_list { ShortList }
+import ./short_list { Places, ShortList }
 
 // Ann reported all of these. Bugs 1 and 2 fill the list, 3 is waiting, 4 is in the archive,
 // where Bo has seen it, and 5 is fixed. Three people are needed.
@@ -303,5 +303,27 @@ test "a new line in the history comes last, and says what happened and when" {
       db.list.remove(1)
       act(edit db, "ann", 1, :archived(seen_by([])), deed)
     })
+  }
+}
+
+// A start tests the invariants with an empty `before`. No proof covers that use of them.
+test "a new release starts on saved data exactly when it's valid" {
+  people: List<Text> = ["ann", "bo", "cy", "di"]
+  standings: List<Standing> = [:reported, :listed(none)]
+  rankings: List<List<BugNumber>> = [[], [1], [2], [3], [1, 1], [2, 1], [1, 9]]
+  counted = each(0..=4)
+  var db = State { quorum: Quorum(each(1..=4)) }
+  for number in 1..=3 {
+    db.bugs.insert(number, Bug(titled("Crash"), "ann", Moment.epoch()))
+  }
+
+  for number in [1, 2] { set(edit db, number, standings[each(0, 1)]) }
+  set(edit db, 3, :archived(seen_by(people[..counted])))
+  listed = [1, 2].filter(number => db.bugs.get(number)?.standing is some(:listed(_)))
+  places = Places(each(1, 2))
+  for ranked in rankings {
+    db.list = ShortList { places, ranked }
+    expect (list_fits(db) and list_matches_bugs(State {}, db) and none_is_overdue(State {}, db))
+      == (ranked.size <= places and ranked.sorted() == listed and counted < db.quorum)
   }
 }
