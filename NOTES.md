@@ -1,10 +1,20 @@
 # Notes
 
 ## Open questions
-The brief is silent on these, so each has been decided for now.
+### To answer before a release
+The rules allow each of these harms. The brief doesn't say how far teammates are trusted.
 
-- **May a triager take a bug straight out of the archive?** No, or sightings wouldn't decide anything. So a bug that's displaced by mistake stays there until enough people see it.
-- **Who is on the team?** Only people who have been invited. If anyone could join, one person could open three accounts and bring back any bug. A triager can still invite a second address of their own.
+- **Should only admins invite people?** Triagers do too. One can invite two more addresses of their own, and so bring back any bug alone. Leaving invitations to admins would close that, since an admin can already ask for fewer people.
+- **Should an invitation end when its sender is disabled or demoted?** It doesn't. An admin who is leaving can invite another address of theirs as an admin, and accept it afterward. For now, whoever disables them has to look over Team.
+- **May a reporter rewrite a bug that's on the list or in the archive?** Yes. So a member can turn a listed bug into a different one, which then has a place that no triager gave it. Its history shows that, but the board's news doesn't. The alternative is to leave those corrections to triagers.
+- **May a member take a bug off the list?** Yes, by taking it on and marking it fixed, which nobody confirms. A sighting reopens it, but doesn't give it its place back. The alternative is for a triager to confirm each fix.
+- **How much may one person write?** There's no quota, and nothing is deleted. A member's script can fill a 256 MB server in about ten seconds, and it then refuses everyone until it's given more memory. A daily quota would stop that, but also an import of old bugs.
+
+### Decided for now
+The brief is silent on these too.
+
+- **May a triager take a bug straight out of the archive?** No, or sightings wouldn't decide anything. So a bug that's displaced by mistake stays there until enough people see it. Anyone can still report it afresh, and is only shown the look-alike.
+- **Who is on the team?** Only people who have been invited. If anyone could join, one person could open three accounts and bring back any bug.
 - **What happens to a bug that loses its hearing?** A triager archives it with a reason. That counts as a displacement, so its count starts again from nobody.
 - **When is a sighting "made"?** When the person presses the button. It can't be given an earlier date. If the bug is archived or fixed before their screen shows that, or while the sighting is on its way, it's refused, and they may add it again. The alternative is to save it uncounted.
 - **How alike may two names be?** Those under "Other rules" are refused. A teammate's name is still accepted with "rn" for "m", an added full stop, or a look-alike from a third alphabet such as Armenian. Only having a triager approve each new name would stop all of those. Names that were saved earlier stay as they are.
@@ -50,9 +60,10 @@ The brief is silent on these, so each has been decided for now.
 - A decision is refused if the bug has been edited, moved to another stage or taken on since the person saw it. A new sighting doesn't stop a decision.
 - The board shows the first twelve waiting bugs, and also the one that its triager last began to decide about.
 - If the bug that a triager has chosen to displace changes in one of those ways, they're told, and have to choose again.
+- An admitted bug gets the rank that was chosen, by number, even if another bug has that rank by then.
 - One person at a time takes on a listed bug. They or a triager can unassign it.
 - The list has 1 to 20 places, and can't be given fewer than it has bugs.
-- The number of people needed is 1 to 20. Lowering it brings back every archived bug that then has enough. Raising it sends none back to the archive.
+- The number of people needed is 1 to 20. Lowering it brings back every archived bug that then has enough. That's one change, so it's refused if thousands of very long reports would come back at once. Raising it sends none back to the archive.
 - A search goes by its first 2,000 bytes.
 - People can change their own name. Neither that nor an invitation may use a name that has an invisible character, or that passes for a teammate's. Names pass for each other if they differ only in case, spacing, a letter's style (such as full-width), a Cyrillic or Greek letter that looks Latin, or the dot on an i. So do those that swap I, l and 1, or O and 0. Accents count as a difference.
 - A name stays taken while its owner is invited or disabled. If "Admin" is taken, the next admin whom the settings add is "Admin 2".

@@ -31,7 +31,7 @@ Those rules can't see a request, so these mutations have proofs of their own. Th
 - **A sighting is counted, or reopens a bug, only if it carries the bug's latest revision.** So one that was sent before a displacement or a fix does neither, however late it arrives. A sighting of a waiting or listed bug is always accepted.
 - Archiving, taking on, releasing, fixing and sighting change the bug that was named, and no other. The reason or the note is saved as it was sent.
 - No decision, move or sighting changes either limit. Taking on, releasing and sighting leave the list as it was.
-- Each decision about a bug is accepted exactly when the person may make it, the bug's stage and the list allow it, and any revision that it carries is the latest. For an admission, that includes the displaced bug's revision.
+- Each decision about a bug is accepted exactly when the person may make it, the bug's stage and the list allow it, any reason shows as something, and any revision that it carries is the latest. For an admission, that includes the displaced bug's revision.
 
 ## What's only checked as it runs
 - Before each save, that whoever acts on a bug has a name on the team. The proofs don't see Stet's own table of accounts, so this is what would stop an account that a later feature opened with no name.
@@ -41,7 +41,7 @@ Those rules can't see a request, so these mutations have proofs of their own. Th
 `stet test --scripts` runs these. Nothing about the page is proved.
 
 - What each screen shows, including the order of hearings, the history, search and look-alikes.
-- That the page sends the bug, rank and reason that the triager chose, and stops them if the newcomer or the bug that they've named changes meanwhile.
+- That the page sends the bug, rank and reason that the triager chose, and stops them if the newcomer or the bug that they've named changes meanwhile. That work on other bugs doesn't stop them, and that a sighting carries the revision that was on the screen.
 - That reports, corrections, limits, names and invitations are accepted and saved as they were sent, and who may give roles or disable whom.
 - That one email address gets one account. Nothing can tell that two invited addresses are one person's.
 - People acting at once, lost replies, crashes and restarts.
@@ -57,6 +57,8 @@ The page uses Stet's look, sortable, data_table, dialog, menus, toasts, tooltips
 - shortcuts, since there are few commands, and each is about one bug.
 
 ## Putting it online
+First answer the questions at the top of NOTES.md.
+
 Stet's pages are experimental, and `stet doc KNOWN.pages` lists their known bugs.
 
 For a hosting service, run `stet release --verify --target x86_64-linux-gnu` and then `stet deploy docker`, which adds a Dockerfile and out/backup. Ship everything in out/, and give it these settings. `stet doc DEPLOY BACKUPS` has the rest.
