@@ -11,8 +11,9 @@ const invisible = "That name has an invisible character in it. Type it again."
 // What Bo is told when he asks for this name, or "" if he gets it.
 fn refusal_of(name: UserName, beside: UserName = "Tia") -> Text {
   var db = State {}
-  team: List<UserName> = [beside, "Zoë Lee", "علیرضا", "Bo"]
+  team: List<UserName> = ["Zoë Lee", "علیرضا", "Bo"]
   for teammate in team { db.names.put(teammate, teammate) }
+  db.names.put("another id", beside)
   give(edit db, "Bo", name) catch refusal { return "{refusal.reason}" }
   expect db.names.get("Bo") == name
   ""
@@ -37,6 +38,7 @@ test "a name can't be a teammate's with one letter swapped for another of the sa
   expect refusal_of("A\u{501}min", beside: "Admin") == taken
   expect refusal_of("\u{3f9}hris", beside: "Chris") == taken
   expect refusal_of("AIice", beside: "Alice") == taken
+  expect refusal_of("Bo", beside: "Bo") == taken
   expect refusal_of("Ian", beside: "Lan") == ""
 }
 
