@@ -28,6 +28,13 @@ pub fn ShortList.admit(edit self, number: BugNumber, rank: Int, displaced: BugNu
     }
   }
 
+  claim if succeeds {
+    every other: BugNumber {
+      times = if displaced == other { 0 } else { was.count(it => it == other) }
+      @ranked.count(it => it == other) == (if other == number { 1 } else { times })
+    }
+  }
+
   // The newcomer lands at its rank, and the others keep their order.
   claim if succeeds { @ranked[min(max(rank, 1), @ranked.size) - 1] == number }
   claim if succeeds { without(@ranked, number) == without(was, displaced) }
