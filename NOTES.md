@@ -8,7 +8,7 @@ The rules allow each of these harms. The brief doesn't say how far teammates are
 - **Should an invitation end when its sender is disabled or demoted?** It doesn't. An admin who is leaving can invite another address of theirs as an admin, and accept it afterward. For now, whoever disables them has to look over Team.
 - **May a reporter rewrite a bug that's on the list or in the archive?** Yes. So a member can turn a listed bug into a different one, which then has a place that no triager gave it. Its history shows that, but the board's news doesn't. The alternative is to leave those corrections to triagers.
 - **May a member take a bug off the list?** Yes, by taking it on and marking it fixed, which nobody confirms. A sighting reopens it, but doesn't give it its place back. The alternative is for a triager to confirm each fix.
-- **How much may one person write?** There's no quota, and nothing is deleted. A member's script can fill a 256 MB server in about ten seconds, and it then refuses everyone until it's given more memory. A daily quota would stop that, but also an import of old bugs.
+- **How much may one person write?** There's no quota, and nothing is deleted. A member's script can fill a 256 MB server in about ten seconds, and it then refuses everyone's reports and sightings until it's given more memory. A daily quota would stop that, but also an import of old bugs.
 
 ### Decided for now
 The brief is silent on these too.
