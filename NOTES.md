@@ -1,33 +1,30 @@
 # Notes
 
 ## Open questions
-### To answer before a release
-The rules allow each of these harms. The brief doesn't say how far teammates are trusted.
+None, so nothing here holds up a release.
 
-- **Should only admins invite people?** Triagers do too. One can invite two more addresses of their own, and so bring back any bug alone. Leaving invitations to admins would close that, since an admin can already ask for fewer people.
-- **Should an invitation end when its sender is disabled or demoted?** It doesn't. An admin who is leaving can invite another address of theirs as an admin, and accept it afterward. For now, whoever disables them has to look over Team.
-- **May a reporter rewrite a bug that's on the list or in the archive?** Yes. So a member can turn a listed bug into a different one, which then has a place that no triager gave it. Its history shows that, but the board's news doesn't. The alternative is to leave those corrections to triagers.
-- **May a member take a bug off the list?** Yes, by taking it on and marking it fixed, which nobody confirms. A sighting reopens it, but doesn't give it its place back. The alternative is for a triager to confirm each fix.
-- **How much may one person write?** There's no quota, and nothing is deleted. A member's script can fill a 256 MB server in about ten seconds, and it then refuses everyone's reports and sightings until it's given more memory. A daily quota would stop that, but also an import of old bugs.
+### Decided
+The brief is silent on these, and the owner has settled them.
 
-### Decided for now
-The brief is silent on these too.
-
+- **May a member take a bug off the list?** Yes, by taking it on and marking it fixed. Their word is enough, since it's in the news under their name.
+- **How much may one person write?** There's no quota, since everyone is invited and named. README.md says what a full server refuses, and how an admin recovers from a flood.
+- **May lowering the number of people be refused?** Yes, when thousands of very long reports would return at once.
 - **May a triager take a bug straight out of the archive?** No, or sightings wouldn't decide anything. So a bug that's displaced by mistake stays there until enough people see it. Anyone can still report it afresh, and is only shown the look-alike.
 - **Who is on the team?** Only people who have been invited. If anyone could join, one person could open three accounts and bring back any bug.
 - **What happens to a bug that loses its hearing?** A triager archives it with a reason. That counts as a displacement, so its count starts again from nobody.
 - **When is a sighting "made"?** When the person presses the button. It can't be given an earlier date. If the bug is archived or fixed before their screen shows that, or while the sighting is on its way, it's refused, and they may add it again. The alternative is to save it uncounted.
-- **How alike may two names be?** Those under "Other rules" are refused. A teammate's name is still accepted with "rn" for "m", an added full stop, or a look-alike from a third alphabet such as Armenian. Only having a triager approve each new name would stop all of those. Names that were saved earlier stay as they are.
+- **How alike may two names be?** Those under "Other rules" are refused. A teammate's name is still accepted with "rn" for "m", an added full stop, or a look-alike from a third alphabet such as Armenian. The comparison isn't to be sharpened further. Names that were saved earlier stay as they are.
 - **How many places, and how many people are enough?** Seven places and three people, until an admin changes them.
 
 ## Rules that always hold
 
 ### Who may do what
 - A visitor who hasn't signed in sees no bug and changes nothing.
-- A **member** sees every bug and its history. They report bugs, add sightings, and correct their own reports. They can take on a listed bug, and mark that one fixed.
-- A **triager** also admits, ranks and archives bugs, corrects any report, and marks any listed or waiting bug fixed. They invite and disable members. Members don't see email addresses.
-- An **admin** also gives out roles, and sets the number of places and the number of people needed.
-- Nobody joins without an invitation, apart from an admin whom the server's settings add.
+- A **member** sees every bug and its history. They report bugs, add sightings, and correct their own reports while those wait for their first hearing. They can take on a listed bug, and mark that one fixed.
+- A **triager** also admits, ranks and archives bugs, corrects any report, and marks any listed or waiting bug fixed. They disable and enable members, and withdraw members' invitations. Members don't see email addresses.
+- An **admin** also sends and resends invitations, gives out roles, and sets the number of places and the number of people needed.
+- Only an admin, or the server's settings, adds anyone to the team. Nobody joins without an invitation, apart from an admin whom the settings add.
+- After a triager's first decision about a bug, only a triager changes its report. That includes a bug that's back for another hearing.
 - Nobody acts in someone else's name, or gets a name that passes for a teammate's.
 
 ### The list
@@ -58,6 +55,7 @@ The brief is silent on these too.
 - A sighting of an archived or fixed bug is refused if the bug has been edited or moved to another stage since the person's screen showed it. Their note stays.
 - Nothing is displaced while a place is free. A triager can still archive a listed bug without admitting another.
 - A decision is refused if the bug has been edited, moved to another stage or taken on since the person saw it. A new sighting doesn't stop a decision.
+- If a triager decides about a bug while its reporter is correcting it, the form stays open with what they typed, and saving it is refused.
 - The board shows the first twelve waiting bugs, and also the one that its triager last began to decide about.
 - If the bug that a triager has chosen to displace changes in one of those ways, they're told, and have to choose again.
 - An admitted bug gets the rank that was chosen, by number, even if another bug has that rank by then.
