@@ -2,6 +2,7 @@
 // themselves.
 import calls { Seen }
 import server/backend { Tx, User }
+import ../share/joining { only_admins_invite }
 import ./bug { Bug, BugNumber, Standing, Version }
 import ./roles { Role }
 import ./state { State }
@@ -102,4 +103,8 @@ pub fn check_may_rank(tx: Tx) {
 
 pub fn check_may_set_limits(role: Int) {
   if not is_admin(role) { fail calls.forbidden("Only an admin can set the limits.") }
+}
+
+pub fn check_may_invite(role: Int) {
+  if not is_admin(role) { fail calls.forbidden(only_admins_invite) }
 }

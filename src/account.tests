@@ -87,6 +87,7 @@ test "nobody joins without an invitation, or is offered that" with scenarios, te
 
     tab = open_tab("/")
     expect tab.is_visible("Sign in") and not tab.is_visible("Create an account")
+    expect tab.is_visible("New here? Ask one of your team's admins to invite you.")
   })
 }
 

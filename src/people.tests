@@ -1,5 +1,5 @@
 import test_tabs { css }
-import server/scenarios { TestClient, anonymous, checkpoint }
+import server/scenarios { TestClient, anonymous, checkpoint, start, wait }
 import ./account { mailed_code, signed_in }
 import ./main { play }
 import ./people
@@ -8,10 +8,20 @@ import ./roles { Role }
 
 // Returns someone whom the admin has invited, and their account's id.
 pub fn invited(name: Str, role: Role = :member) -> (TestClient, Text) {
-  (admin, since) = (signed_in("admin"), checkpoint())
-  admin.send(Server.people.invite(name, "{name}@example.com", role))
-  anonymous().send(Server.reset.set_password(mailed_code(name, since), "a-password"))
+  admin = signed_in("admin")
+  accept(send_invitation(admin, name, role))
   (signed_in(name), id_of(admin, name))
+}
+
+// Returns the code in the link that's mailed.
+pub fn send_invitation(sender: TestClient, name: Str, role: Role = :member) -> Text {
+  since = checkpoint()
+  sender.send(Server.people.invite(name, "{name}@example.com", role))
+  mailed_code(name, since)
+}
+
+pub fn accept(code: Str) {
+  anonymous().send(Server.reset.set_password(code, "a-password"))
 }
 
 fn id_of(staff: TestClient, name: Str) -> Text {
@@ -75,5 +85,47 @@ test "a member can't invite anyone, and one address never gets a second account"
     }
 
     expect admin.send(Server.people.list()).map(it => it.name).sorted() == ["Admin", "ann"]
+  })
+}
+
+test "a triager can't send or resend an invitation, and keeps the rest of Team"
+    with scenarios, test_tabs {
+  play(() => {
+    refusal = "Only an admin can invite people."
+    (admin, (tia, _), _) = (signed_in("admin"), invited("tia", :triager), invited("bo"))
+    (cys_link, _) = (send_invitation(admin, "cy"), send_invitation(admin, "di"))
+    (tab, since) = (tia.open_tab("/people"), checkpoint())
+    expect tab.is_visible(refusal) and tab.count(css("main form")) == 0
+    expect not admin.open_tab("/people").is_visible(refusal)
+    for name in ["spare", "cy"] {
+      for role in Role.all {
+        expect send_invitation(tia, name, role) fails e and e.message == refusal
+      }
+    }
+
+    wait(1m)
+    expect since.outgoing_calls("MAIL").is_empty()
+    accept(cys_link)
+
+    tab.click("Change bo@example.com")
+    tab.click("Disable")
+    expect tab.count(css("tbody .badge", text: "disabled")) == 1
+    tab.click("Change bo@example.com")
+    tab.click("Enable")
+    expect signed_in("bo").send(Server.account.me()).name == "bo"
+    tab.click("Change di@example.com")
+    tab.click("Withdraw the invitation")
+    expect tab.texts(css("tbody .badge")) == ["admin", "member", "member", "triager"]
+  })
+}
+
+test "a triager gets the same refusal from a server that can't send mail" with scenarios {
+  play(() => {
+    (tia, _) = invited("tia", :triager)
+    start(["MAIL_FROM=nobody"])
+    inviting = Server.people.invite("cy", "cy@example.com", :member)
+    expect tia.send(inviting) fails e and e.message == "Only an admin can invite people."
+    expect signed_in("admin").send(inviting) fails e
+      and e.message == "This site can't send email yet."
   })
 }

@@ -13,10 +13,9 @@ pub fn names_are_own(before: State, after: State, user_id: Str, role: Int) -> Bo
   role >= Role.triager.rank() or after.names.all_changes(before.names, (id, _, _) => id == user_id)
 }
 
-// Someone who could add themselves could be counted any number of times.
-pub fn only_triagers_add_people(before: State, after: State, role: Int) -> Bool {
-  role >= Role.triager.rank()
-    or after.names.all_changes(before.names, (_, was, _) => was is not none)
+// Someone who could add more addresses of their own could be counted any number of times.
+pub fn only_admins_add_people(before: State, after: State, role: Int) -> Bool {
+  role >= Role.admin.rank() or after.names.all_changes(before.names, (_, was, _) => was is not none)
 }
 
 // Accounts aren't in the State, so the rule above wouldn't see one that was opened with no name.

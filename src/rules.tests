@@ -62,10 +62,11 @@ test "only a triager can set someone else's name" {
     == "only a triager can set someone else's name"
 }
 
-test "nobody adds themselves to the team, or acts without being on it" {
-  expect broken_rule("tia", :triager, db => db.names.put("di", "Di")) == ""
-  expect broken_rule("di", :member, db => db.names.put("di", "Di"))
-    == "only a triager adds someone to the team"
+test "only an admin adds someone to the team, and nobody acts without being on it" {
+  rule = "only an admin adds someone to the team"
+  expect broken_rule("tia", :admin, db => db.names.put("di", "Di")) == ""
+  expect broken_rule("tia", :triager, db => db.names.put("di", "Di")) == rule
+  expect broken_rule("di", :member, db => db.names.put("di", "Di")) == rule
   by_di = event_by("di", :sighted("", :noted))
   expect broken_rule("di", :member, db => db.history.put((1, 1), by_di))
     == "only someone on the team acts on a bug"

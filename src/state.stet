@@ -74,8 +74,8 @@ pub State is saved_state.Stored {
     proved require own_names
 
     by_invitation = tx.keeps_rule(
-      "only a triager adds someone to the team",
-      rules.only_triagers_add_people(before, after, tx.role),
+      "only an admin adds someone to the team",
+      rules.only_admins_add_people(before, after, tx.role),
     )
     proved require by_invitation
 

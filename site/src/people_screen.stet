@@ -3,6 +3,7 @@ import icons { Icon }
 import extra/data_table
 import widgets/menus
 import widgets/toasts
+import ../../share/joining { only_admins_invite }
 import ../../src/account
 import ../../src/people { Person }
 import ../../src/roles { Role }
@@ -41,7 +42,7 @@ view PeopleScreen() at "/people" in Shell {
       </data_table.Table>
       <data_table.Footer table={@table}/>
     </div>
-    <InviteForm is_admin={@me.is_admin}/>
+    if @me.is_admin { <InviteForm/> } else { <p class="card muted">{only_admins_invite}</p> }
   </div>
 }
 
@@ -72,7 +73,7 @@ view PersonMenu(person: Person, is_admin: Bool) {
   </menus.Menu>
 }
 
-view InviteForm(is_admin: Bool) {
+view InviteForm() {
   <form
     class="card"
     on.submit={
@@ -87,14 +88,12 @@ view InviteForm(is_admin: Bool) {
     <label>
       "Their role"
       <select name="role">
-        for role in Role.all.filter(it => is_admin or it is :member) key role {
+        for role in Role.all {
           <option value={role}>{role.name}</option>
         }
       </select>
     </label>
-    if is_admin {
-      <p class="muted">"An admin can demote or disable any other admin, including you."</p>
-    }
+    <p class="muted">"An admin can demote or disable any other admin, including you."</p>
     <footer><button class="primary">"Invite"</button></footer>
   </form>
 }

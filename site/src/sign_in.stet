@@ -46,7 +46,7 @@ view SignInForm() {
         if @is_joining { "Back" } else { "Create an account" }
       </button>
     } else {
-      <p class="muted">"New here? Ask one of your team's triagers to invite you."</p>
+      <p class="muted">"New here? Ask one of your team's admins to invite you."</p>
     }
   </div>
 }
