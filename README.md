@@ -15,7 +15,7 @@ Then sign in at http://127.0.0.1:8081, and invite people from Team. Their mail i
 - A bug enters the archive with nobody counted. Everyone who then adds a sighting is counted, once for each account, and nobody else is.
 - No bug stays in the archive once enough people are counted, and none leaves sooner.
 - A fixed bug reopens exactly when it gets a sighting.
-- Only a triager admits, archives or ranks a bug. Only a triager, or whoever took it on, marks it fixed. Only a triager or its reporter corrects it. Only an admin sets the limits.
+- Only a triager admits, archives or ranks a bug. Only a triager, or whoever took it on, marks it fixed. Only a triager corrects it, or its reporter until a triager first decides about it. Only an admin sets the limits.
 - No bug is deleted. History is only added to, and only under the caller's own account.
 - A new title or reason has a character that shows. Which characters show is only tested.
 - Each new bug, and each change to a bug's report, stage or fixer, adds a line to its history. Each line comes last, has the time of its change, and names the kind of change that was made.

@@ -84,14 +84,23 @@ pub fn bug_to_decide(db: State, tx: Tx, seen: Seen<Version>, action: Action) -> 
   bug
 }
 
+// A decision is about the words that the triager read, so the reporter can't change those afterward.
+table correction_refusal(is_triager: Bool, is_reporter: Bool, standing: Standing) -> Str? {
+  true | _     | _         => none
+  _    | false | _         => "Only its reporter or a triager can correct a report."
+  _    | _     | :reported => none
+  _    | _     | _         => "A triager has decided about this bug, so only a triager can correct it."
+}
+
 pub fn may_correct(user_id: Str, role: Int, bug: Bug) -> Bool {
-  bug.reporter_id == user_id or is_triager(role)
+  correction_refusal(is_triager(role), bug.reporter_id == user_id, bug.standing) is none
 }
 
 pub fn bug_to_correct(db: State, tx: Tx, number: BugNumber) -> Bug {
   bug = find(db, number)
-  if not may_correct(tx.user_id, tx.role, bug) {
-    fail calls.forbidden("Only its reporter or a triager can correct a report.")
+  is_reporter = bug.reporter_id == tx.user_id
+  if correction_refusal(is_triager(tx.role), is_reporter, bug.standing) is some(why) {
+    fail calls.forbidden(why)
   }
 
   bug

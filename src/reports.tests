@@ -1,8 +1,11 @@
-import test_tabs { css, open_tab }
-import server/scenarios { TestClient, anonymous, kill, start }
+import test_tabs { BrowserTab, css, open_tab }
+import server/scenarios { TestClient, anonymous, kill, start, wait }
 import ./account { join_by_form, joined }
+import ./fixing
 import ./main { play }
-import ./triage { admission, triager }
+import ./sightings { see, summary }
+import ./summaries
+import ./triage { admission, admit_last, as_seen, send_to_archive, triager }
 
 pub fn titled(title: Str) -> Report { Report { title, details: "", impact: :slowing } }
 
@@ -91,5 +94,64 @@ test "a bug isn't admitted if its report has changed since the triager read it" 
     late = admission(tia, report(ann, "Crash"))
     _ = ann.send(Server.reports.correct(1, Edit.of(titled("Crash"), titled("Add dark mode"))))
     expect tia.send(late) fails e and e.message.starts_with("#1 has changed since you saw it.")
+  })
+}
+
+const decided = "A triager has decided about this bug, so only a triager can correct it."
+
+test "a reporter whose form is open when their bug is admitted is refused, and keeps their typing"
+    with scenarios, test_tabs {
+  play(() => {
+    (bo, tia) = (joined("bo"), triager("tia"))
+    report(bo, "Checkout crashs")
+    tab = bo.open_tab("/bugs/1")
+    retitle(tab, "Checkout crashes")
+    tab.click("Correct the report")
+    tab.type("What's wrong?", "Add a dark mode")
+    admit_last(tia, 1)
+    (admitted, its_history) = (summary(tia, 1), tia.send(Server.history.of_bug(1, none)))
+
+    // His screen may have heard of the admission, or not yet.
+    if each(true, false) { wait(1m) }
+    tab.click("Save")
+    expect tab.is_visible(decided) and tab.value("What's wrong?") == "Add a dark mode"
+    expect admitted.title == "Checkout crashes" and summary(tia, 1) == admitted
+    expect tia.send(Server.history.of_bug(1, none)) == its_history
+    tab.click("Cancel")
+    expect not tab.is_visible("Correct the report")
+
+    retitle(tia.open_tab("/bugs/1"), "Checkout crashes on Pay")
+    expect summary(bo, 1).title == "Checkout crashes on Pay"
+  })
+}
+
+fn retitle(tab: BrowserTab, title: Str) {
+  tab.click("Correct the report")
+  tab.type("What's wrong?", title)
+  tab.click("Save")
+}
+
+test "a reporter can't correct a bug that's archived, fixed or back again, but can add a sighting"
+    with scenarios, test_tabs {
+  play(() => {
+    (bo, tia) = (joined("bo"), triager("tia"))
+    for _ in 1..=4 { report(bo, "Crash") }
+    for number in [1, 2] { send_to_archive(tia, number) }
+    for number in [3, 4] { tia.send(Server.fixing.mark_fixed(as_seen(tia, number))) }
+    for person in [bo, tia, joined("cy")] { see(person, 2) }
+    see(tia, 4)
+    expect [1, 2, 3, 4].map(number => summary(bo, number).stage)
+      == [:archived, :recalled, :fixed, :reopened]
+
+    change = Edit.of(titled("Crash"), titled("Add a dark mode"))
+    for number in 1..=4 {
+      tab = bo.open_tab("/bugs/{number}")
+      expect not tab.is_visible("Correct the report")
+      expect bo.send(Server.reports.correct(number, change)) fails e and e.message == decided
+      tab.type("Where did you run into it?", "On my phone")
+      tab.click("Add my sighting")
+      expect tab.texts(css(".history blockquote"))[0] == "On my phone"
+      expect tia.send(Server.reports.correct(number, change)).title == "Add a dark mode"
+    }
   })
 }

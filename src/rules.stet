@@ -185,6 +185,14 @@ pub fn reports_are_own(before: State, after: State, user_id: Str, role: Int) -> 
   })
 }
 
+// Only a triager moves a bug on from `:reported`, and nothing moves it back.
+pub fn only_triagers_correct_decided_bugs(before: State, after: State, role: Int) -> Bool {
+  role >= Role.triager.rank() or after.bugs.all_changes(before.bugs, (_, was, now) => {
+    bug = was else return true
+    bug.standing is :reported or now?.report == bug.report
+  })
+}
+
 pub fn new_words_are_legible(before: State, after: State) -> Bool {
   titles = after.bugs.all_changes(before.bugs, (_, was, now) => {
     bug = now else return true

@@ -99,19 +99,26 @@ test "a bug stays on record, in its reporter's name" {
   expect broken_rule("ann", :admin, db => db.bugs.remove(1)) == rule
 }
 
-fn retitle(edit db: State, person: Str = "ann") {
-  record(edit db, person, 1, :corrected(titled("Crash")))
-  _ = db.bugs.update(1, bug => {
+fn retitle(edit db: State, person: Str = "ann", number: BugNumber = 1) {
+  record(edit db, person, number, :corrected(titled("Crash")))
+  _ = db.bugs.update(number, bug => {
     bug.report = titled("Typo")
     bug.revision += 1
   })
 }
 
 test "only its reporter or a triager corrects a report" {
-  expect broken_rule("ann", :member, db => retitle(edit db)) == ""
+  expect broken_rule("ann", :member, db => retitle(edit db, number: 3)) == ""
   expect broken_rule("bo", :triager, db => retitle(edit db, "bo")) == ""
-  expect broken_rule("bo", :member, db => retitle(edit db, "bo"))
+  expect broken_rule("bo", :member, db => retitle(edit db, "bo", each(1, 3)))
     == "only its reporter or a triager corrects a report"
+}
+
+test "after a triager's first decision about a bug, only a triager changes its report" {
+  number = each(1, 2, 4, 5)
+  expect broken_rule("ann", :triager, db => retitle(edit db, "ann", number)) == ""
+  expect broken_rule("ann", :member, db => retitle(edit db, "ann", number))
+    == "after a triager's first decision about a bug, only a triager changes its report"
 }
 
 test "a new title or reason shows as something" {

@@ -105,6 +105,12 @@ pub State is saved_state.Stored {
     )
     proved require own_reports
 
+    decided_reports = tx.keeps_rule(
+      "after a triager's first decision about a bug, only a triager changes its report",
+      rules.only_triagers_correct_decided_bugs(before, after, tx.role),
+    )
+    proved require decided_reports
+
     legible = tx.keeps_rule(
       "a new title or reason shows as something",
       rules.new_words_are_legible(before, after),
