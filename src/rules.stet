@@ -1,5 +1,6 @@
 // The rules in NOTES.md, as tests of the saved data before and after a change. state.stet lists
 // them. They don't call the code that makes the changes, so one slip can't be in both.
+import server/members { Members }
 import ./bug { Bug, BugNumber }
 import ./event { Deed }
 import ./legible { is_legible }
@@ -21,6 +22,29 @@ pub fn only_admins_add_people(before: State, after: State, role: Int) -> Bool {
 // Accounts aren't in the State, so the rule above wouldn't see one that was opened with no name.
 pub fn only_teammates_act(before: State, after: State) -> Bool {
   after.history.all_new_values(before.history, event => event.actor_id, id => before.names.has(id))
+}
+
+// An admin whom the settings add makes that change themselves, and has no invitation.
+pub fn senders_are_recorded(before: State, after: State, user_id: Str, role: Int) -> Bool {
+  newcomers_have_one = after.names.all_changes(before.names, (id, was, _) => {
+    was is not none or id == user_id or after.senders.get(id) == user_id
+  })
+
+  newcomers_have_one and after.senders.all_changes(before.senders, (_, _, now) => {
+    now is none or (now == user_id and role >= Role.admin.rank())
+  })
+}
+
+// A rule can't see which accounts have changed, so this looks at every sender. Forgetting one while
+// their invitation is open would get round that.
+pub fn senders_are_still_admins(before: State, after: State, accounts: Members) -> Bool {
+  none_forgotten = after.senders.all_changes(before.senders, (id, _, now) => {
+    now is not none or accounts.get(id)?.invited != true
+  })
+
+  none_forgotten and Set.of(after.senders.all().values()).all(id => {
+    accounts.get(id) is some(sender) and sender.role >= Role.admin.rank() and not sender.disabled
+  })
 }
 
 // This looks only at new names, since an earlier release may have saved two that are alike. It

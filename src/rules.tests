@@ -1,5 +1,6 @@
 // These tests break each rule on purpose. The mutations never do, so nothing else would notice if a
 // rule were weakened or removed.
+import server/members
 import server/saved_state
 import ./bug { Cause, Quorum, Standing, Stay }
 import ./event { Event }
@@ -48,8 +49,11 @@ fn act(edit db: State, person: Str, number: BugNumber, standing: Standing, deed:
 
 // Returns the name of the rule that stops this edit to the sample, or "" if none does.
 fn broken_rule(user_id: Str, role: Role, make_edit: fn(edit State)) -> Text {
-  before = sample()
-  var after = copy before, tx = saved_state.fake_tx(user_id, Moment.epoch(), role.rank())
+  rule_broken_in(sample(), saved_state.fake_tx(user_id, Moment.epoch(), role.rank()), make_edit)
+}
+
+fn rule_broken_in(before: State, take tx: saved_state.Tx, make_edit: fn(edit State)) -> Text {
+  var after = copy before
   make_edit(edit after)
   saved_state.run_rules(before, after, edit tx)
   if tx.broken_rule is some(rule) { "{rule.text()}" } else { "" }
@@ -64,12 +68,37 @@ test "only a triager can set someone else's name" {
 
 test "only an admin adds someone to the team, and nobody acts without being on it" {
   rule = "only an admin adds someone to the team"
-  expect broken_rule("tia", :admin, db => db.names.put("di", "Di")) == ""
+  expect broken_rule("di", :admin, db => db.names.put("di", "Di")) == ""
   expect broken_rule("tia", :triager, db => db.names.put("di", "Di")) == rule
   expect broken_rule("di", :member, db => db.names.put("di", "Di")) == rule
   by_di = event_by("di", :sighted("", :noted))
   expect broken_rule("di", :member, db => db.history.put((1, 1), by_di))
     == "only someone on the team acts on a bug"
+}
+
+test "an invitation is saved under the admin who sends it" {
+  rule = "an invitation is saved under the admin who sends it"
+  expect broken_rule("ann", :admin, db => db.names.put("di", "Di")) == rule
+  expect broken_rule("ann", :admin, db => db.senders.put("cy", "bo")) == rule
+  expect broken_rule("tia", :triager, db => db.senders.put("cy", "tia")) == rule
+}
+
+test "no invitation stays open once its sender is disabled or demoted" {
+  rule = "no invitation stays open once its sender is disabled or demoted"
+  (role, is_disabled) = (each(Role.member, :triager, :admin), each(false, true))
+  var before = State {}, tx = saved_state.fake_tx("ann", Moment.epoch(), Role.admin.rank())
+  al = members.add_account(edit tx, "al@example.com", members.no_password(), state.database).id
+  cy = members.add_account(edit tx, "cy@example.com", members.no_password(), state.database).id
+  members.set_role(edit tx, al, role.rank(), members.allowed_by_app(), state.database)
+  if is_disabled {
+    members.disable(edit tx, al, members.allowed_by_app(), state.database)
+  }
+
+  before.senders.put(cy, al)
+
+  is_forgotten = each(false, true)
+  expect rule_broken_in(before, tx, db => if is_forgotten { db.senders.remove(cy) })
+    == (if role is :admin and not is_disabled and not is_forgotten { "" } else { rule })
 }
 
 test "nobody gets a name that passes for a teammate's" {

@@ -34,6 +34,10 @@ pub EventIndexes is store.Indexes<(BugNumber, Int), Event> {
 pub type State {
   // By user id. Show these to others, and not email addresses.
   pub names: store.Table<Text, UserName> = store.Table(),
+
+  // By the id of each person who has yet to accept, the id of the admin who last invited them. An
+  // invitation from a release that didn't save senders has no row.
+  pub senders: store.Table<Text, Text> = store.Table(),
   pub bugs: store.Table<BugNumber, Bug, store.InMemory, BugIndexes> = store.Table(),
 
   // By a bug's number, and then the event's position in its history, from 0.
@@ -65,7 +69,7 @@ pub State is saved_state.Stored {
   // nothing is saved. A `proved require` also has `stet prove` show that no change could break it.
   fn rules(before: State, after: State, edit tx: saved_state.Tx) {
     // A new table won't compile until it's listed here, as a reminder to give it a rule.
-    State { names: _, bugs: _, history: _, list: _, quorum: _ } = after
+    State { names: _, senders: _, bugs: _, history: _, list: _, quorum: _ } = after
 
     own_names = tx.keeps_rule(
       "only a triager can set someone else's name",
@@ -78,6 +82,17 @@ pub State is saved_state.Stored {
       rules.only_admins_add_people(before, after, tx.role),
     )
     proved require by_invitation
+
+    has_sender = tx.keeps_rule(
+      "an invitation is saved under the admin who sends it",
+      rules.senders_are_recorded(before, after, tx.user_id, tx.role),
+    )
+    proved require has_sender
+
+    tx.guard_rule(
+      "no invitation stays open once its sender is disabled or demoted",
+      rules.senders_are_still_admins(before, after, tx.members),
+    )
 
     tx.guard_rule("only someone on the team acts on a bug", rules.only_teammates_act(before, after))
 
