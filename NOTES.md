@@ -24,6 +24,7 @@ The brief is silent on these, and the owner has settled them.
 - A **triager** also admits, ranks and archives bugs, corrects any report, and marks any listed or waiting bug fixed. They disable and enable members, and withdraw members' invitations. Members don't see email addresses.
 - An **admin** also sends and resends invitations, gives out roles, and sets the number of places and the number of people needed.
 - Only an admin, or the server's settings, adds anyone to the team. Nobody joins without an invitation, apart from an admin whom the settings add.
+- Nobody joins by an invitation whose sender has since been disabled or demoted, even if the two happen at once.
 - After a triager's first decision about a bug, only a triager changes its report. That includes a bug that's back for another hearing.
 - Nobody acts in someone else's name, or gets a name that passes for a teammate's.
 
@@ -64,4 +65,6 @@ The brief is silent on these, and the owner has settled them.
 - The number of people needed is 1 to 20. Lowering it brings back every archived bug that then has enough. That's one change, so it's refused if thousands of very long reports would come back at once. Raising it sends none back to the archive.
 - A search goes by its first 2,000 bytes.
 - People can change their own name. Neither that nor an invitation may use a name that has an invisible character, or that passes for a teammate's. Names pass for each other if they differ only in case, spacing, a letter's style (such as full-width), a Cyrillic or Greek letter that looks Latin, or the dot on an i. So do those that swap I, l and 1, or O and 0. Accents count as a difference.
+- An invitation belongs to whoever sent it last. Changing the invited person's role, or their asking for a new link, isn't sending it.
+- Disabling or demoting an admin withdraws each invitation of theirs that hasn't been accepted, in that same change, even if it has expired or been disabled. Its name and address are then free, and restoring the admin doesn't revive it. People who had accepted stay.
 - A name stays taken while its owner is invited or disabled. If "Admin" is taken, the next admin whom the settings add is "Admin 2".

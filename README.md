@@ -4,7 +4,7 @@ A bug triage board with a fixed number of places. Anyone on the team reports bug
 
     ADMIN_EMAIL=you@example.com ADMIN_PASSWORD=… stet run --watch
 
-Then sign in at http://127.0.0.1:8081, and invite people from Team. Their mail is printed until you set up a relay. Nobody can join uninvited, so a server that has never had those two settings starts, but has no accounts. Any admin can demote or disable any other. `--watch` and the tests need Node 22.15 or later.
+Then sign in at http://127.0.0.1:8081, and invite people from Team. Their mail is printed until you set up a relay. Nobody can join uninvited, so a server that has never had those two settings starts, but has no accounts. Only admins invite. Any admin can demote or disable any other, which withdraws that admin's open invitations. `--watch` and the tests need Node 22.15 or later.
 
 ## What's proved
 `stet prove` shows these of every change that the server can save, starting from no data. They're also checked before each save. The proofs trust Stet's store, which makes changes one at a time.
@@ -35,6 +35,7 @@ Those rules can't see a request, so these mutations have proofs of their own. Th
 
 ## What's only checked as it runs
 - Before each save, that whoever acts on a bug has a name on the team. The proofs don't see Stet's own table of accounts, so this is what would stop an account that a later feature opened with no name.
+- Before each save, that no invitation with a known sender is still open once that sender is disabled or demoted. That's about the table of accounts too.
 - When a new release starts on saved data, that the list fits and has just the listed bugs, and that no archived bug is due back. That those checks miss nothing is only tested. The other rules aren't applied to older rows, so two names that were already alike stay so.
 
 ## What's only tested
@@ -57,8 +58,6 @@ The page uses Stet's look, sortable, data_table, dialog, menus, toasts, tooltips
 - shortcuts, since there are few commands, and each is about one bug.
 
 ## Putting it online
-First answer the questions at the top of NOTES.md.
-
 Stet's pages are experimental, and `stet doc KNOWN.pages` lists their known bugs.
 
 For a hosting service, run `stet release --verify --target x86_64-linux-gnu` and then `stet deploy docker`, which adds a Dockerfile and out/backup. Ship everything in out/, and give it these settings. `stet doc DEPLOY BACKUPS` has the rest.
@@ -67,3 +66,8 @@ For a hosting service, run `stet release --verify --target x86_64-linux-gnu` and
 - DATA is the folder that it saves in, which has to be on a disk that lasts. After the first start, set DATA_THERE=1, so that it won't start empty if that disk is missing. Back it up with `out/backup --from FOLDER --to NEW_FOLDER`, and never with cp.
 - ADMIN_EMAIL and ADMIN_PASSWORD add an admin. Use an address that's yours, since its mail can reset the password. If no admin can sign in, a new address adds another.
 - SMTP is the mail relay's HOST:PORT, and SMTP_LOGIN is user:password@HOST if it needs a login. MAIL_FROM is the sender's address, and SITE_URL is where a mail's links lead.
+
+### Invitations from earlier releases
+An invitation that was saved before the app recorded senders has no known sender, so it stays when any admin is disabled or demoted. It may be a triager's. After upgrading, look over those marked "invited" on Team, and withdraw each one, or send it again to make it yours.
+
+While an invitation with a known sender is open, a release from before then won't start on the data. `stet doc STORE-MIGRATIONS.back` says how to go back.

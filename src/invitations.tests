@@ -2,7 +2,7 @@
 import tasks
 import test_tabs { BrowserTab, css }
 import server/scenarios { anonymous, checkpoint, kill, start, wait }
-import ./account { signed_in }
+import ./account { mailed_code, signed_in }
 import ./main { play }
 import ./people { accept, id_of, invited, send_invitation }
 import ./reset
@@ -68,6 +68,24 @@ test "demoting an admin withdraws the invitations that they sent last, even afte
     expect is_refused(spares_link) and names_shown(tab) == ["Admin", "al", "cy"]
     accept(cys_link)
     expect signed_in("cy").send(Server.account.me()).name == "cy"
+  })
+}
+
+test "an invitation is still its sender's once it's disabled, promoted, asked for again or expired"
+    with scenarios, test_tabs {
+  play(() => {
+    (admin, (al, al_id)) = (signed_in("admin"), invited("al", :admin))
+    for name in ["cy", "di", "ed"] { _ = send_invitation(al, name) }
+    al.send(Server.people.set_disabled(id_of(al, "cy"), true))
+    admin.send(Server.people.set_role(id_of(admin, "di"), :admin))
+    wait(1h)
+    since = checkpoint()
+    anonymous().send(Server.reset.send_link("ed@example.com"))
+    eds_link = mailed_code("ed", since)
+    if each(false, true) { wait(8 * scenarios.day) }
+
+    admin.send(Server.people.set_disabled(al_id, true))
+    expect is_refused(eds_link) and names_shown(admin.open_tab("/people")) == ["Admin", "al"]
   })
 }
 
