@@ -26,6 +26,8 @@ pub fn add_first_admin() {
     database,
     Role.admin.rank(),
     (draft, admin) => {
+      // The rules' proofs don't see the rank above.
+      if not access.is_admin(draft.tx.role) { panic("this change is made as the new admin") }
       name = names.free_for_admin(draft.state, admin.id)
       names.give(edit draft.state, admin.id, name)
     },
