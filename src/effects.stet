@@ -1,5 +1,6 @@
 // The words in which a mutation's claims say what it saves. A rule can't see a request, so those
 // claims are what tie the saved data to what was asked for.
+import calls { Edit }
 import ./bug { BugNumber, Standing, Version }
 import ./event { Deed }
 import ./state { State }
@@ -10,6 +11,11 @@ pub spec fn standing_of(db: State, number: BugNumber) -> Standing? { db.bugs.row
 pub spec fn standing_as_seen(db: State, version: Version) -> Standing? {
   bug = try db.bugs.row(version.number)
   if bug.revision == version.revision { bug.standing } else { none }
+}
+
+// What was typed in a form, or none if the saved value has changed under it.
+pub spec fn as_sent<T: Owned + Copy + Equal>(change: Edit<T>, saved: T) -> T? {
+  some(change.over(saved)) catch _ { none }
 }
 
 pub spec fn history_size(db: State, number: BugNumber) -> Int {

@@ -3,8 +3,9 @@ import calls { Edit }
 import server/backend { Tx, User }
 import ./access
 import ./bug { Bug, BugNumber, Quorum }
-import ./effects { history_size, standing_of }
+import ./effects { as_sent, history_size, standing_of }
 import ./history
+import ./roles { Role }
 import ./short_list { Places }
 import ./state { State }
 import ./event { Event }
@@ -19,6 +20,20 @@ export query current(user: User, db: State) -> Limits {
 }
 
 export mutation set(edit db: State, edit tx: Tx, change: Edit<Limits>) -> Limits {
+  spec sent = as_sent(change, Limits { places: (old db).list.places, quorum: (old db).quorum })
+  claim succeeds
+    == (tx.role >= Role.admin.rank()
+      and sent is some(wanted)
+      and wanted.places >= (old db).list.ranked.size)
+  claim if succeeds {
+    sent == result and db.list.places == result.places and db.quorum == result.quorum
+  }
+
+  claim db.list.ranked == (old db).list.ranked
+  claim every number: BugNumber {
+    is_same_or_recalled((old db).bugs.row(number), db.bugs.row(number))
+  }
+
   access.check_may_set_limits(tx.role)
   limits = change.over(Limits(db))
   db.list.resize(limits.places)

@@ -56,6 +56,22 @@ test "a lower quorum brings back the bugs that meet it, and a higher one sends n
   })
 }
 
+test "one save changes both limits" with scenarios, test_tabs {
+  play(() => {
+    (admin, tia, bo) = (signed_in("admin"), triager("tia"), joined("bo"))
+    fill(tia, listed: 0, waiting: 1)
+    send_to_archive(tia, 1)
+    for person in [bo, tia] { see(person, 1) }
+    tab = admin.open_tab("/limits")
+    tab.type("Places on the list", "5")
+    tab.type("People needed for another hearing", "2")
+    tab.click("Save")
+    expect admin.send(Server.limits.current()) == Limits { places: 5, quorum: 2 }
+    tab.click("Board")
+    expect tab.count(css(".numerals span")) == 5 and waiting_titles(tab) == ["Bug 1"]
+  })
+}
+
 test "an admission and a shrinking that race can't both succeed" with scenarios {
   play(() => {
     clients = [signed_in("admin"), triager("tia")]
