@@ -31,6 +31,8 @@ Those rules can't see a request, so these mutations have proofs of their own. Th
 - An admitted bug lands at the rank that was asked for, or the nearest one. A bug that's moved lands where it was put. Admitting, moving, archiving and fixing leave the other bugs in their order.
 - **A sighting is counted, or reopens a bug, only if it carries the bug's latest revision.** So one that was sent before a displacement or a fix does neither, however late it arrives. A sighting of a waiting or listed bug is always accepted.
 - Archiving, taking on, releasing, fixing and sighting change the bug that was named, and no other. The reason or the note is saved as it was sent.
+- A report is saved as it was sent, as a new bug, and is accepted exactly when its title shows as something.
+- A correction saves the report that was sent, raises that bug's revision by one, and adds a line with the old words. It changes nothing else about any bug, and nothing at all if the words are the same. It's accepted exactly when the person may make it, the report hasn't changed meanwhile, and any new title shows as something.
 - Both limits are saved as they were sent. They're accepted exactly when an admin sends them, nobody has changed them meanwhile, and the list fits. The list keeps its bugs and their order.
 - No decision, move or sighting changes either limit. Taking on, releasing and sighting leave the list as it was.
 - Each decision about a bug is accepted exactly when the person may make it, the bug's stage and the list allow it, any reason shows as something, and any revision that it carries is the latest. For an admission, that includes the displaced bug's revision.
@@ -45,7 +47,7 @@ Those rules can't see a request, so these mutations have proofs of their own. Th
 
 - What each screen shows, including the order of hearings, the history, search and look-alikes.
 - That the page sends the bug, rank and reason that the triager chose, and stops them if the newcomer or the bug that they've named changes meanwhile. That work on other bugs doesn't stop them, and that a sighting carries the revision that was on the screen.
-- That reports, corrections, names and invitations are accepted and saved as they were sent, and who may give roles or disable whom.
+- That names and invitations are accepted and saved as they were sent, and who may give roles or disable whom.
 - That one email address gets one account. Nothing can tell that two invited addresses are one person's.
 - People acting at once, lost replies, crashes and restarts.
 - That a visitor learns nothing about any bug, and a member learns nobody's email address. The whole team may see every bug, so no table is private.

@@ -49,6 +49,32 @@ test "a report needs a title, and what was typed stays until it has one" with sc
   })
 }
 
+test "each bug's screen shows just the title, details and impact that it was given"
+    with scenarios, test_tabs {
+  play(() => {
+    tab = joined("bo").open_tab("/")
+    given = [
+      ("Typo", "It's in the footer.", "Annoying"),
+      ("Lag", "A search takes a minute.", "Slows work"),
+      ("Crash", "Nobody can pay.", "Blocks work"),
+    ]
+    for (title, details, impact) in given {
+      tab.click("Report a bug")
+      tab.type("What's wrong?", title)
+      tab.type("Details", details)
+      tab.click(impact)
+      tab.click("Report this bug")
+    }
+
+    for i, (title, details, impact) in given {
+      tab.visit("/bugs/{i + 1}")
+      expect tab.texts(css("h1")) == ["#{i + 1} {title}"]
+      expect tab.texts(css(".details")) == [details]
+        and tab.texts(css(".facts .status")) == [impact]
+    }
+  })
+}
+
 test "a title that shows as nothing is refused, in a report or a correction" with scenarios {
   play(() => {
     (ann, refusal) = (joined("ann"), "Say what's wrong in words that the team can read.")
@@ -153,5 +179,20 @@ test "a reporter can't correct a bug that's archived, fixed or back again, but c
       expect tab.texts(css(".history blockquote"))[0] == "On my phone"
       expect tia.send(Server.reports.correct(number, change)).title == "Add a dark mode"
     }
+  })
+}
+
+test "correcting an archived bug changes neither its date nor its count" with scenarios, test_tabs {
+  play(() => {
+    (bo, tia) = (joined("bo"), triager("tia"))
+    send_to_archive(tia, report(bo, "Checkout crashs"))
+    see(bo, 1)
+    wait(2 * scenarios.day)
+    tab = tia.open_tab("/bugs/1")
+    retitle(tab, "Checkout crashes")
+    tab.click("Archive")
+    expect tab.texts(css("tbody .bug-title")) == ["Checkout crashes"]
+    expect tab.texts(css("tbody time")) == ["2 days ago"]
+    expect tab.texts(css(".tally .count")) == ["1 of 3"]
   })
 }
