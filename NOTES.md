@@ -47,6 +47,8 @@ The brief is silent on these, and the owner has settled them.
 - A new title or reason has at least one character that shows.
 - Each report, correction, change of stage and change of who has taken a bug on adds a line to its history, which says what happened and when.
 - A bug's `revision` goes up exactly when its report, its stage or who has taken it on changes.
+- A bug's date is when it reached its present stage. Its totals of sightings and people take in each sighting, and nothing else changes them.
+- A report, a correction and both limits are saved as sent. A correction changes the named bug's report and revision, adds its line of history, and changes nothing else.
 
 ## Other rules
 - A new report waits for a hearing. So does a bug that comes back: it gets no place by itself.

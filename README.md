@@ -20,6 +20,7 @@ Then sign in at http://127.0.0.1:8081, and invite people from Team. Their mail i
 - A new title or reason has a character that shows. Which characters show is only tested.
 - Each new bug, and each change to a bug's report, stage or fixer, adds a line to its history. Each line comes last, has the time of its change, and names the kind of change that was made.
 - A bug's revision goes up exactly when its report, stage or fixer changes.
+- A bug's date is when it reached its present stage. Its totals of sightings and people take in each sighting, and nothing else changes them.
 - Only an admin, or the settings that add one, adds a name to the team. Only a triager changes someone else's.
 - Each name that's added for someone else is saved with its sender, and an admin can only put themselves down as a sender.
 - Nobody gets a name that has an invisible character, or that passes for a teammate's. Which characters are invisible, and which names pass for each other, is only tested.

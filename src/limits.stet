@@ -90,8 +90,13 @@ spec fn has_come_back(before: State, after: State, number: BugNumber) -> Bool {
 
 spec fn is_same_or_recalled(was: Bug?, now: Bug?) -> Bool {
   identical(was, now)
-    or (was?.standing is some(:archived(stay))
-      and now?.standing is some(:recalled(kept))
-      and identical(stay, kept)
-      and was?.report == now?.report)
+    or (was is some(earlier)
+      and earlier.standing is :archived(stay)
+      and now is some(bug)
+      and identical(bug, Bug {
+        ..earlier,
+        standing: :recalled(stay),
+        since: bug.since,
+        revision: bug.revision,
+      }))
 }

@@ -298,6 +298,31 @@ fn could_alter_decision(was: Bug, now: Bug) -> Bool {
   }
 }
 
+// The archive shows `since` as the time of the displacement.
+pub fn dates_follow_stages(before: State, after: State, time: Moment) -> Bool {
+  after.bugs.all_changes(before.bugs, (_, was, now) => {
+    bug = now else return true
+    earlier = was else return bug.since == time
+    bug.since
+      == (if bug.standing.stage() == earlier.standing.stage() { earlier.since } else { time })
+  })
+}
+
+pub fn totals_follow_sightings(before: State, after: State, user_id: Str) -> Bool {
+  none_missed = after.history.all_changes(before.history, (key, _, now) => {
+    now?.deed is not some(:sighted(_, _))
+      or after.bugs.get(key.0)?.sightings != before.bugs.get(key.0)?.sightings
+  })
+
+  none_missed and after.bugs.all_changes(before.bugs, (number, was, now) => {
+    bug = now else return true
+    is_sighted = was is none or adds_sighting(before, after, number)
+    var people = was?.seen_by else Set<Text>()
+    if is_sighted { people.add(user_id) }
+    bug.seen_by == people and bug.sightings == (was?.sightings else 0) + Int(is_sighted)
+  })
+}
+
 // ## Every state
 
 // What the invariants add up to, said of every bug and not just of those that a change touches.

@@ -164,7 +164,11 @@ test "a new title or reason shows as something" {
 test "history is only added to, and only in one's own name" {
   rule = "history is only added to, and only in one's own name"
   by_ann = event_by("ann", :sighted("", :noted))
-  expect broken_rule("ann", :member, db => db.history.put((1, 1), by_ann)) == ""
+  expect "" == broken_rule("ann", :member, db => {
+    db.history.put((1, 1), by_ann)
+    set_totals(edit db, 1, 2, ["ann"])
+  })
+
   expect broken_rule("bo", :admin, db => db.history.put((1, 1), by_ann)) == rule
   expect broken_rule("ann", :admin, db => db.history.put((1, 0), by_ann)) == rule
   expect broken_rule("ann", :admin, db => db.history.remove((1, 0))) == rule
@@ -265,6 +269,14 @@ fn sighting_breaks(person: Str, standing: Standing, number: BugNumber = 4) -> Te
       event_by(person, :sighted("", if standing is :reopened { :reopened } else { :counted })),
     )
     set(edit db, number, standing)
+    set_totals(edit db, number, 2, ["ann", person])
+  })
+}
+
+fn set_totals(edit db: State, number: BugNumber, sightings: Int, people: List<Text>) {
+  _ = db.bugs.update(number, bug => {
+    bug.sightings = sightings
+    bug.seen_by = Set.of(people)
   })
 }
 
@@ -278,7 +290,7 @@ test "only sightings since the latest displacement count, once for each person" 
 }
 
 test "everyone who sees an archived bug is counted" {
-  expect sighting_breaks("cy", :archived(seen_by(["bo"])))
+  expect broken_rule("cy", :member, db => record(edit db, "cy", 4, :sighted("", :counted)))
     == "everyone who sees an archived bug is counted"
 }
 
@@ -341,6 +353,24 @@ test "a new line in the history comes last, and says what happened and when" {
       act(edit db, "ann", 1, :archived(seen_by([])), deed)
     })
   }
+}
+
+test "a bug's date is when it reached its present stage" {
+  rule = "a bug's date is when it reached its present stage"
+  expect rule == broken_rule("ann", :triager, db => {
+    if each(true, false) { retitle(edit db) } else { finish(edit db, 1) }
+    _ = db.bugs.update(1, bug => { bug.since = Moment.epoch() + 1s })
+  })
+}
+
+test "a bug's totals take in each sighting, and nothing else" {
+  rule = "a bug's totals take in each sighting, and nothing else"
+  (is_sighted, sightings, has_bo) = (each(true, false), each(1..=3), each(true, false))
+  is_right = sightings == (if is_sighted { 2 } else { 1 }) and has_bo == is_sighted
+  expect (if is_right { "" } else { rule }) == broken_rule("bo", :member, db => {
+    if is_sighted { record(edit db, "bo", 1, :sighted("", :noted)) }
+    set_totals(edit db, 1, sightings, if has_bo { ["ann", "bo"] } else { ["ann"] })
+  })
 }
 
 // A start tests the invariants with an empty `before`. No proof covers that use of them.

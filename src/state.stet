@@ -198,6 +198,18 @@ pub State is saved_state.Stored {
     )
     proved require displaces
 
+    dated = tx.keeps_rule(
+      "a bug's date is when it reached its present stage",
+      rules.dates_follow_stages(before, after, tx.now),
+    )
+    proved require dated
+
+    totaled = tx.keeps_rule(
+      "a bug's totals take in each sighting, and nothing else",
+      rules.totals_follow_sightings(before, after, tx.user_id),
+    )
+    proved require totaled
+
     // A new server starts out valid, so with this it always is.
     if not tx.skips_proof {
       proved require if rules.is_valid(before) { rules.is_valid(after) }
