@@ -28,6 +28,8 @@ Then sign in at http://127.0.0.1:8081, and invite people from Team. Their mail i
 Those rules can't see a request, so these mutations have proofs of their own. The proofs say nothing of a call that panics, which saves nothing.
 
 - Every request to join without an invitation is refused.
+- **Disabling or demoting someone removes the name of each person whose open invitation they sent last,** and no other name. Enabling them, or making them an admin, brings none back. That the account and its link go too is checked before each save, and tested.
+- An invitation is saved with the address, name and role that were sent, under whoever sent it. A new name or role is saved as it was sent. None of these, nor disabling someone or withdrawing an invitation, changes a bug, the list or a limit.
 - **On a full list, the bug that's named is the one archived,** with the reason given and the winner's number. No third bug changes.
 - An admitted bug lands at the rank that was asked for, or the nearest one. A bug that's moved lands where it was put. Admitting, moving, archiving and fixing leave the other bugs in their order.
 - **A sighting is counted, or reopens a bug, only if it carries the bug's latest revision.** So one that was sent before a displacement or a fix does neither, however late it arrives. A sighting of a waiting or listed bug is always accepted.
@@ -48,7 +50,7 @@ Those rules can't see a request, so these mutations have proofs of their own. Th
 
 - What each screen shows, including the order of hearings, the history, search and look-alikes.
 - That the page sends the bug, rank and reason that the triager chose, and stops them if the newcomer or the bug that they've named changes meanwhile. That work on other bugs doesn't stop them, and that a sighting carries the revision that was on the screen.
-- That names and invitations are accepted and saved as they were sent, and who may give roles or disable whom.
+- That a good name or invitation is accepted, that someone who has accepted stays when their sender goes, and who may give roles or disable whom.
 - That one email address gets one account. Nothing can tell that two invited addresses are one person's.
 - People acting at once, lost replies, crashes and restarts.
 - That a visitor learns nothing about any bug, and a member learns nobody's email address. The whole team may see every bug, so no table is private.

@@ -84,7 +84,8 @@ pub fn bug_to_decide(db: State, tx: Tx, seen: Seen<Version>, action: Action) -> 
   bug
 }
 
-// A decision is about the words that the triager read, so the reporter can't change those afterward.
+// A decision is about the words that the triager read, so the reporter can't change those
+// afterward.
 table correction_refusal(is_triager: Bool, is_reporter: Bool, standing: Standing) -> Str? {
   true | _     | _         => none
   _    | false | _         => "Only its reporter or a triager can correct a report."

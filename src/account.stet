@@ -5,6 +5,7 @@ import server/backend { Password, Session, Tx, User }
 import ../share/joining { anyone_may_join }
 import ./access
 import ./account_mail
+import ./effects { as_sent, changes_only_people }
 import ./names
 import ./state { database, State }
 
@@ -24,6 +25,16 @@ export query me(user: User, db: State) -> Me {
 }
 
 export mutation rename(edit db: State, edit tx: Tx, name: Edit<UserName>) -> UserName {
+  claim if succeeds {
+    (old db).names.row(tx.user_id) is some(was)
+      and as_sent(name, was) == result
+      and db.names.row(tx.user_id) == result
+      and names.is_all_visible(result)
+      and not names.is_anothers(db, tx.user_id, result)
+  }
+
+  claim db.names.differs_only_at((old db).names, tx.user_id) and changes_only_people(old db, db)
+
   new_name = name.over(db.names.get(tx.user_id) else panic("every account is saved with a name"))
   names.give(edit db, tx.user_id, new_name)
   new_name

@@ -27,10 +27,16 @@ pub spec fn added_deed(before: State, after: State, number: BugNumber) -> Deed? 
   after.history.row((number, history_size(before, number)))?.deed
 }
 
-// The other bugs and both limits are as they were.
+// The other bugs, both limits, the names and the senders are as they were.
 pub spec fn changes_only(before: State, after: State, numbers: [BugNumber]) -> Bool {
   keeps_limits = after.list.places == before.list.places and after.quorum == before.quorum
-  keeps_limits and every other: BugNumber {
+  keeps_people = identical(after.names, before.names) and identical(after.senders, before.senders)
+  keeps_limits and keeps_people and every other: BugNumber {
     numbers.has(other) or identical(after.bugs.row(other), before.bugs.row(other))
   }
+}
+
+// The bugs, their history, the list and both limits are as they were.
+pub spec fn changes_only_people(before: State, after: State) -> Bool {
+  identical(after, State { ..before, names: after.names, senders: after.senders })
 }

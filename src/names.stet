@@ -28,7 +28,7 @@ pub fn free_for_admin(db: State, user_id: Str) -> UserName {
   name
 }
 
-fn is_anothers(db: State, user_id: Str, name: Str) -> Bool {
+pub fn is_anothers(db: State, user_id: Str, name: Str) -> Bool {
   wanted = letters(name)
   db.names.all().to_list().any(((id, other)) => id != user_id and are_alike(wanted, letters(other)))
 }

@@ -12,6 +12,7 @@ import ./access
 import ./account
 import ./account { UserName }
 import ./account_mail
+import ./effects { changes_only_people }
 import ./names
 import ./roles
 import ./roles { Role }
@@ -77,6 +78,15 @@ data Invitation { name: UserName, email: Text, role: Role }
 
 Invitation is backend.Change {
   fn save(self, staff: Staff, edit db: State, edit tx: Tx) {
+    claim changes_only_people(old db, db)
+    claim if succeeds {
+      last password_reset.invite(_, address, _, _) returned invitee
+        and address == @email
+        and db.names.row(invitee.id) == @name
+        and db.senders.row(invitee.id) == tx.user_id
+        and tx.members.new_roles().last() == members.NewRole { id: invitee.id, role: @role.rank() }
+    }
+
     access.check_may_invite(tx.role)  // The rules' proofs see only what the transaction checks.
     member = password_reset.invite(edit tx, @email, members.as_staff(staff), database)
     members.set_role(edit tx, member.id, @role.rank(), members.as_staff(staff), database)
@@ -87,6 +97,8 @@ Invitation is backend.Change {
 
 // Removes someone who hasn't accepted, which ends their link and frees their address.
 export mutation withdraw(staff: Staff, edit db: State, edit tx: Tx, id: Text) {
+  claim changes_only_people(old db, db) and db.names.differs_only_at((old db).names, id)
+
   remove_invitee(staff, edit db, edit tx, id)
 }
 
@@ -98,12 +110,27 @@ fn remove_invitee(staff: Staff, edit db: State, edit tx: Tx, id: Str) {
 
 // Otherwise an admin who is removed could come back, by a link sent to another address of theirs.
 fn withdraw_all_from(staff: Staff, edit db: State, edit tx: Tx, sender_id: Str) {
-  for id in db.senders.all().keys() {
+  invitees = db.senders.all().keys()
+  for done, id in invitees {
+    invariant every other: Text {
+      is_theirs = (old db).senders.row(other) == sender_id
+      is_gone_if(old db, db, other, is_theirs and invitees[..done].has(other))
+    }
+
     if db.senders.get(id) == sender_id { remove_invitee(staff, edit db, edit tx, id) }
   }
 }
 
 export mutation set_role(staff: Staff, edit db: State, edit tx: Tx, id: Text, role: Role) {
+  claim changes_only_people(old db, db)
+  claim if succeeds {
+    if role is :admin { identical(db, old db) } else { withdraws_just(old db, db, id) }
+  }
+
+  claim if succeeds {
+    tx.members.new_roles().has(members.NewRole { id, role: role.rank() })
+  }
+
   roles.check_at_least(staff.role, :admin)
   members.set_role(edit tx, id, role.rank(), members.as_staff(staff), database)
   if role is not :admin { withdraw_all_from(staff, edit db, edit tx, id) }
@@ -117,10 +144,30 @@ export mutation set_disabled(
   id: Text,
   is_disabled: Bool,
 ) {
+  claim changes_only_people(old db, db)
+  claim if succeeds {
+    if is_disabled { withdraws_just(old db, db, id) } else { identical(db, old db) }
+  }
+
   if is_disabled {
     members.disable(edit tx, id, members.as_staff(staff), database)
     withdraw_all_from(staff, edit db, edit tx, id)
   } else {
     members.enable(edit tx, id, members.as_staff(staff), database)
+  }
+}
+
+// Those whom this sender invited last are gone, and everyone else keeps their name and sender.
+spec fn withdraws_just(before: State, after: State, sender_id: Str) -> Bool {
+  every id: Text {
+    is_gone_if(before, after, id, before.senders.row(id) == sender_id)
+  }
+}
+
+spec fn is_gone_if(before: State, after: State, id: Text, is_withdrawn: Bool) -> Bool {
+  if is_withdrawn {
+    after.names.row(id) is none and after.senders.row(id) is none
+  } else {
+    after.names.row(id) == before.names.row(id) and after.senders.row(id) == before.senders.row(id)
   }
 }

@@ -4,7 +4,6 @@ import ./account { join_by_form, joined }
 import ./fixing
 import ./main { play }
 import ./sightings { see, summary }
-import ./summaries
 import ./triage { admission, admit_last, as_seen, send_to_archive, triager }
 
 pub fn titled(title: Str) -> Report { Report { title, details: "", impact: :slowing } }
