@@ -69,6 +69,8 @@ export mutation invite(
   email: Text,
   role: Role,
 ) -> After<Invitation, ()> {
+  claim if succeeds { result.value == Invitation { name, email, role } }
+
   access.check_may_invite(staff.role)
   account_mail.check_can_send()
   After(Invitation { name, email, role })
@@ -84,6 +86,8 @@ Invitation is backend.Change {
         and address == @email
         and db.names.row(invitee.id) == @name
         and db.senders.row(invitee.id) == tx.user_id
+        and db.names.differs_only_at((old db).names, invitee.id)
+        and db.senders.differs_only_at((old db).senders, invitee.id)
         and tx.members.new_roles().last() == members.NewRole { id: invitee.id, role: @role.rank() }
     }
 
@@ -128,7 +132,7 @@ export mutation set_role(staff: Staff, edit db: State, edit tx: Tx, id: Text, ro
   }
 
   claim if succeeds {
-    tx.members.new_roles().has(members.NewRole { id, role: role.rank() })
+    tx.members.new_roles().last() == members.NewRole { id, role: role.rank() }
   }
 
   roles.check_at_least(staff.role, :admin)
