@@ -52,7 +52,8 @@ Those rules can't see a request, so these mutations have proofs of their own. Th
 - That the page sends the bug, rank and reason that the triager chose, and stops them if the newcomer or the bug that they've named changes meanwhile. That work on other bugs doesn't stop them, and that a sighting carries the revision that was on the screen.
 - That a good name or invitation is accepted, that someone who has accepted stays when their sender goes, and who may give roles or disable whom.
 - That one email address gets one account. Nothing can tell that two invited addresses are one person's.
-- People acting at once, lost replies, crashes and restarts.
+- That a withdrawn invitation's link is refused, and stays so.
+- People acting at once, such as an admin being removed while their link is used. Also lost replies, crashes and restarts.
 - That a visitor learns nothing about any bug, and a member learns nobody's email address. The whole team may see every bug, so no table is private.
 - That the built server answers every query with 5,500 of the longest reports, in 256 MB of memory. A search reads every bug, so this suits thousands of them, and not millions.
 
@@ -74,7 +75,18 @@ For a hosting service, run `stet release --verify --target x86_64-linux-gnu` and
 - ADMIN_EMAIL and ADMIN_PASSWORD add an admin. Use an address that's yours, since its mail can reset the password. If no admin can sign in, a new address adds another.
 - SMTP is the mail relay's HOST:PORT, and SMTP_LOGIN is user:password@HOST if it needs a login. MAIL_FROM is the sender's address, and SITE_URL is where a mail's links lead.
 
+### When the server is full
+There's no quota, nothing is deleted, and every bug is held in memory. STET_MEMORY, as in 512M, sets the limit, which is otherwise the container's or the machine's. A script can fill 256 MB in seconds, with about 8,000 of the longest reports. What follows was tried by hand, and has no test.
+
+At about three quarters of the limit, the server refuses changes with "This site has no room to save that." It saves no part of them. A member who is flooding it is refused first. Once it's quite full, it refuses everyone's reports, sightings, decisions and invitations, requests for a password link, and members' sign-ins. Those who are signed in can still read, and an admin can still sign in and disable someone.
+
+To recover from a flood:
+1. Open one of the flood's bugs, whose history names who wrote it, and disable that person on Team.
+2. Have the server restarted with more memory, raising STET_MEMORY if it's set. A restart alone doesn't make room, and nor does archiving.
+3. If step 1 was refused, do it now. A full server may have no room to withdraw an admin's invitations if there are very many, and that admin then stays enabled. With 256 MB, it withdrew 300, and refused 3,000.
+4. Have a triager archive the flood's reports, one at a time, which takes them off the board. They still take memory. Only restoring a backup from before the flood removes them, and that loses everything saved since, including who was disabled.
+
 ### Invitations from earlier releases
-An invitation that was saved before the app recorded senders has no known sender, so it stays when any admin is disabled or demoted. It may be a triager's. After upgrading, look over those marked "invited" on Team, and withdraw each one, or send it again to make it yours.
+An invitation that was saved before the app recorded senders has no known sender, so it stays when any admin is disabled or demoted. A triager may have sent it. After upgrading, look over those marked "invited" on Team, and withdraw each one, or send it again to make it yours.
 
 While an invitation with a known sender is open, a release from before then won't start on the data. `stet doc STORE-MIGRATIONS.back` says how to go back.
