@@ -21,47 +21,63 @@ The brief is silent on these, and the owner has settled them.
 ### Who may do what
 - A visitor who hasn't signed in sees no bug and changes nothing.
 - A **member** sees every bug and its history. They report bugs, add sightings, and correct their own reports while those wait for their first hearing. They can take on a listed bug, and mark that one fixed.
-- A **triager** also admits, ranks and archives bugs, corrects any report, and marks any listed or waiting bug fixed. They disable and enable members, and withdraw members' invitations. Members don't see email addresses.
+- A **triager** also admits, ranks, archives and merges bugs, corrects the report of any that isn't merged, and marks any listed or waiting bug fixed. They disable and enable members, and withdraw members' invitations. Members don't see email addresses.
 - An **admin** also sends and resends invitations, gives out roles, and sets the number of places and the number of people needed.
 - Only an admin, or the server's settings, adds anyone to the team. Nobody joins without an invitation, apart from an admin whom the settings add.
 - Nobody joins by an invitation whose sender has since been disabled or demoted, even if the two happen at once.
-- After a triager's first decision about a bug, only a triager changes its report. That includes a bug that's back for another hearing.
+- After a triager's first decision about a bug, only a triager changes its report. That includes a bug that's back for another hearing, and one that has had a duplicate merged into it.
 - Nobody acts in someone else's name, or gets a name that passes for a teammate's.
 
 ### The list
 - The list never has more bugs than places, even when two triagers admit bugs at once.
 - No bug is on the list twice, and a bug is shown as listed exactly when it's on the list.
 - To admit a bug to a full list, a triager names the one that it displaces, and says why.
-- A bug leaves the list only by being fixed, or by going to the archive with a reason.
+- A bug leaves the list only by being fixed, by going to the archive with a reason, or by being merged into another listed bug.
 
 ### The archive
 - Only sightings made after a bug's latest displacement count toward another hearing.
 - Each person counts once, however often they report it.
-- A bug comes back for another hearing as soon as enough people have seen it. It leaves the archive in no other way.
+- A bug comes back for another hearing as soon as enough people have seen it. The only other way out of the archive is to be merged into another bug.
 
 ### Fixed bugs
-- A sighting of a fixed bug reopens it for a hearing at once. Nothing else does.
+- A sighting of a fixed bug reopens it for a hearing at once. So does a merge that brings it a sighting made after its latest fix. Nothing else does.
+
+### Merges
+- A waiting, listed or archived bug can be merged into any other that isn't merged, but a listed one only into a listed one.
+- A merge loses no sighting and doubles none: the totals of sightings of all unmerged bugs add up to the same as before.
+- A merge never makes a sighting newer, or counts a person twice toward a hearing. The duplicate's sightings, including its report and those from earlier merges, keep their people and their times.
+- An archived bug counts those that were made after its own latest displacement. One with the very same time as a displacement or a fix isn't after it.
+- The kept bug keeps its report, its reporter, its order on the list and whoever took it on. Unless it comes back or reopens, it keeps its stage, date and revision too.
+- A merged bug stays merged, and always leads to one unmerged bug, even when triagers merge at once. Nobody corrects it, decides about it or adds a sighting to it.
 
 ### The record
 - No bug is deleted, and nothing in a bug's history is changed or removed.
 - A new title or reason has at least one character that shows.
-- Each report, correction, change of stage and change of who has taken a bug on adds a line to its history, which says what happened and when.
+- Each report, correction, change of stage and change of who has taken a bug on adds a line to its history, which says what happened and when. A merge adds one to both bugs' histories, and each names the other bug.
 - A bug's `revision` goes up exactly when its report, its stage or who has taken it on changes.
-- A bug's date is when it reached its present stage. Its totals of sightings and people take in each sighting, and nothing else changes them.
+- A bug's date is when it reached its present stage. Its totals of sightings and people take in each sighting and each duplicate's totals, and nothing else changes them.
 - A report, a correction and both limits are saved as sent. A correction changes the named bug's report and revision, adds its line of history, and changes nothing else.
 
 ## Other rules
 - A new report waits for a hearing. So does a bug that comes back: it gets no place by itself.
-- Bugs that have come back are heard first. Then come those that the most people have seen, and then the oldest.
+- Blocking bugs are heard first. Among those, and among the rest, bugs that have come back go first. Then come those that the most people have seen, and then the oldest.
 - Reporting a bug counts as its first sighting.
 - Everyone's sighting counts toward another hearing, including the reporter's and that of the triager who displaced the bug. It still counts if their account is disabled later.
 - A sighting of an archived or fixed bug is refused if the bug has been edited or moved to another stage since the person's screen showed it. Their note stays.
 - Nothing is displaced while a place is free. A triager can still archive a listed bug without admitting another.
-- A decision is refused if the bug has been edited, moved to another stage or taken on since the person saw it. A new sighting doesn't stop a decision.
+- A decision is refused if the bug has been edited, moved to another stage or taken on since the person saw it. A new sighting doesn't stop a decision. A merge is a decision about both bugs.
 - If a triager decides about a bug while its reporter is correcting it, the form stays open with what they typed, and saving it is refused.
 - The board shows the first twelve waiting bugs, and also the one that its triager last began to decide about.
-- If the bug that a triager has chosen to displace changes in one of those ways, they're told, and have to choose again.
+- If the bug that a triager has chosen to displace, or to keep in a merge, changes in one of those ways, they're told, and have to choose again.
 - An admitted bug gets the rank that was chosen, by number, even if another bug has that rank by then.
+- The Admit dialog never shows a rank beyond the places.
+- A merged bug's page links to the bug that now has its sightings, and that one's page links to all its duplicates. A merged bug still shows the totals that it had, and its sightings' notes stay in its own history.
+- A merged bug is in All bugs, but not on the board or in Archive. Where its title is a look-alike, the kept bug is offered instead, once.
+- A sighting of a merged bug is refused, and the person is told where to add it. Their note stays.
+- A merge goes by the time at which the server saved each sighting.
+- The news tells each merge once, as the kept bug's line, which says whether it came back or reopened.
+- An archived bug tells each person whether they've been counted for it.
+- Where the hearings are below the list, as on a phone, the top of the board says how many wait, and links to them.
 - One person at a time takes on a listed bug. They or a triager can unassign it.
 - The list has 1 to 20 places, and can't be given fewer than it has bugs.
 - The number of people needed is 1 to 20. Lowering it brings back every archived bug that then has enough. That's one change, so it's refused if thousands of very long reports would come back at once. Raising it sends none back to the archive.
