@@ -29,4 +29,6 @@ export query queue(user: User, db: State, kept: BugNumber?) -> Queue {
 }
 
 // The lowest is heard first.
-fn turn(bug: Bug) -> (Bool, Int) { (bug.standing is :reported, -bug.seen_by.size) }
+fn turn(bug: Bug) -> (Bool, Bool, Int) {
+  (bug.report.impact is not :blocking, bug.standing is :reported, -bug.seen_by.size)
+}

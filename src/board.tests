@@ -1,8 +1,8 @@
 import calls { Edit }
 import test_tabs { BrowserTab, css }
-import server/scenarios { becomes_true, wait }
+import server/scenarios { TestClient, becomes_true, wait }
 import ./account { joined }
-import ./bug { Report }
+import ./bug { Report, Title }
 import ./fixing
 import ./main { play }
 import ./reports { report }
@@ -44,6 +44,46 @@ test "bugs that came back are heard first, then the most widely seen, then the o
     expect tab.texts(css(".hearings .people"))
       == ["4 people", "4 people", "2 people", "1 person", "1 person"]
     expect tab.texts(css(".plea")) == ["3 people ran into it after it was archived with “Too rare”"]
+  })
+}
+
+fn report_blocking(member: TestClient, title: Title) -> ignorable BugNumber {
+  member.send(Server.reports.add(Report { title, details: "", impact: :blocking }))
+}
+
+// Fills the list, and leaves 14 bugs waiting. #20 is back from the archive, and only #21 blocks
+// work.
+pub fn crowd_the_board(tia: TestClient) {
+  (ann, bo) = (joined("ann"), joined("bo"))
+  fill(tia, listed: 7, waiting: 0)
+  for number in 8..=20 { report(ann, "Bug {number}") }
+  send_to_archive(tia, 20)
+  for member in [ann, copy bo, joined("cy")] { see(member, 20) }
+  report_blocking(bo, "Bug 21")
+}
+
+test "a new blocking bug is heard first, however many older ones wait" with scenarios, test_tabs {
+  play(() => {
+    tia = triager("tia")
+    crowd_the_board(tia)
+    expect waiting_titles(tia.open_tab("/"))[..4] == ["Bug 21", "Bug 20", "Bug 8", "Bug 9"]
+  })
+}
+
+test "the usual order holds among blocking bugs, and no other impact matters"
+    with scenarios, test_tabs {
+  play(() => {
+    (tia, members) = (triager("tia"), ["ann", "bo", "cy"].map(joined))
+    _ = tia.send(Server.reports.add(Report { title: "Bug 1", details: "", impact: :annoying }))
+    report(tia, "Bug 2")
+    for number in 3..=6 { report_blocking(tia, "Bug {number}") }
+    send_to_archive(tia, 6)
+    for member in members {
+      for number in [5, 6] { see(member, number) }
+    }
+
+    expect waiting_titles(tia.open_tab("/"))
+      == ["Bug 6", "Bug 5", "Bug 3", "Bug 4", "Bug 1", "Bug 2"]
   })
 }
 
