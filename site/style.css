@@ -25,3 +25,8 @@ hgroup p { margin-top: 0.25rem }
 
 /* Any sentence may have a long name in it. */
 p, dd { overflow-wrap: anywhere }
+
+/* A long dialog scrolls behind its buttons. */
+dialog:has(.pinned) { padding-bottom: 0; scroll-padding-bottom: 5rem }
+dialog .pinned { position: sticky; bottom: 0; margin: 0; padding-block: 0.75rem 1rem; border-top: 1px solid var(--border); background: var(--popover) }
+dialog .pinned + * { margin-bottom: 1.5rem }  /* a refusal */

@@ -12,6 +12,12 @@ import ./triage { admit_last, as_seen, fill, ranked, send_to_archive, triager }
 pub fn listed_titles(tab: BrowserTab) -> List<Text> { tab.texts(css(".places .bug-title")) }
 pub fn waiting_titles(tab: BrowserTab) -> List<Text> { tab.texts(css(".hearings .bug-title")) }
 
+// Whether all of the target's height shows in its frame, and in a window that's 800 high.
+pub fn is_in_view(tab: BrowserTab, target: Str, frame: Str) -> Bool {
+  (box, around) = (tab.bounding_box(target), tab.bounding_box(frame))
+  box.y >= max(around.y, 0.0) and box.y + box.height <= min(around.y + around.height, 800.0)
+}
+
 test "the board shows the list in order, and its free places, as they change"
     with scenarios, test_tabs {
   play(() => {

@@ -3,7 +3,7 @@ import calls { Edit }
 import test_tabs { BrowserTab, css }
 import server/scenarios { TestClient, wait }
 import ./account { joined }
-import ./board { listed_titles, waiting_titles }
+import ./board { crowd_the_board, is_in_view, listed_titles, waiting_titles }
 import ./bug { Report }
 import ./fixing
 import ./main { play }
@@ -48,6 +48,26 @@ test "on a full list, a triager has to name a bug and say why" with scenarios, t
     expect tab.texts(css(".history blockquote")) == ["There's a workaround"]
     tab.visit("/bugs/8")
     expect tab.texts(css(".history .deed"))[0] == "tia admitted it in place of #2"
+  })
+}
+
+test "the Admit dialog keeps its buttons and its refusals in view, and shows no eighth rank"
+    with scenarios, test_tabs {
+  set_time_limit(2m)
+  play(() => {
+    tia = triager("tia")
+    crowd_the_board(tia)
+    tab = tia.open_tab("/")
+    tab.resize(each(390, 1280), 800)
+    tab.click("Admit #21")
+    expect is_in_view(tab, "Admit", css("dialog")) and is_in_view(tab, "Cancel", css("dialog"))
+    expect tab.count(css("option")) == 7 and tab.texts(css("option")).last() == "7, at the end"
+    tab.click("Admit")
+    refusal = css("[role=alert]", text: "Choose the bug that has to go.")
+    expect is_in_view(tab, refusal, css("dialog"))
+    expect not tab.bounding_box(refusal).overlaps(tab.bounding_box(css("dialog footer")))
+    tab.click("Displace Bug 2")
+    expect tab.count(css("option")) == 7 and tab.texts(css("option")).last() == "7, at the end"
   })
 }
 

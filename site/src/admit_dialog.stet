@@ -32,6 +32,9 @@ view AdmitForm(listing: Listing, seen: Seen<Version>, on.close) {
   live loser = listing.bugs.first_where(bug => @is_full and @named == bug.version)
   live staying = listing.bugs.filter(bug => @loser?.number != bug.number)
 
+  // Until a full list's loser is chosen, its last bug is left out, so no rank is beyond the places.
+  live rivals = @staying[..min(@staying.size, listing.places - 1)]
+
   fn admit(reason: Reason?) {
     var displacement: Displacement? = none
     if @is_full {
@@ -61,8 +64,8 @@ view AdmitForm(listing: Listing, seen: Seen<Version>, on.close) {
         </label>
       </div>
     }
-    <RankChoice others={@staying} rank={edit @rank} disabled={@is_full and @loser is none}/>
-    <footer>
+    <RankChoice others={@rivals} rank={edit @rank} disabled={@is_full and @loser is none}/>
+    <footer class="pinned">
       <button type="button" on.click={on.close()}>"Cancel"</button>
       <button class="primary">
         if @loser is some(loser) { "Admit, and displace #{loser.number}" } else { "Admit" }
