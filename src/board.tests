@@ -93,6 +93,26 @@ test "the usual order holds among blocking bugs, and no other impact matters"
   })
 }
 
+test "on a phone, the board begins with a link to the hearings, and “Seen it” is in words"
+    with scenarios, test_tabs {
+  set_time_limit(2m)
+  play(() => {
+    tia = triager("tia")
+    crowd_the_board(tia)
+    tab = tia.open_tab("/")
+    tab.resize(390, 800)
+    labels = tab.bounding_boxes(css(".places .seen-label"))
+    expect labels.size == 7 and labels.all(label => label.width > 30.0)
+
+    (link, heading) = ("14 bugs are waiting for a hearing", css(".hearings h2"))
+    expect is_in_view(tab, link, css("main")) and not is_in_view(tab, heading, css("main"))
+    tab.click(link)
+    wait(1s)
+    expect is_in_view(tab, heading, css("main"))
+    expect not tab.bounding_box(heading).overlaps(tab.bounding_box(css(".shell > header")))
+  })
+}
+
 test "the board's news has the latest decisions and returns, and no other sightings"
     with scenarios, test_tabs {
   play(() => {

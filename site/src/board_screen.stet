@@ -1,4 +1,5 @@
 // The first screen: the list, and beside it the bugs that are asking for a place.
+import icons { Icon }
 import ../../src/board
 import ../../src/history
 import ./hearings { Hearings }
@@ -14,6 +15,10 @@ view BoardScreen() at "/" in Shell {
   live me = await Server.account.me()
 
   <div class="board">
+    <a class="to-hearings" href="#hearings">
+      "{@queue.total.with_noun("bug is", "bugs are")} waiting for a hearing"
+      <Icon name={icons.arrow_down}/>
+    </a>
     <Ranking listing={@listing} may_rank={@me.is_triager}/>
     <Hearings loaded={@queue}/>
     if not @news.is_empty() {

@@ -14,7 +14,7 @@ pub view Hearings(loaded: Queue) {
   live latest = calls.keep_previous(@asked)
   live queue = @latest.value else loaded
 
-  <div class="stack hearings">
+  <div class="stack hearings" id="hearings">
     <hgroup>
       <h2>"Waiting for a hearing"</h2>
       <p>"{@queue.total.with_noun("bug is", "bugs are")} asking for a place."</p>

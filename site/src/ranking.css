@@ -24,6 +24,6 @@
   .places { --row: 6rem; gap: 0.5rem }
   .numerals span { font-size: 1.4rem }
   .listed { gap: 0.25rem }
-  .listed :global(.seen-label) { display: none }
+  .listed :global(button) { flex: none; flex-direction: column; gap: 0.15rem; height: auto; padding: 0.35rem 0.25rem }
   .listed :global(.bug-title) { -webkit-line-clamp: 2 }
 }
