@@ -34,6 +34,24 @@ test "the archive gives each reason and count, with the nearest to a hearing fir
   })
 }
 
+test "the archive shows each person which bugs they've been counted for, in this stay"
+    with scenarios, test_tabs {
+  play(() => {
+    (tia, ann, bo) = (triager("tia"), joined("ann"), joined("bo"))
+    fill(tia, listed: 0, waiting: 2)
+    see(ann, 1)
+    for number in [1, 2] { send_to_archive(tia, number) }
+    see(bo, 1)
+
+    tab = ann.open_tab("/archive")
+    expect not tab.is_visible("You've been counted")
+    tab.click("Seen it: #2")
+    expect tab.texts(css("tr:has(.tally .badge) .bug-title")) == ["Bug 2"]
+    tab.click("Bug 2")
+    expect tab.is_visible("You've been counted")
+  })
+}
+
 test "three new people bring a displaced bug back, and its next displacement starts afresh"
     with scenarios, test_tabs {
   play(() => {

@@ -24,7 +24,13 @@ pub data Summary {
 
 pub Summary is fields.Fields
 
-pub data StaySummary { cause: Cause, reason: Text, witnesses: List<Text>, quorum: Int }
+pub data StaySummary {
+  cause: Cause,
+  reason: Text,
+  witnesses: List<Text>,
+  has_counted_me: Bool,
+  quorum: Int,
+}
 
 pub fn summarize(db: State, user: User, number: BugNumber) -> Summary {
   bug = access.find(db, number)
@@ -41,18 +47,19 @@ pub fn summarize(db: State, user: User, number: BugNumber) -> Summary {
     rank: db.list.ranked.find(number).map(position => position + 1),
     fixer: bug.fixer_id().map(id => account.name_of(db, id)),
     stay: match bug.standing {
-      :archived(stay) | :recalled(stay) => summarize_stay(db, stay)
+      :archived(stay) | :recalled(stay) => summarize_stay(db, user, stay)
       else => none
     },
     allowed: access.allowed(user, bug),
   }
 }
 
-fn summarize_stay(db: State, stay: Stay) -> StaySummary {
+fn summarize_stay(db: State, user: User, stay: Stay) -> StaySummary {
   StaySummary {
     cause: stay.cause,
     reason: stay.reason,
     witnesses: stay.witnesses.map(id => account.name_of(db, id)),
+    has_counted_me: stay.witnesses.has(user.id),
     quorum: db.quorum,
   }
 }

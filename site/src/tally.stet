@@ -14,6 +14,7 @@ pub view Tally(stay: StaySummary) {
       }
     }
     <span class="count">"{stay.witnesses.size} of {stay.quorum}"</span>
+    if stay.has_counted_me { <span class="badge success">"You've been counted"</span> }
   </span>
 }
 
