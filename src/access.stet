@@ -4,22 +4,27 @@ import calls { Seen }
 import server/backend { Tx, User }
 import ../share/joining { only_admins_invite }
 import ./bug { Bug, BugNumber, Standing, Version }
+import ./duplicates
 import ./roles { Role }
 import ./state { State }
 
-// Everyone who is signed in is on the team, and may see every bug and add a sighting to it.
+// Everyone who is signed in is on the team, and may see every bug.
 pub fn find(db: State, number: BugNumber) -> Bug {
   db.bugs.get(number) else fail calls.not_found("There's no bug #{number}.")
 }
 
 // A sighting that was on its way when a bug was archived or fixed mustn't count as one made since.
-// At any other stage, it's true whatever the person's screen showed.
+// While it's waiting or listed, it's true whatever the person's screen showed.
 pub fn bug_to_sight(db: State, seen: Seen<Version>) -> Bug {
   number = seen.value.number
   bug = find(db, number)
   stage: Str = match bug.standing {
     :archived(_) => "in the archive"
     :fixed => "marked fixed"
+    :merged => {
+      kept = duplicates.keeper_of(db, number)
+      fail calls.invalid("#{number} was merged into #{kept}. Add your sighting there.")
+    }
     else => return bug
   }
 
@@ -31,13 +36,15 @@ pub fn bug_to_sight(db: State, seen: Seen<Version>) -> Bug {
   bug
 }
 
-pub type Action = admit | archive | take_on | release | mark_fixed
+// A merge is two of these: `merge` for the duplicate, and `keep` for the other bug.
+pub type Action = admit | archive | take_on | release | mark_fixed | merge | keep
 
 // Why this person may not do it. The first row that matches wins.
 table person_refusal(action: Action, is_triager: Bool, is_fixer: Bool) -> Str? {
   _                       | true | _     => none
   :admit                  | _    | _     => "Only a triager can admit a bug to the list."
   :archive                | _    | _     => "Only a triager can archive a bug."
+  :merge or :keep         | _    | _     => "Only a triager can merge bugs."
   :take_on                | _    | _     => none
   :release or :mark_fixed | _    | true  => none
   :release or :mark_fixed | _    | false => "Only a triager, or whoever has taken a bug on, can do that."
@@ -45,6 +52,9 @@ table person_refusal(action: Action, is_triager: Bool, is_fixer: Bool) -> Str? {
 
 // Why nobody can do it now, in words that follow the bug's number.
 table standing_refusal(action: Action, standing: Standing) -> Str? {
+  _                    | :merged          => "has been merged into another bug."
+  :merge               | :fixed           => "has been fixed, so it can't be merged into another bug."
+  :merge or :keep      | _                => none
   _                    | :archived(_)     => "is in the archive, and only sightings can bring it back."
   _                    | :fixed           => "has been fixed."
   :admit               | :listed(_)       => "is already on the list."

@@ -5,6 +5,7 @@ import server/two_worlds
 import ./account { joined, signed_in }
 import ./fixing
 import ./main { play }
+import ./merging { merge_now, merger }
 import ./people { invited }
 import ./reports { report, titled }
 import ./triage { admission, admit_last, as_seen, fill, ranked, send_to_archive }
@@ -44,6 +45,7 @@ test "only triagers can tell what a member's email address is" with scenarios {
 
     // The test can't make up arguments for these.
     _ = bo.post_call(Server.triage.move(1, none))
+    _ = bo.post_call(merger(bo, 2, into: 1))
     bo.send(Server.fixing.take_on(as_seen(bo, 1)))
     bo.send(Server.fixing.release(as_seen(bo, 1)))
     _ = bo.post_call(Server.account.change_password("a-password", "another-password"))
@@ -79,10 +81,11 @@ fn set_up_users(name: Str) -> Customer {
     (invited("triager-{name}", :triager), invited("left-{name}", :triager))
   triage_bugs(triager)
   fix_a_bug(user, triager)
+  merge_now(triager, report(triager, "Freeze"), into: report(triager, "Hang"))
   Customer {
     people: [user],
     staff: [copy admin, copy triager],  // They may see every user's data.
-    staff_only: ["/_calls/limits/*", "/_calls/people/*", "/_calls/triage/*"],
+    staff_only: ["/_calls/limits/*", "/_calls/merging/*", "/_calls/people/*", "/_calls/triage/*"],
     refused: [(signed_out, "/_calls/account/me"), (triager, only_for_admins)],
     leavers: [(leaver, admin.new_call(Server.people.set_disabled(leaver_id, true)))],
   }

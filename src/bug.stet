@@ -36,8 +36,9 @@ pub type Standing =
   | listed(fixer_id: Text?)
   | archived(Stay)
   | fixed
+  | merged  // The State's `keepers` says which bug has its sightings.
 
-pub type Stage = reported | recalled | reopened | listed | archived | fixed
+pub type Stage = reported | recalled | reopened | listed | archived | fixed | merged
 
 pub table Standing.stage(self) -> Stage {
   :reported    => :reported
@@ -46,6 +47,7 @@ pub table Standing.stage(self) -> Stage {
   :listed(_)   => :listed
   :archived(_) => :archived
   :fixed       => :fixed
+  :merged      => :merged
 }
 
 pub data Bug {
@@ -129,4 +131,13 @@ pub fn Bug.recall_if_due(edit self, quorum: Quorum, now: Moment) -> Bool {
   if stay.witnesses.size < quorum { return false }
   @move_to(:recalled(stay), now)
   true
+}
+
+// What a merge did to the bug that was kept.
+pub type MergeOutcome = stayed | recalled | reopened
+
+pub fn Bug.take_in(edit self, duplicate: Bug) -> MergeOutcome {
+  @sightings += duplicate.sightings
+  @seen_by.add_all(duplicate.seen_by)
+  :stayed
 }

@@ -1,5 +1,5 @@
 // One line of a bug's history.
-import ./bug { BugNumber, Cause, Outcome, Reason, Report }
+import ./bug { BugNumber, Cause, MergeOutcome, Outcome, Reason, Report }
 
 pub type Note = Text where it.char_count() <= 1_000, "Keep the note to 1,000 characters."
 
@@ -13,12 +13,15 @@ pub type Deed =
   | taken_on
   | released
   | fixed
+  | merged(into: BugNumber)
+  | took_in(duplicate: BugNumber, outcome: MergeOutcome)
 
 pub data Event { actor_id: Text, at: Moment, deed: Deed }
 
-// Whether the board tells the whole team. A displacement is told once, as the loser's event.
+// Whether the board tells the whole team. A displacement is told once, as the loser's event, and a
+// merge as the kept bug's.
 pub table Deed.is_news(self) -> Bool {
   :sighted(_, :noted | :counted | :counted_before) => false
-  :corrected(_) or :admitted(some(_)) => false
-  _                                   => true
+  :corrected(_) or :admitted(some(_)) or :merged(_) => false
+  _ => true
 }

@@ -1,12 +1,12 @@
-import calls { ExportCall }
 import test_tabs { css }
-import server/scenarios
+import server/scenarios { TestClient }
 import ./access { Action }
 import ./account { joined }
 import ./board { listed_titles, waiting_titles }
 import ./main { play }
+import ./merging { merge_now }
 import ./sightings { summary }
-import ./triage { admission, as_seen, fill, ranked, send_to_archive, triager }
+import ./triage { admission, admit_last, as_seen, fill, ranked, send_to_archive, triager }
 
 test "a member takes on a bug and fixes it, and a sighting then reopens it"
     with scenarios, test_tabs {
@@ -60,41 +60,49 @@ test "a bug that has just been taken on isn't taken again, or displaced unawares
   })
 }
 
-fn call_for(action: Action, seen: Seen<Version>) -> ExportCall<()> {
+// In a merge, the other bug is 6, which is listed.
+fn attempt(member: TestClient, action: Action, number: Int) {
+  seen = as_seen(member, number)
   match action {
-    :admit => Server.triage.admit(seen, 1, none)
-    :archive => Server.triage.archive(seen, "Rare")
-    :take_on => Server.fixing.take_on(seen)
-    :release => Server.fixing.release(seen)
-    :mark_fixed => Server.fixing.mark_fixed(seen)
+    :admit => member.send(Server.triage.admit(seen, 1, none))
+    :archive => member.send(Server.triage.archive(seen, "Rare"))
+    :take_on => member.send(Server.fixing.take_on(seen))
+    :release => member.send(Server.fixing.release(seen))
+    :mark_fixed => member.send(Server.fixing.mark_fixed(seen))
+    :merge => _ = merge_now(member, number, into: 6)
+    :keep => _ = merge_now(member, 6, into: number)
   }
 }
 
-// Ann has taken on bug 1, nobody has 2, 3 is fixed, 4 is waiting, and 5 is in the archive.
+// Ann has taken on bug 1, nobody has 2, 3 is fixed, 4 is waiting, 5 is in the archive, and 7 is
+// merged.
 table expected_buttons(name: Str, number: Int) -> Str {
-  "tia" | 1 => "archive release mark_fixed"
+  "tia" | 1 => "archive release mark_fixed merge keep"
   "ann" | 1 => "release mark_fixed"
-  "tia" | 2 => "archive take_on mark_fixed"
+  "tia" | 2 => "archive take_on mark_fixed merge keep"
   _     | 2 => "take_on"
-  "tia" | 4 => "admit archive mark_fixed"
+  "tia" | 3 => "keep"
+  "tia" | 4 => "admit archive mark_fixed merge keep"
+  "tia" | 5 => "merge keep"
   _     | _ => ""
 }
 
 test "each person is offered the right buttons, and the server refuses the rest" with scenarios {
   play(() => {
     (tia, ann, bo) = (triager("tia"), joined("ann"), joined("bo"))
-    fill(tia, listed: 3, waiting: 2)
-    ann.send(call_for(:take_on, as_seen(ann, 1)))
-    tia.send(call_for(:mark_fixed, as_seen(tia, 3)))
+    fill(tia, listed: 3, waiting: 4)
+    attempt(ann, :take_on, 1)
+    attempt(tia, :mark_fixed, 3)
     send_to_archive(tia, 5)
+    admit_last(tia, 6)
+    attempt(tia, :merge, 7)
 
     for (name, member) in [("tia", tia), ("ann", ann), ("bo", bo)] {
-      for number in 1..=5 {
+      for number in [1, 2, 3, 4, 5, 7] {
         offered = summary(member, number).allowed
         expect offered.map(action => Text(action.name)).join(" ") == expected_buttons(name, number)
         for action in Action.all.filter(it => not offered.has(it)) {
-          expect member.send(call_for(action, as_seen(member, number))) fails e
-            and e.kind is :forbidden | :invalid
+          expect attempt(member, action, number) fails e and e.kind is :forbidden | :invalid
         }
       }
     }

@@ -9,6 +9,7 @@ import ./fixing
 import ./history
 import ./limits
 import ./look_alikes
+import ./merging
 import ./people
 import ./reports
 import ./reset
@@ -33,6 +34,7 @@ pub fn add(edit router: backend.Router) {
   history.add_routes(edit router)
   limits.add_routes(edit router)
   look_alikes.add_routes(edit router)
+  merging.add_routes(edit router)
   people.add_routes(edit router)
   reports.add_routes(edit router)
   reset.add_routes(edit router)

@@ -97,6 +97,7 @@ pub fn stages_follow_in_order(before: State, after: State, user_id: Str, role: I
     match (was?.standing else :reported, bug.standing) {
       (:reported | :recalled(_) | :reopened, :listed(none) | :archived(_) | :fixed) => is_triager
       (:listed(_), :archived(_)) => is_triager
+      (:reported | :recalled(_) | :reopened | :listed(_) | :archived(_), :merged) => is_triager
       (:listed(none), :listed(fixer_id)) => fixer_id is none or fixer_id == user_id
       (:listed(fixer_id), :listed(none) | :fixed) => is_triager or fixer_id == user_id
       (:archived(_), :archived(_) | :recalled(_)) | (:fixed, :reopened) => true
@@ -156,7 +157,7 @@ pub fn every_new_sighting_counts(before: State, after: State) -> Bool {
 pub fn none_returns_early(before: State, after: State) -> Bool {
   after.bugs.all_changes(before.bugs, (_, was, now) => match (was?.standing, now?.standing) {
     (some(:archived(_)), some(:recalled(stay))) => stay.witnesses.size >= after.quorum
-    (some(:archived(_)), standing) => standing is some(:archived(_))
+    (some(:archived(_)), standing) => standing is some(:archived(_) | :merged)
     else => true
   })
 }
@@ -192,6 +193,12 @@ pub fn reopens_exactly_when_sighted(before: State, after: State) -> Bool {
       or before.bugs.get(key.0)?.standing is not some(:fixed)
       or after.bugs.get(key.0)?.standing is some(:reopened)
   })
+}
+
+// ## Merges
+
+fn duplicate_taken_in(before: State, after: State, kept: BugNumber) -> BugNumber? {
+  if added_deed(before, after, kept) is some(:took_in(duplicate, _)) { duplicate } else { none }
 }
 
 // ## The record
@@ -263,7 +270,16 @@ fn describes(deed: Deed, was: Bug?, bug: Bug) -> Bool {
     return deed == :corrected(earlier.report) and earlier.standing == bug.standing
   }
 
+  if deed is :took_in(_, outcome) {
+    return match (earlier.standing, bug.standing) {
+      (:merged, _) => false
+      (from, to) => from == to and outcome is :stayed
+    }
+  }
+
   match (earlier.standing, bug.standing) {
+    (:merged, _) => false
+    (_, :merged) => deed is :merged(_)
     (:reported | :recalled(_) | :reopened, :listed(none)) => deed is :admitted(_)
     (:reported | :recalled(_) | :reopened | :listed(_), :archived(stay)) =>
       deed == :archived(stay.cause, stay.reason)
@@ -318,6 +334,13 @@ pub fn totals_follow_sightings(before: State, after: State, user_id: Str) -> Boo
     bug = now else return true
     is_sighted = was is none or adds_sighting(before, after, number)
     var people = was?.seen_by else Set<Text>()
+    if duplicate_taken_in(before, after, number) is some(taken) {
+      return was is some(earlier)
+        and before.bugs.get(taken) is some(duplicate)
+        and bug.seen_by == people.union(duplicate.seen_by)
+        and bug.sightings == earlier.sightings + duplicate.sightings
+    }
+
     if is_sighted { people.add(user_id) }
     bug.seen_by == people and bug.sightings == (was?.sightings else 0) + Int(is_sighted)
   })

@@ -30,6 +30,12 @@ pub EventIndexes is store.Indexes<(BugNumber, Int), Event> {
   }
 }
 
+pub data KeeperIndexes { keeper: store.Index<BugNumber> }
+
+pub KeeperIndexes is store.Indexes<BugNumber, BugNumber> {
+  fn add_keys(edit self, _duplicate: BugNumber, keeper: BugNumber) { @keeper.add(keeper) }
+}
+
 // The whole team may see all of these rows, so none of them is private.
 pub type State {
   // By user id. Show these to others, and not email addresses.
@@ -42,6 +48,10 @@ pub type State {
 
   // By a bug's number, and then the event's position in its history, from 0.
   pub history: store.Table<(BugNumber, Int), Event, store.InMemory, EventIndexes> = store.Table(),
+
+  // By the number of each merged bug, the unmerged one that now has its sightings. That changes
+  // when the keeper is merged in its turn, so it's kept apart from the reports, which may be long.
+  pub keepers: store.Table<BugNumber, BugNumber, store.InMemory, KeeperIndexes> = store.Table(),
   pub list: ShortList = ShortList {},
   pub quorum: Quorum = 3,
 }
@@ -69,7 +79,7 @@ pub State is saved_state.Stored {
   // nothing is saved. A `proved require` also has `stet prove` show that no change could break it.
   fn rules(before: State, after: State, edit tx: saved_state.Tx) {
     // A new table won't compile until it's listed here, as a reminder to give it a rule.
-    State { names: _, senders: _, bugs: _, history: _, list: _, quorum: _ } = after
+    State { names: _, senders: _, bugs: _, history: _, keepers: _, list: _, quorum: _ } = after
 
     own_names = tx.keeps_rule(
       "only a triager can set someone else's name",

@@ -15,6 +15,7 @@ pub table stage_label(stage: Stage) -> Str {
   :listed   => "On the list"
   :archived => "Archived"
   :fixed    => "Fixed"
+  :merged   => "Merged"
 }
 
 pub fn people_count(count: Int) -> Text { count.with_noun("person", "people") }

@@ -60,6 +60,11 @@ fn describe(deed: Deed, bug: Str) -> Text {
     :taken_on => "took {bug} on"
     :released => "released {bug} for someone else to fix"
     :fixed => "marked {bug} fixed"
+    :merged(kept) => "merged {bug} into #{kept}"
+    :took_in(duplicate, :stayed) => "merged #{duplicate} into {bug}"
+    :took_in(duplicate, :recalled) =>
+      "merged #{duplicate} into {bug}, which brought it back for another hearing"
+    :took_in(duplicate, :reopened) => "merged #{duplicate} into {bug}, which reopened it"
   }
 }
 
@@ -73,6 +78,7 @@ view DeedIcon(deed: Deed) {
     :archived(_, _) => <Icon name={icons.archive}/>
     :taken_on | :released => <Icon name={icons.wrench}/>
     :fixed => <Icon name={icons.circle_check}/>
+    :merged(_) | :took_in(_, _) => <Icon name={icons.merge}/>
   }
 }
 

@@ -1,0 +1,92 @@
+// These call the server directly, as anyone who is signed in could.
+import calls { ExportCall }
+import tasks
+import test_tabs { css }
+import server/scenarios { TestClient }
+import ./account { joined, signed_in }
+import ./bug { BugNumber }
+import ./fixing
+import ./main { play }
+import ./reports { report }
+import ./sightings { see, summary }
+import ./summaries { Summary }
+import ./triage { admit_last, as_seen, fill, ranked, triager }
+
+// The call that a page would make if it were drawn now.
+pub fn merger(member: TestClient, number: BugNumber, into: BugNumber) -> ExportCall<MergeOutcome> {
+  Server.merging.merge(as_seen(member, number), as_seen(member, into).value)
+}
+
+pub fn merge_now(member: TestClient, number: BugNumber, into: BugNumber) -> ignorable MergeOutcome {
+  member.send(merger(member, number, into))
+}
+
+// How many times the bug has been seen, and by how many people.
+pub fn totals(member: TestClient, number: BugNumber) -> (Int, Int) {
+  bug = summary(member, number)
+  (bug.sightings, bug.people)
+}
+
+test "the kept bug takes in the duplicate's totals, and each history names the other"
+    with scenarios, test_tabs {
+  play(() => {
+    (tia, ann, bo) = (triager("tia"), joined("ann"), joined("bo"))
+    report(ann, "Crash")
+    see(ann, report(bo, "It crashes"))
+    was = summary(tia, 1)
+    merge_now(tia, 2, into: 1)
+    expect summary(tia, 1) == Summary { ..was, sightings: 3, people: 2 }
+    expect summary(tia, 2).stage is :merged and summary(tia, 2).allowed.is_empty()
+
+    tab = ann.open_tab("/bugs/2")
+    expect tab.texts(css(".deed")) == ["tia merged it into #1", "ann saw it", "bo reported it"]
+    tab.visit("/bugs/1")
+    expect tab.texts(css(".deed")) == ["tia merged #2 into it", "ann reported it"]
+    tab.visit("/bugs?filter=stage:merged")
+    expect tab.texts(css(".row-link")) == ["#2 It crashes"]
+    expect tab.texts(css("tbody .badge")) == ["Merged"]
+  })
+}
+
+test "a listed bug is merged only into another listed one, and frees its place" with scenarios {
+  play(() => {
+    (tia, bo, cy) = (triager("tia"), joined("bo"), joined("cy"))
+    fill(tia, listed: 7, waiting: 1)
+    bo.send(Server.fixing.take_on(as_seen(bo, 2)))
+    cy.send(Server.fixing.take_on(as_seen(cy, 5)))
+    expect merge_now(tia, 2, into: 8) fails e
+      and e.message == "A listed bug can only be merged into another listed bug."
+    merge_now(tia, 2, into: 5)
+    expect ranked(tia) == [1, 3, 4, 5, 6, 7] and summary(tia, 5).fixer == "cy"
+    expect bo.send(Server.fixing.mark_fixed(as_seen(bo, 2))) fails e and e.kind is :forbidden
+    admit_last(tia, 8)
+    expect ranked(tia) == [1, 3, 4, 5, 6, 7, 8]
+  })
+}
+
+test "of two triagers who merge two bugs into each other at once, one succeeds" with scenarios {
+  play(() => {
+    (triagers, ann) = (["tia", "tom"].map(triager), joined("ann"))
+    for number in 1..=2 { report(ann, "Bug {number}") }
+    mergers = [merger(triagers[0], 1, into: 2), merger(triagers[1], 2, into: 1)]
+    replies = simulate(only: [], () => tasks.map_index(2, i => triagers[i].post_call(mergers[i])))
+    expect replies.map(reply => reply.status()).sorted() == [200, 400]
+    (merged, left) = if replies[0].status() == 200 { (1, 2) } else { (2, 1) }
+    expect summary(ann, merged).stage is :merged and summary(ann, left).stage is :reported
+    expect totals(ann, left) == (2, 1)
+  })
+}
+
+test "a merge is saved whole and once, even if the server crashes or its disk fails"
+    with scenarios {
+  play(() => {
+    admin = signed_in("admin")
+    fill(admin, listed: 3, waiting: 0)
+    merge_now(admin, 3, into: 2)
+    (same_call, call) = (admin.with_header("idempotency-key", "k1"), merger(admin, 2, into: 1))
+    _ = simulate(() => same_call.post_call(call))
+    _ = same_call.send(call)
+    expect ranked(admin) == [1] and totals(admin, 1) == (3, 1)
+    expect see(admin, 3) fails e and e.message == "#3 was merged into #1. Add your sighting there."
+  })
+}
