@@ -197,8 +197,59 @@ pub fn reopens_exactly_when_sighted(before: State, after: State) -> Bool {
 
 // ## Merges
 
-fn duplicate_taken_in(before: State, after: State, kept: BugNumber) -> BugNumber? {
-  if added_deed(before, after, kept) is some(:took_in(duplicate, _)) { duplicate } else { none }
+// The rules about sightings leave such a bug to those below.
+fn takes_in_duplicate(before: State, after: State, number: BugNumber) -> Bool {
+  added_deed(before, after, number) is some(:took_in(_, _))
+}
+
+pub fn merges_are_paired(before: State, after: State) -> Bool {
+  after.history.all_changes(before.history, ((number, _), _, now) => match now?.deed {
+    some(:merged(kept)) => added_deed(before, after, kept) is some(:took_in(duplicate, _))
+      and duplicate == number
+      and (is_listed(after, kept) or not is_listed(before, number))
+    some(:took_in(duplicate, _)) => added_deed(before, after, duplicate) == some(:merged(number))
+    else => true
+  })
+}
+
+pub fn merges_add_up(before: State, after: State) -> Bool {
+  after.history.all_changes(before.history, ((number, _), _, now) => {
+    some(:took_in(taken, _)) = now?.deed else return true
+    before.bugs.get(number) is some(was)
+      and before.bugs.get(taken) is some(duplicate)
+      and after.bugs.get(number) is some(bug)
+      and bug.sightings == was.sightings + duplicate.sightings
+      and bug.seen_by == was.seen_by.union(duplicate.seen_by)
+  })
+}
+
+pub fn merged_bugs_stay(before: State, after: State) -> Bool {
+  after.bugs.all_old_rows(before.bugs, bug => bug.standing is not :merged)
+}
+
+// A bug gets a new keeper only when it, or its keeper, is merged into that one.
+pub fn keepers_follow_merges(before: State, after: State) -> Bool {
+  after.keepers.all_changes(before.keepers, (number, was, now) => {
+    now is some(kept) and added_deed(before, after, was else number) == some(:merged(kept))
+  })
+}
+
+pub fn merged_bugs_have_a_keeper(before: State, after: State) -> Bool {
+  keepers_are_unmerged = after.keepers.all_changes(before.keepers, (number, _, now) => {
+    kept = now else return is_merged(after, number) != true
+    is_merged(after, number) == true and is_merged(after, kept) == false
+  })
+
+  keepers_are_unmerged and after.bugs.all_changes(before.bugs, (number, _, _) => {
+    (is_merged(after, number) == true) == after.keepers.has(number)
+      and (is_merged(after, number) == false
+        or after.keepers.count_by(it => it.keeper, number) == 0)
+  })
+}
+
+// This is none if there's no such bug.
+fn is_merged(db: State, number: BugNumber) -> Bool? {
+  db.bugs.read(number, bug => bug.standing is :merged)
 }
 
 // ## The record
@@ -332,15 +383,9 @@ pub fn totals_follow_sightings(before: State, after: State, user_id: Str) -> Boo
 
   none_missed and after.bugs.all_changes(before.bugs, (number, was, now) => {
     bug = now else return true
+    if takes_in_duplicate(before, after, number) { return true }
     is_sighted = was is none or adds_sighting(before, after, number)
     var people = was?.seen_by else Set<Text>()
-    if duplicate_taken_in(before, after, number) is some(taken) {
-      return was is some(earlier)
-        and before.bugs.get(taken) is some(duplicate)
-        and bug.seen_by == people.union(duplicate.seen_by)
-        and bug.sightings == earlier.sightings + duplicate.sightings
-    }
-
     if is_sighted { people.add(user_id) }
     bug.seen_by == people and bug.sightings == (was?.sightings else 0) + Int(is_sighted)
   })
@@ -350,7 +395,10 @@ pub fn totals_follow_sightings(before: State, after: State, user_id: Str) -> Boo
 
 // What the invariants add up to, said of every bug and not just of those that a change touches.
 pub spec fn is_valid(db: State) -> Bool {
-  db.list.ranked.size <= db.list.places and has_each_listed_bug_once(db) and has_none_overdue(db)
+  db.list.ranked.size <= db.list.places
+    and has_each_listed_bug_once(db)
+    and has_none_overdue(db)
+    and has_unmerged_keepers(db)
 }
 
 spec fn has_each_listed_bug_once(db: State) -> Bool {
@@ -364,6 +412,19 @@ spec fn has_none_overdue(db: State) -> Bool {
   every number: BugNumber {
     if db.bugs.row(number) is some(bug) and bug.standing is :archived(stay) {
       stay.witnesses.size < db.quorum
+    }
+  }
+}
+
+// Each merged bug, and no other, leads to one that isn't merged.
+spec fn has_unmerged_keepers(db: State) -> Bool {
+  every number: BugNumber {
+    if db.bugs.row(number)?.standing is some(:merged) {
+      db.keepers.row(number) is some(kept)
+        and db.bugs.row(kept) is some(bug)
+        and bug.standing is not :merged
+    } else {
+      db.keepers.row(number) is none
     }
   }
 }

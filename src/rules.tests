@@ -344,6 +344,7 @@ test "a new line in the history comes last, and says what happened and when" {
   untrue: List<Deed> = [
     :reported, :corrected(titled("Typo")), :sighted("", :counted), :admitted(none),
     :archived(:dropped, "Another reason"), :lowered_quorum(1), :taken_on, :released, :fixed,
+    :merged(2), :took_in(3, :reopened),
   ]
 
   for deed in untrue {
@@ -371,6 +372,84 @@ test "a bug's totals take in each sighting, and nothing else" {
     if is_sighted { record(edit db, "bo", 1, :sighted("", :noted)) }
     set_totals(edit db, 1, sightings, if has_bo { ["ann", "bo"] } else { ["ann"] })
   })
+}
+
+// Saves a merge as it should be, if it leaves the kept bug where it stands.
+fn merge(edit db: State, number: BugNumber, into: BugNumber) {
+  db.list.remove(number)
+  act(edit db, "tia", number, :merged, :merged(into))
+  db.keepers.put(number, into)
+  record(edit db, "tia", into, :took_in(number, :stayed))
+  set_totals(edit db, into, 2, ["ann"])
+}
+
+// Merges a bug, and then makes a slip in the same change.
+fn merge_breaks(number: BugNumber, into: BugNumber, slip: fn(edit State)) -> Text {
+  broken_rule("tia", :triager, db => {
+    merge(edit db, number, into)
+    slip(edit db)
+  })
+}
+
+test "only a triager merges a bug, and not a fixed one" {
+  rule = "a bug moves only to a next stage, and only by someone who may move it"
+  expect merge_breaks(each(1, 3, 4), into: 2, _ => {}) == ""
+  expect merge_breaks(5, into: 2, _ => {}) == rule
+  expect broken_rule("tia", :member, db => merge(edit db, each(1, 3, 4), into: 2)) == rule
+}
+
+test "a merge is in both bugs' histories, and a listed bug goes only into a listed one" {
+  rule = "a merge is in both bugs' histories, and a listed bug goes only into a listed one"
+  expect merge_breaks(1, into: each(3, 4, 5), _ => {}) == rule
+  expect broken_rule("tia", :triager, db => act(edit db, "tia", 3, :merged, :merged(2))) == rule
+  expect merge_breaks(3, into: 2, db => record(edit db, "tia", 1, :took_in(3, :stayed))) == rule
+  expect merge_breaks(3, into: 2, db => act(edit db, "tia", 4, :merged, :merged(2))) == rule
+}
+
+test "a merge loses no sighting, and doubles none" {
+  rule = "a merge loses no sighting, and doubles none"
+  expect merge_breaks(3, into: 2, db => set_totals(edit db, 2, each(1, 3), ["ann"])) == rule
+  expect merge_breaks(3, into: 2, db => set_totals(edit db, 2, 2, ["ann", "tia"])) == rule
+}
+
+// Like broken_rule, once bug 3 has been merged into 2.
+fn broken_after_merge(user_id: Str, role: Role, make_edit: fn(edit State)) -> Text {
+  var before = sample()
+  merge(edit before, 3, into: 2)
+  rule_broken_in(before, saved_state.fake_tx(user_id, Moment.epoch(), role.rank()), make_edit)
+}
+
+test "a merged bug never changes" {
+  expect broken_after_merge("tia", :admin, db => retitle(edit db, "tia", 3))
+    == "a merged bug never changes"
+  expect broken_after_merge("tia", :admin, db => set(edit db, 3, :reported))
+    == "a bug moves only to a next stage, and only by someone who may move it"
+  expect broken_after_merge("tia", :admin, db => record(edit db, "tia", 3, :sighted("", :noted)))
+    == "a new line in the history comes last, and says what happened and when"
+}
+
+test "a merged bug leads to the one unmerged bug that took in its sightings" {
+  followed = "a merged bug leads to the bug that took in its sightings"
+  unmerged = "each merged bug leads to one that isn't merged"
+  expect merge_breaks(3, into: 2, db => db.keepers.put(each(3, 4), 1)) == followed
+  expect merge_breaks(3, into: 2, db => db.keepers.remove(3)) == unmerged
+  expect broken_after_merge("tia", :admin, db => db.keepers.remove(3)) == followed
+
+  is_handed_over = each(true, false)
+  expect (if is_handed_over { "" } else { unmerged }) == broken_after_merge("tia", :admin, db => {
+    merge(edit db, 2, into: 1)
+    set_totals(edit db, 1, 3, ["ann"])
+    if is_handed_over { db.keepers.put(3, 1) }
+  })
+}
+
+test "a new release starts only if each merged bug, and no other, leads to an unmerged one" {
+  var db = sample()
+  for number in [3, 4] { set(edit db, number, :merged) }
+  db.keepers.put(4, 1)
+  (number, kept) = (each(2, 3, 9), each(1, 3, 4, 9))
+  db.keepers.put(number, kept)
+  expect merged_bugs_have_a_keeper(State {}, db) == (number == 3 and kept == 1)
 }
 
 // A start tests the invariants with an empty `before`. No proof covers that use of them.

@@ -220,6 +220,27 @@ pub State is saved_state.Stored {
     )
     proved require totaled
 
+    paired = tx.keeps_rule(
+      "a merge is in both bugs' histories, and a listed bug goes only into a listed one",
+      rules.merges_are_paired(before, after),
+    )
+    proved require paired
+
+    added_up = tx.keeps_rule(
+      "a merge loses no sighting, and doubles none",
+      rules.merges_add_up(before, after),
+    )
+    proved require added_up
+
+    final = tx.keeps_rule("a merged bug never changes", rules.merged_bugs_stay(before, after))
+    proved require final
+
+    followed = tx.keeps_rule(
+      "a merged bug leads to the bug that took in its sightings",
+      rules.keepers_follow_merges(before, after),
+    )
+    proved require followed
+
     // A new server starts out valid, so with this it always is.
     if not tx.skips_proof {
       proved require if rules.is_valid(before) { rules.is_valid(after) }
@@ -233,6 +254,10 @@ pub State is saved_state.Stored {
     checks.guard_rule(
       "a bug comes back as soon as enough people have seen it",
       rules.none_is_overdue(before, after),
+    )
+    checks.guard_rule(
+      "each merged bug leads to one that isn't merged",
+      rules.merged_bugs_have_a_keeper(before, after),
     )
   }
 }
