@@ -136,8 +136,15 @@ pub fn Bug.recall_if_due(edit self, quorum: Quorum, now: Moment) -> Bool {
 // What a merge did to the bug that was kept.
 pub type MergeOutcome = stayed | recalled | reopened
 
-pub fn Bug.take_in(edit self, duplicate: Bug) -> MergeOutcome {
+// `witnesses` has each person who saw the duplicate after this bug reached its present stage.
+pub fn Bug.take_in(edit self, duplicate: Bug, witnesses: Set<Text>, quorum: Quorum, now: Moment) -> MergeOutcome {
   @sightings += duplicate.sightings
   @seen_by.add_all(duplicate.seen_by)
-  :stayed
+  if @standing is :fixed and not witnesses.is_empty() {
+    @move_to(:reopened, now)
+    return :reopened
+  }
+
+  if edit @standing is :archived(stay) { stay.witnesses.add_all(witnesses) }
+  if @recall_if_due(quorum, now) { :recalled } else { :stayed }
 }

@@ -27,6 +27,17 @@ pub spec fn added_deed(before: State, after: State, number: BugNumber) -> Deed? 
   after.history.row((number, history_size(before, number)))?.deed
 }
 
+// Whether the person reported or saw this bug, or one that has been merged into it, after that time.
+pub spec fn saw_after(db: State, number: BugNumber, person: Text, time: Moment) -> Bool {
+  any key: (BugNumber, Int) {
+    (key.0 == number or db.keepers.row(key.0) == number)
+      and db.history.row(key) is some(event)
+      and event.deed is :reported | :sighted(_, _)
+      and event.actor_id == person
+      and event.at > time
+  }
+}
+
 // The other bugs, both limits, the names and the senders are as they were.
 pub spec fn changes_only(before: State, after: State, numbers: [BugNumber]) -> Bool {
   keeps_limits = after.list.places == before.list.places and after.quorum == before.quorum

@@ -22,7 +22,8 @@ export mutation merge(
     fail calls.invalid("A listed bug can only be merged into another listed bug.")
   }
 
-  outcome = kept.take_in(duplicate)
+  witnesses = duplicates.witnesses_after(db, number, kept.since)
+  outcome = kept.take_in(duplicate, witnesses, db.quorum, tx.now)
   db.bugs.put(into.number, kept)
   history.record(edit db, tx, into.number, :took_in(number, outcome))
 

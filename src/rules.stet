@@ -1,7 +1,8 @@
 // The rules in NOTES.md, as tests of the saved data before and after a change. state.stet lists
 // them. They don't call the code that makes the changes, so one slip can't be in both.
 import server/members { Members }
-import ./bug { Bug, BugNumber }
+import ./bug { Bug, BugNumber, Stay }
+import ./duplicates
 import ./event { Deed }
 import ./legible { is_legible }
 import ./names
@@ -125,13 +126,13 @@ pub fn full_list_takes_a_displacement(before: State, after: State) -> Bool {
 // ## The archive
 
 // A bug arrives in the archive with nobody counted. After that, its count changes only by taking in
-// the person whose sighting is being saved.
+// the person whose sighting is being saved, or by a merge.
 pub fn only_new_sightings_count(before: State, after: State, user_id: Str) -> Bool {
   after.bugs.all_changes(before.bugs, (number, was, now) => match (was?.standing, now?.standing) {
     (some(:archived(earlier)), some(:archived(stay) | :recalled(stay))) => {
       var expected = copy earlier
       if adds_sighting(before, after, number) { expected.witnesses.add(user_id) }
-      stay == expected
+      stay == expected or takes_in_duplicate(before, after, number)
     }
     (_, some(:archived(stay))) => stay.witnesses.is_empty()
     else => true
@@ -186,6 +187,7 @@ pub fn reopens_exactly_when_sighted(before: State, after: State) -> Bool {
     was?.standing is not some(:fixed)
       or now?.standing is some(:fixed)
       or adds_sighting(before, after, number)
+      or takes_in_duplicate(before, after, number)
   })
 
   only_when_sighted and after.history.all_changes(before.history, (key, _, now) => {
@@ -220,6 +222,21 @@ pub fn merges_add_up(before: State, after: State) -> Bool {
       and after.bugs.get(number) is some(bug)
       and bug.sightings == was.sightings + duplicate.sightings
       and bug.seen_by == was.seen_by.union(duplicate.seen_by)
+  })
+}
+
+// This shares `witnesses_after` with the code, since that has a claim of its own.
+pub fn merges_count_later_sightings(before: State, after: State) -> Bool {
+  after.history.all_changes(before.history, ((number, _), _, now) => {
+    some(:took_in(duplicate, _)) = now?.deed else return true
+    (some(was), some(bug)) = (before.bugs.get(number), after.bugs.get(number)) else return false
+    later = duplicates.witnesses_after(before, duplicate, was.since)
+    match (was.standing, bug.standing) {
+      (:archived(earlier), :archived(stay) | :recalled(stay)) => stay
+        == Stay { ..earlier, witnesses: earlier.witnesses.union(later) }
+      (:fixed, standing) => (standing is :fixed) == later.is_empty()
+      else => true
+    }
   })
 }
 
@@ -324,6 +341,9 @@ fn describes(deed: Deed, was: Bug?, bug: Bug) -> Bool {
   if deed is :took_in(_, outcome) {
     return match (earlier.standing, bug.standing) {
       (:merged, _) => false
+      (:archived(_), :archived(_)) => outcome is :stayed
+      (:archived(_), :recalled(_)) => outcome is :recalled
+      (:fixed, :reopened) => outcome is :reopened
       (from, to) => from == to and outcome is :stayed
     }
   }

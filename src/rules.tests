@@ -2,7 +2,7 @@
 // rule were weakened or removed.
 import server/members
 import server/saved_state
-import ./bug { Cause, Quorum, Standing, Stay }
+import ./bug { Cause, MergeOutcome, Quorum, Standing }
 import ./event { Event }
 import ./reports { titled }
 import ./short_list { Places, ShortList }
@@ -410,6 +410,34 @@ test "a merge loses no sighting, and doubles none" {
   rule = "a merge loses no sighting, and doubles none"
   expect merge_breaks(3, into: 2, db => set_totals(edit db, 2, each(1, 3), ["ann"])) == rule
   expect merge_breaks(3, into: 2, db => set_totals(edit db, 2, 2, ["ann", "tia"])) == rule
+}
+
+// Cy reported bug 3 this long after 4 was archived and 5 was fixed, and it's merged into one of
+// them.
+fn late_merge_breaks(
+  delay: Duration,
+  into: BugNumber,
+  standing: Standing,
+  outcome: MergeOutcome,
+) -> Text {
+  var before = sample()
+  before.history.insert((3, 0), Event { ..event_by("cy", :reported), at: Moment.epoch() + delay })
+  rule_broken_in(before, saved_state.fake_tx("tia", Moment.epoch(), Role.triager.rank()), db => {
+    merge(edit db, 3, into)
+    db.history.put((into, 0), event_by("tia", :took_in(3, outcome)))
+    if db.bugs.get(into)?.standing != standing { set(edit db, into, standing) }
+  })
+}
+
+test "a merge counts just the sightings made after the kept bug's displacement or fix" {
+  rule = "a merge counts just the sightings made after the kept bug's displacement or fix"
+  delay = each(-1ms, 0ms, 1ms)
+  (if_counted, if_not) = if delay > 0ms { ("", rule) } else { (rule, "") }
+  expect late_merge_breaks(delay, 4, :archived(seen_by(["bo", "cy"])), :stayed) == if_counted
+  expect late_merge_breaks(delay, 4, :archived(seen_by(["bo"])), :stayed) == if_not
+  expect late_merge_breaks(delay, 4, :archived(seen_by(["cy"])), :stayed) == rule
+  expect late_merge_breaks(delay, 5, :reopened, :reopened) == if_counted
+  expect late_merge_breaks(delay, 5, :fixed, :stayed) == if_not
 }
 
 // Like broken_rule, once bug 3 has been merged into 2.

@@ -232,6 +232,12 @@ pub State is saved_state.Stored {
     )
     proved require added_up
 
+    only_later = tx.keeps_rule(
+      "a merge counts just the sightings made after the kept bug's displacement or fix",
+      rules.merges_count_later_sightings(before, after),
+    )
+    proved require only_later
+
     final = tx.keeps_rule("a merged bug never changes", rules.merged_bugs_stay(before, after))
     proved require final
 
