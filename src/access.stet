@@ -96,21 +96,23 @@ pub fn bug_to_decide(db: State, tx: Tx, seen: Seen<Version>, action: Action) -> 
 
 // A decision is about the words that the triager read, so the reporter can't change those
 // afterward.
-table correction_refusal(is_triager: Bool, is_reporter: Bool, standing: Standing) -> Str? {
-  true | _     | _         => none
-  _    | false | _         => "Only its reporter or a triager can correct a report."
-  _    | _     | :reported => none
-  _    | _     | _         => "A triager has decided about this bug, so only a triager can correct it."
+table correction_refusal(is_triager: Bool, is_reporter: Bool, standing: Standing, has_duplicates: Bool) -> Str? {
+  _    | _     | :merged   | _ => "This bug has been merged into another, so nobody can correct it."
+  true | _     | _         | _ => none
+  _    | false | _         | _ => "Only its reporter or a triager can correct a report."
+  _    | _     | :reported | false => none
+  _    | _     | _         | _ => "A triager has decided about this bug, so only a triager can correct it."
 }
 
-pub fn may_correct(user_id: Str, role: Int, bug: Bug) -> Bool {
-  correction_refusal(is_triager(role), bug.reporter_id == user_id, bug.standing) is none
+pub fn may_correct(db: State, user: User, number: BugNumber, bug: Bug) -> Bool {
+  (is_reporter, has_duplicates) = (bug.reporter_id == user.id, duplicates.has_any(db, number))
+  correction_refusal(is_triager(user.role), is_reporter, bug.standing, has_duplicates) is none
 }
 
 pub fn bug_to_correct(db: State, tx: Tx, number: BugNumber) -> Bug {
   bug = find(db, number)
-  is_reporter = bug.reporter_id == tx.user_id
-  if correction_refusal(is_triager(tx.role), is_reporter, bug.standing) is some(why) {
+  (is_reporter, has_duplicates) = (bug.reporter_id == tx.user_id, duplicates.has_any(db, number))
+  if correction_refusal(is_triager(tx.role), is_reporter, bug.standing, has_duplicates) is some(why) {
     fail calls.forbidden(why)
   }
 

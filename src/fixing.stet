@@ -41,7 +41,7 @@ export mutation release(edit db: State, edit tx: Tx, seen: Seen<Version>) {
 export mutation mark_fixed(edit db: State, edit tx: Tx, seen: Seen<Version>) {
   spec named = seen.value.number
   claim succeeds == match standing_as_seen(old db, seen.value) {
-    none | some(:archived(_) | :fixed) => false
+    none | some(:archived(_) | :fixed | :merged) => false
     some(:listed(fixer_id)) if fixer_id == tx.user_id => true
     else => tx.role >= Role.triager.rank()
   }

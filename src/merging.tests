@@ -1,16 +1,16 @@
 // These call the server directly, as anyone who is signed in could.
-import calls { ExportCall }
+import calls { Edit, ExportCall }
 import tasks
 import test_tabs { css }
-import server/scenarios { TestClient }
+import server/scenarios { TestClient, stored_rows }
 import ./account { joined, signed_in }
 import ./bug { BugNumber }
 import ./fixing
 import ./main { play }
-import ./reports { report }
+import ./reports { report, titled }
 import ./sightings { see, summary }
 import ./summaries { Summary }
-import ./triage { admit_last, as_seen, fill, ranked, triager }
+import ./triage { admit_last, as_seen, fill, ranked, send_to_archive, triager }
 
 // The call that a page would make if it were drawn now.
 pub fn merger(member: TestClient, number: BugNumber, into: BugNumber) -> ExportCall<MergeOutcome> {
@@ -61,6 +61,76 @@ test "a listed bug is merged only into another listed one, and frees its place" 
     expect bo.send(Server.fixing.mark_fixed(as_seen(bo, 2))) fails e and e.kind is :forbidden
     admit_last(tia, 8)
     expect ranked(tia) == [1, 3, 4, 5, 6, 7, 8]
+  })
+}
+
+fn retitle(member: TestClient, number: BugNumber) {
+  was = titled("Bug {number}")
+  _ = member.send(Server.reports.correct(number, Edit.of(was, titled("Add a dark mode"))))
+}
+
+test "each refusal says why, and changes nothing" with scenarios {
+  play(() => {
+    (tia, ann, bo) = (triager("tia"), joined("ann"), joined("bo"))
+    fill(ann, listed: 0, waiting: 4)
+    tia.send(Server.fixing.mark_fixed(as_seen(tia, 4)))
+    merge_now(tia, 2, into: 1)
+    saved = [stored_rows("bugs"), stored_rows("history"), stored_rows("keepers")]
+
+    expect merge_now(bo, 3, into: 1) fails e and e.message == "Only a triager can merge bugs."
+    expect tia.send(Server.merging.merge(as_seen(tia, 3), Version {
+      number: 99,
+      revision: 1,
+    })) fails e and e.message == "There's no bug #99."
+
+    merged = "#2 has been merged into another bug."
+    refusals: [(BugNumber, BugNumber, Str)] = [
+      (3, 3, "A bug can't be merged into itself."),
+      (3, 2, merged),
+      (2, 3, merged),
+      (4, 1, "#4 has been fixed, so it can't be merged into another bug."),
+    ]
+
+    for (number, into, why) in refusals {
+      expect merge_now(tia, number, into) fails e and e.message == why
+    }
+
+    expect see(bo, 2) fails e and e.message == "#2 was merged into #1. Add your sighting there."
+    expect admit_last(tia, 2) fails e and e.message == merged
+    expect retitle(tia, 2) fails e
+      and e.message == "This bug has been merged into another, so nobody can correct it."
+    expect retitle(ann, 1) fails e
+      and e.message == "A triager has decided about this bug, so only a triager can correct it."
+    expect [stored_rows("bugs"), stored_rows("history"), stored_rows("keepers")] == saved
+
+    offered = [1, 2, 3].map(number => ann.send(Server.summaries.one(number)).may_correct)
+    expect offered == [false, false, true]
+    retitle(ann, 3)
+    retitle(tia, 1)
+  })
+}
+
+type Change = edited | moved | taken_on | seen
+
+test "a merge is refused if either bug has changed, but not for a sighting" with scenarios {
+  play(() => {
+    (tia, tom) = (triager("tia"), triager("tom"))
+    fill(tia, listed: 2, waiting: 0)
+    late = merger(tia, 2, into: 1)
+    (number, change) = (each(1, 2), each(Change.all))
+    match change {
+      :edited => retitle(tom, number)
+      :moved => send_to_archive(tom, number)
+      :taken_on => tom.send(Server.fixing.take_on(as_seen(tom, number)))
+      :seen => see(tom, number)
+    }
+
+    if change is :seen {
+      expect tia.send(late) is :stayed and totals(tia, 1) == (3, 2)
+    } else {
+      expect tia.send(late) fails e
+        and e.message.starts_with("#{number} has changed since you saw it.")
+    }
   })
 }
 

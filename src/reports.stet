@@ -37,10 +37,12 @@ export mutation correct(
   change: Edit<Report>,
 ) -> Report {
   spec named = (old db).bugs.row(number)
+  spec is_keeper = any other: BugNumber { (old db).keepers.row(other) == number }
   claim succeeds
     == (named is some(was)
+      and was.standing is not :merged
       and (tx.role >= Role.triager.rank()
-        or (was.reporter_id == tx.user_id and was.standing is :reported))
+        or (was.reporter_id == tx.user_id and was.standing is :reported and not is_keeper))
       and as_sent(change, was.report) is some(sent)
       and (sent.title == was.report.title or is_legible(sent.title)))
   claim if succeeds and named is some(was) {

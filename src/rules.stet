@@ -284,11 +284,13 @@ pub fn reports_are_own(before: State, after: State, user_id: Str, role: Int) -> 
   })
 }
 
-// Only a triager moves a bug on from `:reported`, and nothing moves it back.
+// Only a triager moves a bug on from `:reported`, or gives it a duplicate, and neither is undone.
 pub fn only_triagers_correct_decided_bugs(before: State, after: State, role: Int) -> Bool {
-  role >= Role.triager.rank() or after.bugs.all_changes(before.bugs, (_, was, now) => {
+  role >= Role.triager.rank() or after.bugs.all_changes(before.bugs, (number, was, now) => {
     bug = was else return true
-    bug.standing is :reported or now?.report == bug.report
+    is_undecided =
+      bug.standing is :reported and before.keepers.count_by(it => it.keeper, number) == 0
+    is_undecided or now?.report == bug.report
   })
 }
 

@@ -440,6 +440,14 @@ test "a merge counts just the sightings made after the kept bug's displacement o
   expect late_merge_breaks(delay, 5, :fixed, :stayed) == if_not
 }
 
+test "only a triager changes the report of a new bug that has taken in a duplicate" {
+  var before = sample()
+  merge(edit before, 4, into: 3)
+  tx = saved_state.fake_tx("ann", Moment.epoch(), Role.member.rank())
+  expect rule_broken_in(before, tx, db => retitle(edit db, number: 3))
+    == "after a triager's first decision about a bug, only a triager changes its report"
+}
+
 // Like broken_rule, once bug 3 has been merged into 2.
 fn broken_after_merge(user_id: Str, role: Role, make_edit: fn(edit State)) -> Text {
   var before = sample()

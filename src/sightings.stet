@@ -13,7 +13,7 @@ export mutation add(edit db: State, edit tx: Tx, seen: Seen<Version>, note: Note
   spec named = seen.value.number
   spec is_up_to_date = standing_as_seen(old db, seen.value) is not none
   claim succeeds == match standing_of(old db, named) {
-    none => false
+    none | some(:merged) => false
     some(:archived(_) | :fixed) => is_up_to_date
     else => true
   }

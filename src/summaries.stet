@@ -71,6 +71,6 @@ export query one(user: User, db: State, number: BugNumber) -> Dossier {
   Dossier {
     summary: summarize(db, user, number),
     report: bug.report,
-    may_correct: access.may_correct(user.id, user.role, bug),
+    may_correct: access.may_correct(db, user, number, bug),
   }
 }
