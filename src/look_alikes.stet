@@ -3,6 +3,8 @@
 import text_search
 import unicode
 import server/backend { User }
+import ./bug { BugNumber }
+import ./duplicates
 import ./state { State }
 import ./summaries { Summary, summarize }
 
@@ -22,9 +24,16 @@ export query of_title(user: User, db: State, title: Text) -> List<Summary> {
 
   var scores = db.bugs.all().map(row => (shared_words(wanted, row.value().report.title), row.key()))
   scores.retain(((score, _)) => score > 0)
-  scores.sort_by(((score, number)) => (-score, -number))
-  scores.truncate(max_matches)
-  scores.map(((_, number)) => summarize(db, user, number))
+  var numbers = best_first(db, scores)
+  numbers.truncate(max_matches)
+  numbers.map(number => summarize(db, user, number))
+}
+
+// A merged bug's score goes to the bug that has its sightings, which comes once, at its best.
+fn best_first(db: State, scores: [(Int, BugNumber)]) -> List<BugNumber> {
+  var kept = scores.map(((score, number)) => (score, duplicates.keeper_of(db, number)))
+  kept.sort_by(((score, number)) => (-score, -number))
+  Set.of(kept.map(((_, number)) => number)).into_list()
 }
 
 // A word also matches a longer one that it begins, so "crash" finds "crashes", and the reverse.

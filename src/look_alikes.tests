@@ -1,6 +1,7 @@
 import test_tabs { css }
 import server/scenarios { becomes_true }
 import ./main { play }
+import ./merging { merge_now }
 import ./reports { report }
 import ./triage { send_to_archive, triager }
 
@@ -24,5 +25,23 @@ test "a report is shown the bugs that it may repeat, even archived ones" with sc
       () => tab.texts(css(".bug-title")) == ["CSV export crashes", "Export is slow"],
     )
     expect tab.texts(css("main .badge")) == ["Archived", "New"]
+  })
+}
+
+test "a merged bug's title offers the kept bug instead, once, and crowds out no other"
+    with scenarios, test_tabs {
+  play(() => {
+    tia = triager("tia")
+    for title in ["Export crashes", "The download is slow"] { report(tia, title) }
+    for _ in 3..=8 { report(tia, "CSV download fails") }
+    for number in 4..=8 { merge_now(tia, number, into: 3) }
+    merge_now(tia, 3, into: 1)
+
+    tab = tia.open_tab("/report")
+    tab.type("What's wrong?", "CSV download")
+    expect becomes_true(
+      2s,
+      () => tab.texts(css(".bug-title")) == ["Export crashes", "The download is slow"],
+    )
   })
 }
