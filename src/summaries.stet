@@ -4,6 +4,7 @@ import server/backend { User }
 import ./access { Action }
 import ./account
 import ./bug { BugNumber, Cause, Impact, Report, Stage, Stay, Version }
+import ./duplicates
 import ./state { State }
 
 pub data Summary {
@@ -64,7 +65,19 @@ fn summarize_stay(db: State, user: User, stay: Stay) -> StaySummary {
   }
 }
 
-pub data Dossier { summary: Summary, report: Report, may_correct: Bool }
+pub data Link { key number: BugNumber, title: Text }
+
+fn Link.new(db: State, number: BugNumber) -> Link {
+  Link { number, title: access.find(db, number).report.title }
+}
+
+pub data Dossier {
+  summary: Summary,
+  report: Report,
+  may_correct: Bool,
+  merged_into: Link?,  // the bug that has its sightings now
+  duplicates: List<Link>,
+}
 
 export query one(user: User, db: State, number: BugNumber) -> Dossier {
   bug = access.find(db, number)
@@ -72,5 +85,7 @@ export query one(user: User, db: State, number: BugNumber) -> Dossier {
     summary: summarize(db, user, number),
     report: bug.report,
     may_correct: access.may_correct(db, user, number, bug),
+    merged_into: db.keepers.get(number).map(kept => Link(db, kept)),
+    duplicates: duplicates.of(db, number).map(duplicate => Link(db, duplicate)),
   }
 }

@@ -7,6 +7,8 @@ h2 { margin-top: 1rem }
 .facts dt { color: var(--muted-foreground) }
 .facts dd { margin: 0; text-align: end }
 
+.links { display: grid; gap: 0.5rem; max-height: 20rem; overflow-y: auto; padding-top: 1rem; border-top: 1px solid var(--border) }
+
 @media (min-width: 56rem) {
   .dossier { grid-template: auto 1fr / minmax(0, 1fr) 22rem }
   aside { grid-area: 1 / 2 / 3 }

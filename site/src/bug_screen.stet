@@ -1,7 +1,7 @@
 // One bug: its report, where it stands, and its history.
 import widgets/relative_time { RelativeTime }
 import ../../src/history
-import ../../src/summaries { Dossier, Summary }
+import ../../src/summaries { Dossier, Link, Summary }
 import ./decisions { Decisions }
 import ./labels { ImpactMark, StageBadge, people_count }
 import ./layout { Shell }
@@ -16,6 +16,14 @@ view BugScreen(number: Int, before: Text? = none) at "/bugs/{number}" in Shell {
   live bug = @dossier.summary
 
   <title>"#{number} {@bug.title}"</title>
+  if @dossier.merged_into is some(kept) {
+    <p class="alert merged" role="status">
+      <span>
+        "#{number} was merged into " <a href="/bugs/{kept.number}">"#{kept.number}"</a>
+        ". Add your sighting there."
+      </span>
+    </p>
+  }
   <div class="dossier">
     <ReportText dossier={@dossier}/>
     <aside class="card stack" aria-label="Where it stands">
@@ -27,6 +35,8 @@ view BugScreen(number: Int, before: Text? = none) at "/bugs/{number}" in Shell {
       if @bug.stage is :archived and @bug.stay is some(stay) { <StayPanel stay={stay}/> }
       <Decisions bug={@bug}/>
       <Facts bug={@bug}/>
+      if @dossier.merged_into is some(kept) { <Links label="Duplicate of" bugs={[kept]}/> }
+      if not @dossier.duplicates.is_empty() { <Links label="Duplicates" bugs={@dossier.duplicates}/> }
     </aside>
     <section class="stack">
       <SightingForm bug={@bug}/>
@@ -74,4 +84,11 @@ view Facts(bug: Summary) {
       <dd>{fixer}</dd>
     }
   </dl>
+}
+
+view Links(label: Str, bugs: [Link]) {
+  <nav class="links" aria-label={label}>
+    <p class="muted">{label}</p>
+    for bug in bugs { <a class="written" href="/bugs/{bug.number}">"#{bug.number} {bug.title}"</a> }
+  </nav>
 }

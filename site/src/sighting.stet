@@ -36,16 +36,21 @@ pub view SeenButton(bug: Summary) {
 }
 
 pub view SightingForm(bug: Summary) {
+  var has_note = false
+
+  // If the bug is merged while someone is typing, their note stays for them to take along.
   <form
+    hidden={bug.stage is :merged and not @has_note}
     on.submit={
       await add_sighting(bug, form)
       form.reset()
+      @has_note = false
     }
   >
     <div>
       <label>
         "Where did you run into it?"
-        <textarea name="note" placeholder="Optional: what you were doing, and on what"></textarea>
+        <textarea name="note" on.input={@has_note = not value.is_empty()} placeholder="Optional: what you were doing, and on what"></textarea>
       </label>
     </div>
     <div class="row">
