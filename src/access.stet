@@ -96,12 +96,17 @@ pub fn bug_to_decide(db: State, tx: Tx, seen: Seen<Version>, action: Action) -> 
 
 // A decision is about the words that the triager read, so the reporter can't change those
 // afterward.
-table correction_refusal(is_triager: Bool, is_reporter: Bool, standing: Standing, has_duplicates: Bool) -> Str? {
-  _    | _     | :merged   | _ => "This bug has been merged into another, so nobody can correct it."
-  true | _     | _         | _ => none
-  _    | false | _         | _ => "Only its reporter or a triager can correct a report."
+table correction_refusal(
+  is_triager: Bool,
+  is_reporter: Bool,
+  standing: Standing,
+  has_duplicates: Bool,
+) -> Str? {
+  _    | _     | :merged   | _     => "This bug has been merged into another, so nobody can correct it."
+  true | _     | _         | _     => none
+  _    | false | _         | _     => "Only its reporter or a triager can correct a report."
   _    | _     | :reported | false => none
-  _    | _     | _         | _ => "A triager has decided about this bug, so only a triager can correct it."
+  _    | _     | _         | _     => "A triager has decided about this bug, so only a triager can correct it."
 }
 
 pub fn may_correct(db: State, user: User, number: BugNumber, bug: Bug) -> Bool {
@@ -112,7 +117,8 @@ pub fn may_correct(db: State, user: User, number: BugNumber, bug: Bug) -> Bool {
 pub fn bug_to_correct(db: State, tx: Tx, number: BugNumber) -> Bug {
   bug = find(db, number)
   (is_reporter, has_duplicates) = (bug.reporter_id == tx.user_id, duplicates.has_any(db, number))
-  if correction_refusal(is_triager(tx.role), is_reporter, bug.standing, has_duplicates) is some(why) {
+  if correction_refusal(is_triager(tx.role), is_reporter, bug.standing, has_duplicates)
+      is some(why) {
     fail calls.forbidden(why)
   }
 

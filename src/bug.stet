@@ -137,7 +137,13 @@ pub fn Bug.recall_if_due(edit self, quorum: Quorum, now: Moment) -> Bool {
 pub type MergeOutcome = stayed | recalled | reopened
 
 // `witnesses` has each person who saw the duplicate after this bug reached its present stage.
-pub fn Bug.take_in(edit self, duplicate: Bug, witnesses: Set<Text>, quorum: Quorum, now: Moment) -> MergeOutcome {
+pub fn Bug.take_in(
+  edit self,
+  duplicate: Bug,
+  witnesses: Set<Text>,
+  quorum: Quorum,
+  now: Moment,
+) -> MergeOutcome {
   @sightings += duplicate.sightings
   @seen_by.add_all(duplicate.seen_by)
   if @standing is :fixed and not witnesses.is_empty() {

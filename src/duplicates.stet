@@ -11,7 +11,9 @@ pub fn of(db: State, kept: BugNumber) -> List<BugNumber> {
   db.keepers.all_with_key(it => it.keeper, kept).keys()
 }
 
-pub fn has_any(db: State, kept: BugNumber) -> Bool { db.keepers.count_by(it => it.keeper, kept) > 0 }
+pub fn has_any(db: State, kept: BugNumber) -> Bool {
+  db.keepers.count_by(it => it.keeper, kept) > 0
+}
 
 // Everyone who saw this bug, or any of its duplicates, after that time. A sighting stays in the
 // history where it was first saved, so no merge can change its person or its time.

@@ -27,7 +27,8 @@ pub spec fn added_deed(before: State, after: State, number: BugNumber) -> Deed? 
   after.history.row((number, history_size(before, number)))?.deed
 }
 
-// Whether the person reported or saw this bug, or one that has been merged into it, after that time.
+// Whether the person reported or saw this bug, or one that has been merged into it, after that
+// time.
 pub spec fn saw_after(db: State, number: BugNumber, person: Text, time: Moment) -> Bool {
   any key: (BugNumber, Int) {
     (key.0 == number or db.keepers.row(key.0) == number)

@@ -50,7 +50,11 @@ pub view SightingForm(bug: Summary) {
     <div>
       <label>
         "Where did you run into it?"
-        <textarea name="note" on.input={@has_note = not value.is_empty()} placeholder="Optional: what you were doing, and on what"></textarea>
+        <textarea
+          name="note"
+          on.input={@has_note = not value.is_empty()}
+          placeholder="Optional: what you were doing, and on what"
+        ></textarea>
       </label>
     </div>
     <div class="row">
