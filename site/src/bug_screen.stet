@@ -16,14 +16,6 @@ view BugScreen(number: Int, before: Text? = none) at "/bugs/{number}" in Shell {
   live bug = @dossier.summary
 
   <title>"#{number} {@bug.title}"</title>
-  if @dossier.merged_into is some(kept) {
-    <p class="alert merged" role="status">
-      <span>
-        "#{number} was merged into " <a href="/bugs/{kept.number}">"#{kept.number}"</a>
-        ". Add your sighting there."
-      </span>
-    </p>
-  }
   <div class="dossier">
     <ReportText dossier={@dossier}/>
     <aside class="card stack" aria-label="Where it stands">
@@ -36,9 +28,19 @@ view BugScreen(number: Int, before: Text? = none) at "/bugs/{number}" in Shell {
       <Decisions bug={@bug}/>
       <Facts bug={@bug}/>
       if @dossier.merged_into is some(kept) { <Links label="Duplicate of" bugs={[kept]}/> }
-      if not @dossier.duplicates.is_empty() { <Links label="Duplicates" bugs={@dossier.duplicates}/> }
+      if not @dossier.duplicates.is_empty() {
+        <Links label="Duplicates" bugs={@dossier.duplicates}/>
+      }
     </aside>
     <section class="stack">
+      if @dossier.merged_into is some(kept) {
+        <p class="alert merged" role="status">
+          <span>
+            "#{number} was merged into " <a href="/bugs/{kept.number}">"#{kept.number}"</a>
+            ". Add your sighting there."
+          </span>
+        </p>
+      }
       <SightingForm bug={@bug}/>
       <h2>"History"</h2>
       <Timeline entries={@page.entries}/>
@@ -89,6 +91,8 @@ view Facts(bug: Summary) {
 view Links(label: Str, bugs: [Link]) {
   <nav class="links" aria-label={label}>
     <p class="muted">{label}</p>
-    for bug in bugs { <a class="written" href="/bugs/{bug.number}">"#{bug.number} {bug.title}"</a> }
+    for bug in bugs {
+      <a class="written" href="/bugs/{bug.number}">"#{bug.number} {bug.title}"</a>
+    }
   </nav>
 }
