@@ -1,8 +1,9 @@
 // Finds the bugs that a new report may be about. A second report of an archived bug would be a
-// sighting that never counted for it.
+// sighting that didn't count for it until a triager merged the two.
 import text_search
 import unicode
 import server/backend { User }
+import ./access
 import ./bug { BugNumber }
 import ./duplicates
 import ./state { State }
@@ -26,6 +27,31 @@ export query of_title(user: User, db: State, title: Text) -> List<Summary> {
   scores.retain(((score, _)) => score > 0)
   var numbers = best_first(db, scores)
   numbers.truncate(max_matches)
+  numbers.map(number => summarize(db, user, number))
+}
+
+const max_offers = 8
+const max_search_bytes = 2_000
+
+// The bugs that `duplicate` might be merged into, of those whose number or title fits the search.
+// One that's asked for by number comes first, then its look-alikes, and then the newest.
+export query to_keep(user: User, db: State, duplicate: BugNumber, search: Text) -> List<Summary> {
+  wanted = keywords(access.find(db, duplicate).report.title)
+  typed = text_search.fold(search.first_bytes(max_search_bytes).trim())
+  (named, words) = ((typed.strip_prefix("#") else typed).to_int(), typed.words().list())
+
+  var scores = List<(Int, BugNumber)>()
+  for row in db.bugs.all() {
+    (number, title) = (row.key(), text_search.fold(row.value().report.title))
+    if named == number {
+      scores.push((wanted.size + 1, number))
+    } else if words.all(word => title.bytes.contains(word)) {
+      scores.push((shared_words(wanted, title), number))
+    }
+  }
+
+  var numbers = best_first(db, scores).filter(number => number != duplicate)
+  numbers.truncate(max_offers)
   numbers.map(number => summarize(db, user, number))
 }
 

@@ -35,6 +35,7 @@ QUERIES = {
     "history/of_bug": [{"number": 1, "cursor": ""}],
     "limits/current": [{}],
     "look_alikes/of_title": [{"title": "export crashes"}],
+    "look_alikes/to_keep": [{"duplicate": 1, "search": search} for search in ["", "export"]],
     "people/list": [{}],
     "summaries/one": [{"number": 1}],
 }

@@ -8,6 +8,7 @@ import ../../src/fixing
 import ../../src/summaries { Summary }
 import ../../src/triage
 import ./admit_dialog { AdmitDialog }
+import ./merge_dialog { MergeDialog }
 
 // `on.open` is sent when one of their dialogs opens.
 pub view Decisions(bug: Summary, on.open) {
@@ -15,6 +16,7 @@ pub view Decisions(bug: Summary, on.open) {
     if bug.allowed.has(:admit) { <AdmitButton bug={bug} on.open={on.open()}/> }
     <FixingButtons bug={bug} on.open={on.open()}/>
     if bug.allowed.has(:archive) { <ArchiveButton bug={bug} on.open={on.open()}/> }
+    if bug.allowed.has(:merge) { <MergeButton bug={bug} on.open={on.open()}/> }
   </div>
 }
 
@@ -70,6 +72,25 @@ view FixingButtons(bug: Summary, on.open) {
     <button class="small ghost" on.click={await Server.fixing.release(@decision.seen)}>
       "Unassign"
     </button>
+  }
+}
+
+view MergeButton(bug: Summary, on.open) {
+  live decision = calls.deciding_on(bug.version)
+  var is_open = false
+
+  <button
+    class="small ghost"
+    aria-label="Duplicate of…: #{bug.number}"
+    on.click={
+      @is_open = true
+      on.open()
+    }
+  >
+    <Icon name={icons.merge}/>"Duplicate of…"
+  </button>
+  if @is_open {
+    <MergeDialog bug={bug} seen={@decision.seen} on.close={@is_open = false}/>
   }
 }
 
