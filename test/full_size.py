@@ -1,6 +1,6 @@
 #!/usr/bin/env python3
-"""Runs the built server with 5,500 of the longest reports, races admissions on real threads, and
-checks what's there after it has been killed, and that every query still answers."""
+"""Runs the built server with 5,500 of the longest reports, races admissions and merges on real
+threads, and checks what's there after it has been killed, and that every query still answers."""
 import json
 import os
 import re
@@ -104,6 +104,27 @@ def turn_down(number):
     call("triage/archive", seen={"number": number, "revision": 1}, reason="Rare")
 
 
+def merge(number, into):
+    """Both bugs have been turned down, so each is at its second revision."""
+    seen, kept = {"number": number, "revision": 2}, {"number": into, "revision": 2}
+    return attempt("merging/merge", seen=seen, into=kept)
+
+
+def merge_all(threads, numbers):
+    """Merges pairs into each other at once, those that are left into one, and that into the last."""
+    hub, kept, *rest = numbers
+    pairs = list(zip(rest[:40:2], rest[1:40:2]))
+    races = [race for first, second in pairs for race in [(first, second), (second, first)]]
+    replies = threads.map(lambda race: merge(*race), races)
+    merged = {number for (number, _), (status, _) in zip(races, replies) if status == 200}
+    assert all((first in merged) != (second in merged) for first, second in pairs), merged
+
+    replies = threads.map(lambda number: merge(number, hub), set(rest) - merged)
+    assert {status for status, _ in replies} == {200}
+    assert merge(hub, kept)[0] == 200
+    return kept
+
+
 def exported_queries():
     return {
         f"{source.stem}/{name}"
@@ -162,3 +183,13 @@ with tempfile.TemporaryDirectory() as data, ThreadPoolExecutor(8) as threads:
         check_every_query_answers()
         assert call("catalog/archive", query={})["total"] == BUG_COUNT - 7
         check_long_arguments_are_cheap()
+        archived = sorted(set(range(1, BUG_COUNT + 1)) - set(admitted))
+        kept = merge_all(threads, archived)
+
+    with server(data):
+        check_every_query_answers()
+        dossier = call("summaries/one", number=kept)
+        assert dossier["summary"]["sightings"] == len(archived) == len(dossier["duplicates"]) + 1
+        assert call("summaries/one", number=archived[-1])["merged_into"]["number"] == kept
+        assert call("catalog/archive", query={})["total"] == 1
+        assert len(call("look_alikes/to_keep", duplicate=kept, search="")) == 7
