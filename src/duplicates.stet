@@ -1,6 +1,7 @@
 // Which bugs have been merged into which.
 import ./bug { BugNumber }
 import ./effects { saw_after }
+import ./event { Event }
 import ./state { State }
 
 // The bug that has this one's sightings, which is itself unless it has been merged.
@@ -8,6 +9,8 @@ pub fn keeper_of(db: State, number: BugNumber) -> BugNumber { db.keepers.get(num
 
 // Every bug whose sightings this one has, even by way of another.
 pub fn of(db: State, kept: BugNumber) -> List<BugNumber> {
+  claim every number: BugNumber { result.has(number) == (db.keepers.row(number) == kept) }
+
   db.keepers.all_with_key(it => it.keeper, kept).keys()
 }
 
@@ -20,22 +23,63 @@ pub fn has_any(db: State, kept: BugNumber) -> Bool {
 pub fn witnesses_after(db: State, number: BugNumber, time: Moment) -> Set<Text> {
   claim every person: Text { result.has(person) == saw_after(db, number, person, time) }
 
+  sources = [number] + of(db, number)
   var people = Set<Text>()
-  for source in [number] + of(db, number) {
-    for key in db.history.all().under(source).keys() {
-      if db.history.get(key) is some(event)
-          and event.deed is :reported | :sighted(_, _)
-          and event.at > time {
-        people.add(event.actor_id)
+  for done, source in sources {
+    invariant every person: Text {
+      people.has(person) == any key: (BugNumber, Int) {
+        sources[..done].has(key.0) and witness_in(db.history.row(key), time) == person
       }
     }
+
+    people.add_all(own_witnesses_after(db, source, time))
   }
 
   people
 }
 
+fn own_witnesses_after(db: State, number: BugNumber, time: Moment) -> Set<Text> {
+  claim every person: Text {
+    result.has(person) == any key: (BugNumber, Int) {
+      key.0 == number and witness_in(db.history.row(key), time) == person
+    }
+  }
+
+  keys = db.history.all().under(number).keys()
+  var people = Set<Text>()
+  for done, key in keys {
+    invariant every person: Text {
+      people.has(person) == any i in 0..done { witness_in(db.history.row(keys[i]), time) == person }
+    }
+
+    if witness_in(db.history.get(key), time) is some(person) { people.add(person) }
+  }
+
+  people
+}
+
+fn witness_in(line: Event?, time: Moment) -> Text? {
+  event = try line
+  if event.deed is :reported | :sighted(_, _) and event.at > time { event.actor_id } else { none }
+}
+
 // Makes the duplicate lead to the kept bug, along with all that led to the duplicate.
 pub fn hand_over(edit db: State, duplicate: BugNumber, kept: BugNumber) {
-  for earlier in of(db, duplicate) { db.keepers.put(earlier, kept) }
+  claim (old db).keepers.row(duplicate) is none
+  claim every other: BugNumber {
+    was = (old db).keepers.row(other)
+    db.keepers.row(other) == (if other == duplicate or was == duplicate { some(kept) } else { was })
+  }
+
+  earlier = of(db, duplicate)
+  for done, number in earlier {
+    invariant every other: BugNumber {
+      db.keepers.row(other)
+        == (if earlier[..done].has(other) { some(kept) } else { (old db).keepers.row(other) })
+    }
+
+    db.keepers.put(number, kept)
+  }
+
   db.keepers.insert(duplicate, kept)
 }
