@@ -147,6 +147,22 @@ test "of two triagers who merge two bugs into each other at once, one succeeds" 
   })
 }
 
+test "three triagers who merge in a ring at once leave each merged bug leading to an unmerged one"
+    with scenarios {
+  play(() => {
+    triagers = ["tia", "tom", "uma"].map(triager)
+    fill(triagers[0], listed: 0, waiting: 3)
+    mergers = [0, 1, 2].map(i => merger(triagers[i], i + 1, into: (i + 1) % 3 + 1))
+    _ = simulate(only: [], () => tasks.map_index(3, i => triagers[i].post_call(mergers[i])))
+    bugs = [1, 2, 3].map(number => triagers[0].send(Server.summaries.one(number)))
+    left = bugs.filter(bug => bug.summary.stage is not :merged)
+    expect 1 <= left.size <= 2 and left.sum(bug => bug.summary.sightings) == 3
+    for bug in bugs.filter(it => it.summary.stage is :merged) {
+      expect left.any(kept => bug.merged_into?.number == kept.summary.number)
+    }
+  })
+}
+
 test "a merge is saved whole and once, even if the server crashes or its disk fails"
     with scenarios {
   play(() => {
