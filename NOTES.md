@@ -74,7 +74,8 @@ The brief is silent on these, and the owner has settled them.
 - A merged bug's page links to the bug that now has its sightings, and that one's page links to all its duplicates. A merged bug still shows the totals that it had, and its sightings' notes stay in its own history.
 - A merged bug is in All bugs, but not on the board or in Archive. Where its title is a look-alike, the kept bug is offered instead, once.
 - A sighting of a merged bug is refused, and the person is told where to add it. Their note stays.
-- A merge goes by the time at which the server saved each sighting.
+- A merge goes by the time at which the server saved each sighting. So a duplicate's sighting that was still on its way when the kept bug was archived or fixed is taken to be after that.
+- The merge dialog offers up to eight bugs whose number or title fits what's typed. One asked for by number comes first, then the duplicate's look-alikes, and then the newest. A merged bug's number finds its kept bug.
 - The news tells each merge once, as the kept bug's line, which says whether it came back or reopened.
 - An archived bug tells each person whether they've been counted for it.
 - Where the hearings are below the list, as on a phone, the top of the board says how many wait, and links to them.

@@ -1,6 +1,6 @@
 # The Short Bug List
 
-A bug triage board with a fixed number of places. Anyone on the team reports bugs and adds sightings. Triagers keep a short ranked list of those that the team will really fix, and admit a bug to a full list only by naming the one that it displaces. That one rests in the archive with the reason, until enough different people have run into it again. NOTES.md has the rules, and the questions that the brief left open.
+A bug triage board with a fixed number of places. Anyone on the team reports bugs and adds sightings. Triagers keep a short ranked list of those that the team will really fix, and admit a bug to a full list only by naming the one that it displaces. That one rests in the archive with the reason, until enough different people have run into it again. A triager can merge a duplicate into the bug that's kept, which takes in its sightings. NOTES.md has the rules, and the questions that the brief left open.
 
     ADMIN_EMAIL=you@example.com ADMIN_PASSWORD=… stet run --watch
 
@@ -11,16 +11,18 @@ Then sign in at http://127.0.0.1:8081, and invite people from Team. Their mail i
 
 - The list never has more bugs than places. It has each listed bug once, and no others.
 - A bug gets onto a full list only by displacing one, and each one's history names the other. Nothing is displaced while a place is free.
-- A bug leaves the list only by being marked fixed, or by going to the archive with a reason.
-- A bug enters the archive with nobody counted. Everyone who then adds a sighting is counted, once for each account, and nobody else is.
-- No bug stays in the archive once enough people are counted, and none leaves sooner.
-- A fixed bug reopens exactly when it gets a sighting.
-- Only a triager admits, archives or ranks a bug. Only a triager, or whoever took it on, marks it fixed. Only a triager corrects it, or its reporter until a triager first decides about it. Only an admin sets the limits.
+- A bug leaves the list only by being marked fixed, by going to the archive with a reason, or by being merged into another listed bug.
+- A bug enters the archive with nobody counted. Everyone who then adds a sighting is counted, once for each account. So is everyone whose later sighting a merge brings it, and nobody else is.
+- No bug stays in the archive once enough people are counted, and none leaves sooner, except by being merged.
+- A fixed bug reopens exactly when it gets a sighting, or a merge brings it one from after its fix.
+- A merge adds the duplicate's totals to the kept bug's, and gives each a line of history that names the other.
+- A merged bug never changes again, and always leads to one unmerged bug, which is the one that took in its sightings.
+- Only a triager admits, archives, ranks or merges a bug. Only a triager, or whoever took it on, marks it fixed. Only a triager corrects it, or its reporter until a triager first decides about it or merges a duplicate into it. Only an admin sets the limits.
 - No bug is deleted. History is only added to, and only under the caller's own account.
 - A new title or reason has a character that shows. Which characters show is only tested.
 - Each new bug, and each change to a bug's report, stage or fixer, adds a line to its history. Each line comes last, has the time of its change, and names the kind of change that was made.
 - A bug's revision goes up exactly when its report, stage or fixer changes.
-- A bug's date is when it reached its present stage. Its totals of sightings and people take in each sighting, and nothing else changes them.
+- A bug's date is when it reached its present stage. Its totals of sightings and people take in each sighting and each duplicate's totals, and nothing else changes them.
 - Only an admin, or the settings that add one, adds a name to the team. Only a triager changes someone else's.
 - Each name that's added for someone else is saved with its sender, and an admin can only put themselves down as a sender.
 - Nobody gets a name that has an invisible character, or that passes for a teammate's. Which characters are invisible, and which names pass for each other, is only tested.
@@ -32,10 +34,14 @@ Those rules can't see a request, so these mutations have proofs of their own. Th
 - An invitation is saved with the address, name and role that were sent, under whoever sent it. A new name or role is saved as it was sent. None of these, nor disabling someone or withdrawing an invitation, changes a bug, the list or a limit.
 - **On a full list, the bug that's named is the one archived,** with the reason given and the winner's number. No third bug changes.
 - An admitted bug lands at the rank that was asked for, or the nearest one. A bug that's moved lands where it was put. Admitting, moving, archiving and fixing leave the other bugs in their order.
-- **A sighting is counted, or reopens a bug, only if it carries the bug's latest revision.** So one that was sent before a displacement or a fix does neither, however late it arrives. A sighting of a waiting or listed bug is always accepted.
+- **A sighting is counted, or reopens a bug, only if it carries the bug's latest revision.** So one that was sent before a displacement or a fix does neither, however late it arrives. A sighting of a waiting or listed bug is always accepted, and one of a merged bug never is.
+- **A merge loses no sighting and doubles none:** the totals of all unmerged bugs add up to the same as before.
+- **A merge counts exactly those people who reported or saw the duplicate, or any bug merged into it, after the kept bug's displacement.** It goes by the times in their histories, and a tie isn't after. A fixed bug reopens exactly when there's such a person since its fix.
+- A merge closes the bug that was named, takes it off the list, and changes no third bug. The kept bug keeps its report, reporter, order and fixer. Unless it comes back or reopens, it keeps its stage, date and revision.
+- A merge is accepted exactly when a triager sends it with both bugs' latest revisions, they're different bugs, neither is merged, the duplicate isn't fixed, and a listed one is going into a listed one.
 - Archiving, taking on, releasing, fixing and sighting change the bug that was named, and no other. The reason or the note is saved as it was sent.
 - A report is saved as it was sent, as a new bug, and is accepted exactly when its title shows as something.
-- A correction saves the report that was sent, raises that bug's revision by one, and adds a line with the old words. It changes nothing else about any bug, and nothing at all if the words are the same. It's accepted exactly when the person may make it, the report hasn't changed meanwhile, and any new title shows as something.
+- A correction saves the report that was sent, raises that bug's revision by one, and adds a line with the old words. It changes nothing else about any bug, and nothing at all if the words are the same. It's accepted exactly when the person may make it, the bug isn't merged, the report hasn't changed meanwhile, and any new title shows as something.
 - Both limits are saved as they were sent. They're accepted exactly when an admin sends them, nobody has changed them meanwhile, and the list fits. The list keeps its bugs and their order.
 - No decision, move or sighting changes either limit. Taking on, releasing and sighting leave the list as it was.
 - Each decision about a bug is accepted exactly when the person may make it, the bug's stage and the list allow it, any reason shows as something, and any revision that it carries is the latest. For an admission, that includes the displaced bug's revision.
@@ -43,25 +49,26 @@ Those rules can't see a request, so these mutations have proofs of their own. Th
 ## What's only checked as it runs
 - Before each save, that whoever acts on a bug has a name on the team. The proofs don't see Stet's own table of accounts, so this is what would stop an account that a later feature opened with no name.
 - Before each save, that no invitation with a known sender is still open once that sender is disabled or demoted. That's about the table of accounts too.
-- When a new release starts on saved data, that the list fits and has just the listed bugs, and that no archived bug is due back. That those checks miss nothing is only tested. The other rules aren't applied to older rows, so two names that were already alike stay so.
+- When a new release starts on saved data, that the list fits and has just the listed bugs, that no archived bug is due back, and that each merged bug leads to an unmerged one. That those checks miss nothing is only tested. The other rules aren't applied to older rows, so two names that were already alike stay so.
 
 ## What's only tested
 `stet test --scripts` runs these. Nothing about the page is proved.
 
-- What each screen shows, including the order of hearings, the history, search and look-alikes.
+- What each screen shows, including the order of hearings, the history, the news, search, look-alikes and the links between merged bugs. That the dialogs' buttons are in view, at 1280 and 390 by 800.
 - That the page sends the bug, rank and reason that the triager chose, and stops them if the newcomer or the bug that they've named changes meanwhile. That work on other bugs doesn't stop them, and that a sighting carries the revision that was on the screen.
+- That the page merges the two bugs that its dialog shows, and that a note outlasts a merge.
 - That a good name or invitation is accepted, that someone who has accepted stays when their sender goes, and who may give roles or disable whom.
 - That one email address gets one account. Nothing can tell that two invited addresses are one person's.
 - That a withdrawn invitation's link is refused, and stays so.
 - People acting at once, such as an admin being removed while their link is used. Also lost replies, crashes and restarts.
 - That a visitor learns nothing about any bug, and a member learns nobody's email address. The whole team may see every bug, so no table is private.
-- That the built server answers every query with 5,500 of the longest reports, in 256 MB of memory. A search reads every bug, so this suits thousands of them, and not millions.
+- That the built server answers every query with 5,500 of the longest reports, in 256 MB of memory, and merges nearly all of them into one. A search reads every bug, so this suits thousands of them, and not millions.
 
 ## Where things are
-Start with src/bug.stet and src/short_list.stet, which are the two ideas. src/state.stet has what's saved, src/rules.stet what every change has to keep true, and src/access.stet who may do what. src/triage.stet has the claims about a displacement. Most other files in src/ export what the screens in site/src/ call.
+Start with src/bug.stet and src/short_list.stet, which are the two ideas. src/state.stet has what's saved, src/rules.stet what every change has to keep true, and src/access.stet who may do what. src/triage.stet has the claims about a displacement, and src/merging.stet those about a merge. Most other files in src/ export what the screens in site/src/ call.
 
-The page uses Stet's look, sortable, data_table, dialog, menus, toasts, tooltips, relative_time, avatar and icons. It leaves out three parts that might have fitted:
-- combobox, since look-alikes are links to read, and not values for the title, and a triager should see the whole list when choosing a bug to displace.
+The page uses Stet's look, sortable, data_table, combobox, dialog, menus, toasts, tooltips, relative_time, avatar and icons. It leaves out these where they might have fitted:
+- combobox, except for finding the bug to keep in a merge, since a new report's look-alikes are links to read, and not values for the title, and a triager should see the whole list when choosing a bug to displace.
 - tabs, since each section is a screen with its own address.
 - shortcuts, since there are few commands, and each is about one bug.
 
@@ -85,6 +92,9 @@ To recover from a flood:
 2. Have the server restarted with more memory, raising STET_MEMORY if it's set. A restart alone doesn't make room, and nor does archiving.
 3. If step 1 was refused, do it now. A full server may have no room to withdraw an admin's invitations if there are very many, and that admin then stays enabled. With 256 MB, it withdrew 300, and refused 3,000.
 4. Have a triager archive the flood's reports, one at a time, which takes them off the board. They still take memory. Only restoring a backup from before the flood removes them, and that loses everything saved since, including who was disabled.
+
+### Merges and earlier releases
+Bugs that an earlier release saved merge like any others, with no conversion. After the first merge, a release from before merging won't start on the data, and going back takes a backup. Both were tried by hand, and have no test.
 
 ### Invitations from earlier releases
 An invitation that was saved before the app recorded senders has no known sender, so it stays when any admin is disabled or demoted. A triager may have sent it. After upgrading, look over those marked "invited" on Team, and withdraw each one, or send it again to make it yours.
