@@ -37,7 +37,7 @@ Those rules can't see a request, so these mutations have proofs of their own. Th
 - **A sighting is counted, or reopens a bug, only if it carries the bug's latest revision.** So one that was sent before a displacement or a fix does neither, however late it arrives. A sighting of a waiting or listed bug is always accepted, and one of a merged bug never is.
 - **A merge loses no sighting and doubles none:** the totals of all unmerged bugs add up to the same as before.
 - **A merge counts exactly those people who reported or saw the duplicate, or any bug merged into it, after the kept bug's displacement.** It goes by the times in their histories, and a tie isn't after. A fixed bug reopens exactly when there's such a person since its fix.
-- A merge closes the bug that was named, takes it off the list, and changes no third bug. The kept bug keeps its report, reporter, order and fixer. Unless it comes back or reopens, it keeps its stage, date and revision.
+- A merge closes the bug that was named, takes it off the list, and leads its earlier duplicates to the kept bug. It changes no third bug in any other way. The kept bug keeps its report, reporter, order and fixer. Unless it comes back or reopens, it keeps its stage, date and revision.
 - A merge is accepted exactly when a triager sends it with both bugs' latest revisions, they're different bugs, neither is merged, the duplicate isn't fixed, and a listed one is going into a listed one.
 - Archiving, taking on, releasing, fixing and sighting change the bug that was named, and no other. The reason or the note is saved as it was sent.
 - A report is saved as it was sent, as a new bug, and is accepted exactly when its title shows as something.
