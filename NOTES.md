@@ -1,7 +1,7 @@
 # Notes
 
 ## Open questions
-None, so nothing here holds up a release.
+- **Does a sighting that's dated before a bug's fix reopen it?** The ticket that allows earlier times doesn't say. Today it's saved and totaled, and the bug stays fixed. The bug wasn't fixed when it was seen, and the same sighting wouldn't reopen it through a merge. The alternative is to reopen a fixed bug for any sighting that's added to it, whatever its time.
 
 ### Decided
 The brief is silent on these, and the owner has settled them.
@@ -12,7 +12,7 @@ The brief is silent on these, and the owner has settled them.
 - **May a triager take a bug straight out of the archive?** No, or sightings wouldn't decide anything. So a bug that's displaced by mistake stays there until enough people see it. Anyone can still report it afresh, and is only shown the look-alike.
 - **Who is on the team?** Only people who have been invited. If anyone could join, one person could open three accounts and bring back any bug.
 - **What happens to a bug that loses its hearing?** A triager archives it with a reason. That counts as a displacement, so its count starts again from nobody.
-- **When is a sighting "made"?** When the person presses the button. It can't be given an earlier date. If the bug is archived or fixed before their screen shows that, or while the sighting is on its way, it's refused, and they may add it again. The alternative is to save it uncounted.
+- **When is a sighting "made"?** At the time that the person gives, or if they give none, when they press the button. If the bug is archived or fixed before their screen shows that, or while the sighting is on its way, it's refused, and they may add it again.
 - **How alike may two names be?** Those under "Other rules" are refused. A teammate's name is still accepted with "rn" for "m", an added full stop, or a look-alike from a third alphabet such as Armenian. The comparison isn't to be sharpened further. Names that were saved earlier stay as they are.
 - **How many places, and how many people are enough?** Seven places and three people, until an admin changes them.
 
@@ -34,13 +34,18 @@ The brief is silent on these, and the owner has settled them.
 - To admit a bug to a full list, a triager names the one that it displaces, and says why.
 - A bug leaves the list only by being fixed, by going to the archive with a reason, or by being merged into another listed bug.
 
+### A sighting's time
+- A sighting's time is saved as it was given, and never changes.
+- No sighting is dated later than when it was added.
+- A time that's given may be up to 90 days back, by the server's clock, even if the bug hadn't been reported yet.
+
 ### The archive
 - Only sightings made after a bug's latest displacement count toward another hearing.
 - Each person counts once, however often they report it.
 - A bug comes back for another hearing as soon as enough people have seen it. The only other way out of the archive is to be merged into another bug.
 
 ### Fixed bugs
-- A sighting of a fixed bug reopens it for a hearing at once. So does a merge that brings it a sighting made after its latest fix. Nothing else does.
+- A sighting of a fixed bug reopens it for a hearing at once, unless it's dated no later than its latest fix. So does a merge that brings it a sighting made after that fix. Nothing else does.
 
 ### Merges
 - A waiting, listed or archived bug can be merged into any other that isn't merged, but a listed one only into a listed one.
@@ -62,6 +67,10 @@ The brief is silent on these, and the owner has settled them.
 - A new report waits for a hearing. So does a bug that comes back: it gets no place by itself.
 - Blocking bugs are heard first. Among those, and among the rest, bugs that have come back go first. Then come those that the most people have seen, and then the oldest.
 - Reporting a bug counts as its first sighting.
+- The sighting form on a bug's page takes an optional date and time, to the minute, in the person's own time zone. "Seen it" and a new report take none. A refusal leaves the note and the time in the form, and adding the sighting clears both.
+- A time that's typed means the start of its minute, so one in the very minute of a displacement or a fix isn't after it. Where the clocks change, a time that they repeat is taken the first time, and one that they skip moves forward.
+- A sighting that's dated no later than an archived bug's displacement, or a fixed bug's fix, goes into its totals and its history, and does nothing else. The person is told so, and so is whoever reads its line.
+- A sighting's line of history is placed and dated by when it was added. It also shows any time that was given, in the reader's time zone, and so does its line in the news.
 - Everyone's sighting counts toward another hearing, including the reporter's and that of the triager who displaced the bug. It still counts if their account is disabled later.
 - A sighting of an archived or fixed bug is refused if the bug has been edited or moved to another stage since the person's screen showed it. Their note stays.
 - Nothing is displaced while a place is free. A triager can still archive a listed bug without admitting another.
@@ -74,11 +83,11 @@ The brief is silent on these, and the owner has settled them.
 - A merged bug's page links to the bug that now has its sightings, and that one's page links to all its duplicates. A merged bug still shows the totals that it had, and its sightings' notes stay in its own history.
 - A merged bug is in All bugs, but not on the board or in Archive. Where its title is a look-alike, the kept bug is offered instead, once.
 - A sighting of a merged bug is refused, and the person is told where to add it. Their note stays.
-- A merge goes by the time at which the server saved each sighting. So a duplicate's sighting that was still on its way when the kept bug was archived or fixed is taken to be after that.
+- A merge goes by the time that was given for each sighting, or else the time at which the server saved it. So a duplicate's sighting with no time given that was still on its way when the kept bug was archived or fixed is taken to be after that.
 - The merge dialog offers up to eight bugs whose number or title fits what's typed. One asked for by number comes first, then the duplicate's look-alikes, and then the newest. A merged bug's number finds its kept bug.
 - The news tells each merge once, as the kept bug's line, which says whether it came back or reopened.
 - An archived bug tells each person whether they've been counted for it.
-- Where the hearings are below the list, as on a phone, the top of the board says how many wait, and links to them.
+- Where the hearings are below the list, as on a phone, the top of the board says how many wait, and links to them. There's no link when none wait.
 - One person at a time takes on a listed bug. They or a triager can unassign it.
 - The list has 1 to 20 places, and can't be given fewer than it has bugs.
 - The number of people needed is 1 to 20. Lowering it brings back every archived bug that then has enough. That's one change, so it's refused if thousands of very long reports would come back at once. Raising it sends none back to the archive.
