@@ -113,6 +113,22 @@ test "on a phone, the board begins with a link to the hearings, and â€œSeen itâ€
   })
 }
 
+test "on a phone, the board links to the hearings only while a bug waits"
+    with scenarios, test_tabs {
+  play(() => {
+    (tia, ann, bo) = (triager("tia"), joined("ann"), joined("bo"))
+    report(ann, "Crash")
+    tab = ann.open_tab("/")
+    tab.resize(390, 800)
+    link = "1 bug is waiting for a hearing"
+    expect tab.is_visible(link)
+    admit_last(tia, 1)
+    expect becomes_true(2s, () => tab.count(css(".to-hearings")) == 0)
+    report(bo, "Typo")
+    expect becomes_true(2s, () => tab.is_visible(link))
+  })
+}
+
 test "the board's news has the latest decisions and returns, and no other sightings"
     with scenarios, test_tabs {
   play(() => {

@@ -15,10 +15,12 @@ view BoardScreen() at "/" in Shell {
   live me = await Server.account.me()
 
   <div class="board">
-    <a class="to-hearings" href="#hearings">
-      "{@queue.total.with_noun("bug is", "bugs are")} waiting for a hearing"
-      <Icon name={icons.arrow_down}/>
-    </a>
+    if @queue.total > 0 {
+      <a class="to-hearings" href="#hearings">
+        "{@queue.total.with_noun("bug is", "bugs are")} waiting for a hearing"
+        <Icon name={icons.arrow_down}/>
+      </a>
+    }
     <Ranking listing={@listing} may_rank={@me.is_triager}/>
     <Hearings loaded={@queue}/>
     if not @news.is_empty() {
