@@ -192,7 +192,7 @@ test "every screen fits its window, with the longest words that people can write
     for _ in 0..2 { send_to_archive(tia, report(tia, title), reason) }
     for name in ["ann", "bo"] { see(joined(name), 3) }
     for number in 1..=3 {
-      _ = tia.send(Server.sightings.add(as_seen(tia, number), "W".repeat(1_000)))
+      _ = tia.send(Server.sightings.add(as_seen(tia, number), "W".repeat(1_000), none))
     }
 
     tia.send(Server.fixing.take_on(as_seen(tia, 1)))

@@ -2,7 +2,7 @@
 // claims are what tie the saved data to what was asked for.
 import calls { Edit }
 import ./bug { BugNumber, Standing, Version }
-import ./event { Deed }
+import ./event { Deed, Event }
 import ./state { State }
 
 pub spec fn standing_of(db: State, number: BugNumber) -> Standing? { db.bugs.row(number)?.standing }
@@ -23,8 +23,12 @@ pub spec fn history_size(db: State, number: BugNumber) -> Int {
 }
 
 // What a change wrote at the end of a bug's history.
+pub spec fn added_event(before: State, after: State, number: BugNumber) -> Event? {
+  after.history.row((number, history_size(before, number)))
+}
+
 pub spec fn added_deed(before: State, after: State, number: BugNumber) -> Deed? {
-  after.history.row((number, history_size(before, number)))?.deed
+  added_event(before, after, number)?.deed
 }
 
 // Whether the person reported or saw this bug, or one that has been merged into it, after that

@@ -16,7 +16,12 @@ pub type Deed =
   | merged(into: BugNumber)
   | took_in(duplicate: BugNumber, outcome: MergeOutcome)
 
-pub data Event { actor_id: Text, at: Moment, deed: Deed }
+pub data Event {
+  actor_id: Text,
+  at: Moment,  // when the line was added
+  deed: Deed,
+  given_time: Moment? = none,  // when a sighting was made, if the person said
+}
 
 // Whether the board tells the whole team. A displacement is told once, as the loser's event, and a
 // merge as the kept bug's.

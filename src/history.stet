@@ -6,15 +6,32 @@ import ./bug { BugNumber }
 import ./event { Deed, Event }
 import ./state { State }
 
-pub fn record(edit db: State, tx: Tx, number: BugNumber, take deed: Deed) {
+pub fn record(
+  edit db: State,
+  tx: Tx,
+  number: BugNumber,
+  take deed: Deed,
+  given_time: Moment? = none,
+) {
   position = db.history.count_under(number)
-  db.history.insert((number, position), Event { actor_id: tx.user_id, at: tx.now, deed })
+  db.history.insert((number, position), Event {
+    actor_id: tx.user_id,
+    at: tx.now,
+    deed,
+    given_time,
+  })
 }
 
-pub data Entry { key position: Int, actor: Text, at: Moment, deed: Deed }
+pub data Entry { key position: Int, actor: Text, at: Moment, deed: Deed, given_time: Moment? }
 
 fn Entry.new(db: State, position: Int, saved: Event) -> Entry {
-  Entry { position, actor: account.name_of(db, saved.actor_id), at: saved.at, deed: saved.deed }
+  Entry {
+    position,
+    actor: account.name_of(db, saved.actor_id),
+    at: saved.at,
+    deed: saved.deed,
+    given_time: saved.given_time,
+  }
 }
 
 // `older` is what to pass as `cursor` for the following page, if there is one.

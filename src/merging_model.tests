@@ -69,7 +69,7 @@ fn play_real(edit db: State, step: Step, minute: Int) {
   person = if step is :see(_, who) { who } else { Person.ann }
   var tx = saved_state.fake_tx(person.name, time_at(minute), Role.triager.rank())
   match step {
-    :see(at, _) => _ = sightings.add(edit db, edit tx, as_now(db, at), "")
+    :see(at, _) => _ = sightings.add(edit db, edit tx, as_now(db, at), "", none)
     :archive(at) => triage.archive(edit db, edit tx, as_now(db, at), "Rare")
     :fix(at) => fixing.mark_fixed(edit db, edit tx, as_now(db, at))
     :admit(at) => triage.admit(edit db, edit tx, as_now(db, at), 1, none)

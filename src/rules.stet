@@ -367,6 +367,14 @@ fn describes(deed: Deed, was: Bug?, bug: Bug) -> Bool {
   }
 }
 
+pub fn given_times_have_come(before: State, after: State) -> Bool {
+  after.history.all_changes(before.history, (_, _, now) => {
+    event = now else return true
+    time = event.given_time else return true
+    event.deed is :sighted(_, _) and time <= event.at
+  })
+}
+
 // A decision carries the revision that it was made on. So this refuses a stale one, and lets one
 // through after a mere sighting.
 pub fn revisions_follow_changes(before: State, after: State) -> Bool {

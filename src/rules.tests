@@ -172,6 +172,9 @@ test "history is only added to, and only in one's own name" {
   expect broken_rule("bo", :admin, db => db.history.put((1, 1), by_ann)) == rule
   expect broken_rule("ann", :admin, db => db.history.put((1, 0), by_ann)) == rule
   expect broken_rule("ann", :admin, db => db.history.remove((1, 0))) == rule
+
+  redated = Event { ..event_by("ann", :reported), given_time: Moment.epoch() }
+  expect broken_rule("ann", :admin, db => db.history.put((1, 0), redated)) == rule
 }
 
 // Puts bug 3 on the list in place of bug 1, and records that as the arguments say.
@@ -354,6 +357,21 @@ test "a new line in the history comes last, and says what happened and when" {
       act(edit db, "ann", 1, :archived(seen_by([])), deed)
     })
   }
+}
+
+test "only a sighting is given a time, and none later than when it was added" {
+  rule = "only a sighting is given a time, and none later than when it was added"
+  ahead = each(-1ms, 0ms, 1ms)
+  seen = Event { ..event_by("ann", :sighted("", :noted)), given_time: Moment.epoch() + ahead }
+  expect (if ahead > 0ms { rule } else { "" }) == broken_rule("ann", :member, db => {
+    db.history.put((1, 1), seen)
+    set_totals(edit db, 1, 2, ["ann"])
+  })
+
+  expect rule == broken_rule("ann", :member, db => {
+    set(edit db, 1, :listed("ann"))
+    db.history.put((1, 1), Event { ..seen, deed: :taken_on })
+  })
 }
 
 test "a bug's date is when it reached its present stage" {

@@ -9,7 +9,7 @@ import ./triage { admit_last, as_seen, send_to_archive, triager }
 import ./fixing
 
 pub fn see(member: TestClient, number: BugNumber) -> ignorable Outcome {
-  member.send(Server.sightings.add(as_seen(member, number), ""))
+  member.send(Server.sightings.add(as_seen(member, number), "", none))
 }
 
 pub fn summary(member: TestClient, number: BugNumber) -> Summary {
@@ -80,7 +80,7 @@ test "a late sighting is added to a bug that has been admitted, but doesn't reop
     with scenarios {
   play(() => {
     tia = triager("tia")
-    late = Server.sightings.add(as_seen(tia, report(tia, "Crash")), "")
+    late = Server.sightings.add(as_seen(tia, report(tia, "Crash")), "", none)
     admit_last(tia, 1)
     expect tia.send(late) is :noted
     tia.send(Server.fixing.mark_fixed(as_seen(tia, 1)))
@@ -105,7 +105,7 @@ test "a long history goes on where its first page ends" with scenarios, test_tab
     ann = joined("ann")
     report(ann, "Crash")
     for count in 1..=51 {
-      _ = ann.send(Server.sightings.add(as_seen(ann, 1), "{count}"))
+      _ = ann.send(Server.sightings.add(as_seen(ann, 1), "{count}", none))
     }
 
     tab = ann.open_tab("/bugs/1")
@@ -119,10 +119,16 @@ test "a long history goes on where its first page ends" with scenarios, test_tab
 test "a sighting needs an account, and a bug that exists" with scenarios, test_tabs {
   play(() => {
     ann = joined("ann")
-    of_first = Server.sightings.add(as_seen(ann, report(ann, "Crash")), "")
-    of_second = Server.sightings.add(Seen.of(Version { number: 2, revision: 1 }), "")
+    of_first = Server.sightings.add(as_seen(ann, report(ann, "Crash")), "", none)
+    of_second = Server.sightings.add(Seen.of(Version { number: 2, revision: 1 }), "", none)
     expect anonymous().send(of_first) fails e and e.kind is :signed_out
     expect ann.send(of_second) fails e and e.message == "There's no bug #2."
     expect ann.open_tab("/bugs/2").is_visible("There's no bug #2.")
   })
+}
+
+test "a time may be this very moment, or exactly 90 days back, and nothing beyond" {
+  now = Moment.epoch() + 10_000h
+  check_time(now - each(0h, 2_160h), now)
+  expect check_time(now - each(-1ms, 2_160h + 1ms), now) fails _
 }

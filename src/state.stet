@@ -202,6 +202,12 @@ pub State is saved_state.Stored {
     )
     proved require truthful
 
+    not_ahead = tx.keeps_rule(
+      "only a sighting is given a time, and none later than when it was added",
+      rules.given_times_have_come(before, after),
+    )
+    proved require not_ahead
+
     displaces = tx.keeps_rule(
       "a bug gets onto a full list only by displacing one, and each names the other",
       rules.full_list_takes_a_displacement(before, after),

@@ -9,7 +9,7 @@ import ../../src/summaries { Summary }
 
 fn add_sighting(bug: Summary, note: Note) {
   // allow(unchecked-edit): a sighting is made at the press, so only a later change can outdate it.
-  outcome = await Server.sightings.add(Seen.of(bug.version), note)
+  outcome = await Server.sightings.add(Seen.of(bug.version), note, none)
   toasts.show(thanks(bug.number, outcome), kind: :success)
 }
 
