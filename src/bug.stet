@@ -96,9 +96,24 @@ pub fn Bug.archive(edit self, cause: Cause, reason: Reason, now: Moment) {
   @move_to(:archived(Stay { cause, reason }), now)
 }
 
-pub type Outcome = noted | counted | counted_before | recalled | reopened
+pub type Outcome =
+  | noted
+  | counted
+  | counted_before
+  | recalled
+  | reopened
+  | predates_archiving
+  | predates_fix
 
-pub fn Bug.add_sighting(edit self, person_id: Str, quorum: Quorum, now: Moment) -> Outcome {
+pub fn Bug.add_sighting(
+  edit self,
+  person_id: Str,
+  quorum: Quorum,
+  now: Moment,
+  given_time: Moment? = none,
+) -> Outcome {
+  spec is_too_early = given_time is some(time) and time <= old @since
+
   // Someone who has been counted can't bring a bug any nearer to a hearing.
   claim if old @standing is :archived(was) and was.witnesses.has(person_id) {
     identical(@standing, old @standing)
@@ -106,11 +121,17 @@ pub fn Bug.add_sighting(edit self, person_id: Str, quorum: Quorum, now: Moment) 
 
   claim (result is :recalled)
     == (old @standing is :archived(was)
+      and not is_too_early
       and not was.witnesses.has(person_id)
       and was.witnesses.size + 1 >= quorum)
 
   @sightings += 1
   @seen_by.add(person_id)
+  if given_time is some(time) and time <= @since {
+    if @standing is :archived(_) { return :predates_archiving }
+    if @standing is :fixed { return :predates_fix }
+  }
+
   if @standing is :fixed {
     @move_to(:reopened, now)
     return :reopened

@@ -19,12 +19,12 @@ pub fn later(member: TestClient) -> TestClient {
   member
 }
 
-fn counted(member: TestClient, number: BugNumber) -> List<Text>? {
+pub fn counted(member: TestClient, number: BugNumber) -> List<Text>? {
   bug = summary(member, number)
   if bug.stage is :archived { bug.stay?.witnesses } else { none }
 }
 
-fn mark_fixed(member: TestClient, number: BugNumber) {
+pub fn mark_fixed(member: TestClient, number: BugNumber) {
   member.send(Server.fixing.mark_fixed(as_seen(member, number)))
 }
 

@@ -26,7 +26,7 @@ pub data Event {
 // Whether the board tells the whole team. A displacement is told once, as the loser's event, and a
 // merge as the kept bug's.
 pub table Deed.is_news(self) -> Bool {
-  :sighted(_, :noted | :counted | :counted_before) => false
+  :sighted(_, :noted | :counted | :counted_before | :predates_archiving | :predates_fix) => false
   :corrected(_) or :admitted(some(_)) or :merged(_) => false
   _ => true
 }

@@ -3,7 +3,7 @@
 import server/members { Members }
 import ./bug { Bug, BugNumber, Stay }
 import ./duplicates
-import ./event { Deed }
+import ./event { Deed, Event }
 import ./legible { is_legible }
 import ./names
 import ./roles { Role }
@@ -126,12 +126,12 @@ pub fn full_list_takes_a_displacement(before: State, after: State) -> Bool {
 // ## The archive
 
 // A bug arrives in the archive with nobody counted. After that, its count changes only by taking in
-// the person whose sighting is being saved, or by a merge.
+// the person whose new sighting is being saved, or by a merge.
 pub fn only_new_sightings_count(before: State, after: State, user_id: Str) -> Bool {
   after.bugs.all_changes(before.bugs, (number, was, now) => match (was?.standing, now?.standing) {
     (some(:archived(earlier)), some(:archived(stay) | :recalled(stay))) => {
       var expected = copy earlier
-      if adds_sighting(before, after, number) { expected.witnesses.add(user_id) }
+      if adds_new_sighting(before, after, number) { expected.witnesses.add(user_id) }
       stay == expected or takes_in_duplicate(before, after, number)
     }
     (_, some(:archived(stay))) => stay.witnesses.is_empty()
@@ -143,10 +143,21 @@ fn adds_sighting(before: State, after: State, number: BugNumber) -> Bool {
   added_deed(before, after, number) is some(:sighted(_, _))
 }
 
+fn adds_new_sighting(before: State, after: State, number: BugNumber) -> Bool {
+  is_new_sighting(added_event(before, after, number), before.bugs.get(number))
+}
+
+// Whether it was made after the bug reached its stage. One with no time given is being made now.
+fn is_new_sighting(line: Event?, was: Bug?) -> Bool {
+  (some(event), some(bug)) = (line, was) else return false
+  event.deed is :sighted(_, _)
+    and (if event.given_time is some(time) { time > bug.since } else { true })
+}
+
 pub fn every_new_sighting_counts(before: State, after: State) -> Bool {
   after.history.all_changes(before.history, (key, _, now) => {
     event = now else return true
-    if event.deed is not :sighted(_, _) { return true }
+    if not is_new_sighting(now, before.bugs.get(key.0)) { return true }
     match (before.bugs.get(key.0)?.standing, after.bugs.get(key.0)?.standing) {
       (some(:archived(_)), some(:archived(stay) | :recalled(stay))) =>
         stay.witnesses.has(event.actor_id)
@@ -186,12 +197,12 @@ pub fn reopens_exactly_when_sighted(before: State, after: State) -> Bool {
   only_when_sighted = after.bugs.all_changes(before.bugs, (number, was, now) => {
     was?.standing is not some(:fixed)
       or now?.standing is some(:fixed)
-      or adds_sighting(before, after, number)
+      or adds_new_sighting(before, after, number)
       or takes_in_duplicate(before, after, number)
   })
 
   only_when_sighted and after.history.all_changes(before.history, (key, _, now) => {
-    now?.deed is not some(:sighted(_, _))
+    not is_new_sighting(now, before.bugs.get(key.0))
       or before.bugs.get(key.0)?.standing is not some(:fixed)
       or after.bugs.get(key.0)?.standing is some(:reopened)
   })
@@ -319,9 +330,13 @@ pub fn changes_are_recorded(before: State, after: State) -> Bool {
 }
 
 // What this change wrote at the end of the bug's history.
-fn added_deed(before: State, after: State, number: BugNumber) -> Deed? {
+fn added_event(before: State, after: State, number: BugNumber) -> Event? {
   next = (number, before.history.count_under(number))
-  if before.history.has(next) { none } else { after.history.get(next)?.deed }
+  if before.history.has(next) { none } else { after.history.get(next) }
+}
+
+fn added_deed(before: State, after: State, number: BugNumber) -> Deed? {
+  added_event(before, after, number)?.deed
 }
 
 pub fn history_is_true(before: State, after: State, time: Moment) -> Bool {
@@ -330,11 +345,12 @@ pub fn history_is_true(before: State, after: State, time: Moment) -> Bool {
     position == before.history.count_under(number)
       and event.at == time
       and after.bugs.get(number) is some(bug)
-      and describes(event.deed, before.bugs.get(number), bug)
+      and describes(event, before.bugs.get(number), bug)
   })
 }
 
-fn describes(deed: Deed, was: Bug?, bug: Bug) -> Bool {
+fn describes(event: Event, was: Bug?, bug: Bug) -> Bool {
+  deed = event.deed
   earlier = was else return deed is :reported and bug.standing is :reported
   if earlier.report != bug.report {
     return deed == :corrected(earlier.report) and earlier.standing == bug.standing
@@ -359,10 +375,15 @@ fn describes(deed: Deed, was: Bug?, bug: Bug) -> Bool {
     (:reported | :recalled(_) | :reopened | :listed(_), :fixed) => deed is :fixed
     (:listed(none), :listed(some(_))) => deed is :taken_on
     (:listed(some(_)), :listed(none)) => deed is :released
-    (:archived(from), :archived(to)) if from == to => deed is :sighted(_, :counted_before)
+    (:archived(from), :archived(to)) if from == to => if is_new_sighting(event, was) {
+      deed is :sighted(_, :counted_before)
+    } else {
+      deed is :sighted(_, :predates_archiving)
+    }
     (:archived(_), :archived(_)) => deed is :sighted(_, :counted)
     (:archived(_), :recalled(_)) => deed is :sighted(_, :recalled) | :lowered_quorum(_)
     (:fixed, :reopened) => deed is :sighted(_, :reopened)
+    (:fixed, :fixed) => deed is :sighted(_, :predates_fix)
     (from, to) => from == to and deed is :sighted(_, :noted)
   }
 }

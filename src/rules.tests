@@ -2,7 +2,7 @@
 // rule were weakened or removed.
 import server/members
 import server/saved_state
-import ./bug { Cause, MergeOutcome, Quorum, Standing }
+import ./bug { Cause, MergeOutcome, Outcome, Quorum, Standing }
 import ./event { Event }
 import ./reports { titled }
 import ./short_list { Places, ShortList }
@@ -292,9 +292,9 @@ test "only sightings since the latest displacement count, once for each person" 
   expect broken_rule("ann", :admin, db => set(edit db, 3, :archived(seen_by(["ann"])))) == rule
 }
 
-test "everyone who sees an archived bug is counted" {
+test "everyone who sees a bug after its displacement is counted" {
   expect broken_rule("cy", :member, db => record(edit db, "cy", 4, :sighted("", :counted)))
-    == "everyone who sees an archived bug is counted"
+    == "everyone who sees a bug after its displacement is counted"
 }
 
 test "a bug comes back when enough people have seen it, and no sooner" {
@@ -304,11 +304,57 @@ test "a bug comes back when enough people have seen it, and no sooner" {
     == "a bug comes back as soon as enough people have seen it"
 }
 
-test "a fixed bug reopens exactly when it gets a sighting" {
-  rule = "a fixed bug reopens exactly when it gets a sighting"
+test "a fixed bug reopens exactly when it gets a sighting made after its fix" {
+  rule = "a fixed bug reopens exactly when it gets a sighting made after its fix"
   expect sighting_breaks("cy", :reopened, number: 5) == ""
   expect sighting_breaks("cy", :fixed, number: 5) == rule
   expect broken_rule("ann", :admin, db => set(edit db, 5, :reopened)) == rule
+}
+
+// Cy gives a time that's this long after 4 was archived and 5 was fixed, for one of those.
+fn dated_sighting_breaks(
+  delay: Duration,
+  number: BugNumber,
+  standing: Standing,
+  outcome: Outcome,
+) -> Text {
+  now = Moment.epoch() + 1h
+  rule_broken_in(sample(), saved_state.fake_tx("cy", now, Role.member.rank()), db => {
+    given_time = Moment.epoch() + delay
+    db.history.insert((number, 0), Event {
+      actor_id: "cy",
+      at: now,
+      deed: :sighted("", outcome),
+      given_time,
+    })
+
+    _ = db.bugs.update(number, bug => {
+      if standing is :reopened { bug.move_to(standing, now) } else { bug.standing = standing }
+    })
+
+    set_totals(edit db, number, 2, ["ann", "cy"])
+  })
+}
+
+test "a sighting that's dated no later than a displacement or a fix does nothing to undo it" {
+  delay = each(-1ms, 0ms)
+  expect dated_sighting_breaks(delay, 4, :archived(seen_by(["bo"])), :predates_archiving) == ""
+  expect dated_sighting_breaks(delay, 4, :archived(seen_by(["bo", "cy"])), :counted)
+    == "only sightings since the latest displacement count, once for each person"
+  expect dated_sighting_breaks(delay, 4, :archived(seen_by(["bo"])), :counted_before)
+    == "a new line in the history comes last, and says what happened and when"
+  expect dated_sighting_breaks(delay, 5, :fixed, :predates_fix) == ""
+  expect dated_sighting_breaks(delay, 5, :reopened, :reopened)
+    == "a fixed bug reopens exactly when it gets a sighting made after its fix"
+}
+
+test "a sighting that's dated after a displacement or a fix is like any other" {
+  expect dated_sighting_breaks(1ms, 4, :archived(seen_by(["bo", "cy"])), :counted) == ""
+  expect dated_sighting_breaks(1ms, 4, :archived(seen_by(["bo"])), :predates_archiving)
+    == "only sightings since the latest displacement count, once for each person"
+  expect dated_sighting_breaks(1ms, 5, :reopened, :reopened) == ""
+  expect dated_sighting_breaks(1ms, 5, :fixed, :predates_fix)
+    == "a fixed bug reopens exactly when it gets a sighting made after its fix"
 }
 
 // Makes the edit, and then leaves bug 1 at this revision. It starts at 2.

@@ -1,14 +1,17 @@
 // Sightings for which the person says when they ran into the bug.
+import test_tabs { css }
 import time
 import server/scenarios { TestClient, kill, start, wait }
 import ./account { joined }
 import ./bug { BugNumber, Outcome }
+import ./duplicates { counted, later, mark_fixed }
 import ./history { Entry }
 import ./main { play }
 import ./merging { totals }
 import ./reports { report }
-import ./sightings
-import ./triage { as_seen }
+import ./sightings { see, summary }
+import ./summaries { Summary }
+import ./triage { as_seen, send_to_archive, triager }
 
 // Reads a time such as "2027-03-02T14:30:00".
 pub fn utc(text: Str) -> Moment { time.parse("{text}Z") else panic("not a time") }
@@ -46,5 +49,56 @@ test "the server takes a time from the last 90 days, saves it as given, and refu
     start([])
     expect lines(ann, 1).map(line => line.given_time) == [some(earliest), some(latest), none]
     expect totals(ann, 1) == (3, 2)
+  })
+}
+
+test "only a time after the latest displacement counts toward another hearing"
+    with scenarios, test_tabs {
+  play(() => {
+    (tia, members) = (triager("tia"), ["ann", "bo", "cy"].map(joined))
+    send_to_archive(tia, report(members[0], "Crash"))
+    first = summary(tia, 1)
+    wait(1h)
+    too_early = first.since - each(1m, 0m)
+    for member in members { expect see_at(member, 1, too_early) is :predates_archiving }
+    expect summary(tia, 1) == Summary { ..first, sightings: 4, people: 3 }
+
+    outcomes = members.map(member => see_at(member, 1, first.since + 1m))
+    expect outcomes == [:counted, :counted, :recalled]
+    expect summary(tia, 1).since == lines(tia, 1)[0].at
+
+    send_to_archive(later(tia), 1)
+    expect see(later(members[0]), 1) is :counted
+    for member in members {
+      expect see_at(member, 1, first.since + 2m) is :predates_archiving
+    }
+
+    expect counted(tia, 1) == some(["ann"])
+
+    tab = tia.open_tab("/bugs/1")
+    expect tab.texts(css(".deed"))[0]
+      == "cy saw it before it was archived, which didn't count toward another hearing"
+    tab.visit("/")
+    expect tab.texts(css(".deed"))[0] == "tia turned #1 down"
+  })
+}
+
+test "only a time after its fix reopens a fixed bug" with scenarios, test_tabs {
+  play(() => {
+    (tia, ann, bo) = (triager("tia"), joined("ann"), joined("bo"))
+    mark_fixed(tia, report(ann, "Crash"))
+    fixed = summary(tia, 1)
+    wait(1h)
+    expect see_at(bo, 1, fixed.since - each(1m, 0m)) is :predates_fix
+    expect summary(tia, 1) == Summary { ..fixed, sightings: 2, people: 2 }
+
+    tab = tia.open_tab("/")
+    expect tab.texts(css(".deed"))[0] == "tia marked #1 fixed"
+    expect see_at(bo, 1, fixed.since + 1m) is :reopened
+    tab.visit("/bugs/1")
+    expect tab.texts(css(".deed"))[..2] == [
+      "bo saw it after its fix, which reopened it",
+      "bo saw it before its fix, which didn't reopen it",
+    ]
   })
 }

@@ -2,7 +2,7 @@
 import calls { Seen }
 import server/backend { Tx }
 import ./access
-import ./bug { Outcome, Version }
+import ./bug { Bug, Outcome, Version }
 import ./effects { added_event, changes_only, standing_as_seen, standing_of }
 import ./event { Event, Note }
 import ./history
@@ -36,11 +36,15 @@ export mutation add(
 
   // One that was made before a displacement or a fix does nothing toward undoing it.
   claim is_up_to_date or identical(standing_of(db, named), standing_of(old db, named))
+  claim if given_time is some(time) and (old db).bugs.row(named) is some(was) and time <= was.since {
+    db.bugs.row(named) is some(now)
+      and identical(now, Bug { ..was, sightings: now.sightings, seen_by: now.seen_by })
+  }
 
   number = seen.value.number
   var bug = access.bug_to_sight(db, seen)
   if given_time is some(time) { check_time(time, tx.now) }
-  outcome = bug.add_sighting(tx.user_id, db.quorum, tx.now)
+  outcome = bug.add_sighting(tx.user_id, db.quorum, tx.now, given_time: given_time)
   db.bugs.put(number, bug)
   history.record(edit db, tx, number, :sighted(note, outcome), given_time: given_time)
   outcome

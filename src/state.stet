@@ -167,7 +167,7 @@ pub State is saved_state.Stored {
     proved require only_new
 
     every_new = tx.keeps_rule(
-      "everyone who sees an archived bug is counted",
+      "everyone who sees a bug after its displacement is counted",
       rules.every_new_sighting_counts(before, after),
     )
     proved require every_new
@@ -179,7 +179,7 @@ pub State is saved_state.Stored {
     proved require not_early
 
     reopens = tx.keeps_rule(
-      "a fixed bug reopens exactly when it gets a sighting",
+      "a fixed bug reopens exactly when it gets a sighting made after its fix",
       rules.reopens_exactly_when_sighted(before, after),
     )
     proved require reopens

@@ -20,6 +20,8 @@ fn thanks(number: BugNumber, outcome: Outcome) -> Text {
     :counted_before => "Your sighting of #{number} has been added. You'd already been counted."
     :recalled => "That's enough people. #{number} is back for another hearing."
     :reopened => "#{number} has been reopened for a hearing."
+    :predates_archiving => "Your sighting has been added. It's from before #{number} was archived, so it doesn't count toward another hearing."
+    :predates_fix => "Your sighting has been added. It's from before the fix, so #{number} stays fixed."
   }
 }
 

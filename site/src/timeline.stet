@@ -51,6 +51,8 @@ fn describe(deed: Deed, bug: Str) -> Text {
     :sighted(_, :counted_before) => "saw {bug} again, and had already been counted"
     :sighted(_, :recalled) => "saw {bug}, which brought it back for another hearing"
     :sighted(_, :reopened) => "saw {bug} after its fix, which reopened it"
+    :sighted(_, :predates_archiving) => "saw {bug} before it was archived, which didn't count toward another hearing"
+    :sighted(_, :predates_fix) => "saw {bug} before its fix, which didn't reopen it"
     :admitted(none) => "admitted {bug} to the list"
     :admitted(some(loser)) => "admitted {bug} in place of #{loser}"
     :archived(:displaced(winner), _) => "displaced {bug} to make room for #{winner}"
