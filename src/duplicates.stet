@@ -60,7 +60,8 @@ fn own_witnesses_after(db: State, number: BugNumber, time: Moment) -> Set<Text> 
 
 fn witness_in(line: Event?, time: Moment) -> Text? {
   event = try line
-  if event.deed is :reported | :sighted(_, _) and event.at > time { event.actor_id } else { none }
+  made_at = event.given_time else event.at
+  if event.deed is :reported | :sighted(_, _) and made_at > time { event.actor_id } else { none }
 }
 
 // Makes the duplicate lead to the kept bug, along with all that led to the duplicate.

@@ -39,7 +39,7 @@ pub spec fn saw_after(db: State, number: BugNumber, person: Text, time: Moment) 
       and db.history.row(key) is some(event)
       and event.deed is :reported | :sighted(_, _)
       and event.actor_id == person
-      and event.at > time
+      and (event.given_time else event.at) > time
   }
 }
 

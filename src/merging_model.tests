@@ -14,7 +14,15 @@ import ./triage
 
 type Person = ann | bo | cy | di
 type Slot = Int where 0 <= it < 5
-type Step = see(Slot, Person) | archive(Slot) | fix(Slot) | admit(Slot) | merge(Slot, Slot)
+type MinutesAgo = Int where 0 <= it <= 6
+
+type Step =
+  | see(Slot, Person)
+  | saw(Slot, Person, MinutesAgo)
+  | archive(Slot)
+  | fix(Slot)
+  | admit(Slot)
+  | merge(Slot, Slot)
 
 type Place = waiting | listed | archived | fixed | merged
 data Sighting { person: Person, minute: Int }
@@ -36,8 +44,9 @@ fn play_model(edit bugs: List<Model>, step: Step, minute: Int) -> Bool {
     :archive(at) => return bugs[at].move([:waiting, :listed], :archived, minute)
     :fix(at) => return bugs[at].move([:waiting, :listed], :fixed, minute)
     :admit(at) => return bugs[at].move([:waiting], :listed, minute)
-    :see(at, _) if bugs[at].place is :merged => return false
+    :see(at, _) | :saw(at, _, _) if bugs[at].place is :merged => return false
     :see(at, person) => bugs[at].seen.push(Sighting { person, minute })
+    :saw(at, person, ago) => bugs[at].seen.push(Sighting { person, minute: minute - ago })
     :merge(at, into) => {
       if at == into or bugs[into].place is :merged { return false }
       if bugs[at].place is :listed and bugs[into].place is not :listed { return false }
@@ -66,10 +75,12 @@ fn as_now(db: State, at: Slot) -> Seen<Version> {
 }
 
 fn play_real(edit db: State, step: Step, minute: Int) {
-  person = if step is :see(_, who) { who } else { Person.ann }
+  person = if step is :see(_, who) | :saw(_, who, _) { who } else { Person.ann }
   var tx = saved_state.fake_tx(person.name, time_at(minute), Role.triager.rank())
   match step {
     :see(at, _) => _ = sightings.add(edit db, edit tx, as_now(db, at), "", none)
+    :saw(at, _, ago) =>
+      _ = sightings.add(edit db, edit tx, as_now(db, at), "", time_at(minute - ago))
     :archive(at) => triage.archive(edit db, edit tx, as_now(db, at), "Rare")
     :fix(at) => fixing.mark_fixed(edit db, edit tx, as_now(db, at))
     :admit(at) => triage.admit(edit db, edit tx, as_now(db, at), 1, none)

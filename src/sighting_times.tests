@@ -7,7 +7,7 @@ import ./bug { BugNumber, Outcome }
 import ./duplicates { counted, later, mark_fixed }
 import ./history { Entry }
 import ./main { play }
-import ./merging { totals }
+import ./merging { merge_now, totals }
 import ./reports { report }
 import ./sightings { see, summary }
 import ./summaries { Summary }
@@ -100,5 +100,30 @@ test "only a time after its fix reopens a fixed bug" with scenarios, test_tabs {
       "bo saw it after its fix, which reopened it",
       "bo saw it before its fix, which didn't reopen it",
     ]
+  })
+}
+
+test "a merge goes by the time that was given, and not by when the sighting was added"
+    with scenarios {
+  play(() => {
+    (tia, ann, bo, cy) = (triager("tia"), joined("ann"), joined("bo"), joined("cy"))
+    for title in ["Crash", "It crashes", "It crashed"] { report(ann, title) }
+    is_fixed = each(true, false)
+    if is_fixed { mark_fixed(later(tia), 1) } else { send_to_archive(later(tia), 1) }
+    was = summary(tia, 1)
+    wait(1h)
+    see_at(bo, 2, was.since - each(1m, 0m))
+    merge_now(tia, 2, into: 1)
+    expect summary(tia, 1) == Summary { ..was, sightings: 3, people: 2 }
+
+    // This is too early for the bug that it's added to, but not for the one that's kept.
+    send_to_archive(tia, 3)
+    expect see_at(cy, 3, was.since + 1m) is :predates_archiving
+    merge_now(tia, 3, into: 1)
+    expect if is_fixed {
+      summary(tia, 1).stage is :reopened
+    } else {
+      counted(tia, 1) == some(["cy"])
+    }
   })
 }
