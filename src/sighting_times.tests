@@ -14,9 +14,9 @@ import ./summaries { Summary }
 import ./triage { as_seen, send_to_archive, triager }
 
 // Reads a time such as "2027-03-02T14:30:00".
-pub fn utc(text: Str) -> Moment { time.parse("{text}Z") else panic("not a time") }
+fn utc(text: Str) -> Moment { time.parse("{text}Z") else panic("not a time") }
 
-pub fn see_at(member: TestClient, number: BugNumber, given_time: Moment) -> ignorable Outcome {
+fn see_at(member: TestClient, number: BugNumber, given_time: Moment) -> ignorable Outcome {
   member.send(Server.sightings.add(as_seen(member, number), "", given_time))
 }
 
@@ -24,7 +24,7 @@ fn lines(member: TestClient, number: BugNumber) -> List<Entry> {
   member.send(Server.history.of_bug(number, none)).entries
 }
 
-fn wait_until(text: Str) { wait(utc(text) - Clock.now()) }
+pub fn wait_until(text: Str) { wait(utc(text) - Clock.now()) }
 
 test "the server takes a time from the last 90 days, saves it as given, and refuses any other"
     with scenarios {

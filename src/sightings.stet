@@ -36,7 +36,9 @@ export mutation add(
 
   // One that was made before a displacement or a fix does nothing toward undoing it.
   claim is_up_to_date or identical(standing_of(db, named), standing_of(old db, named))
-  claim if given_time is some(time) and (old db).bugs.row(named) is some(was) and time <= was.since {
+  claim if given_time is some(time)
+      and (old db).bugs.row(named) is some(was)
+      and time <= was.since {
     db.bugs.row(named) is some(now)
       and identical(now, Bug { ..was, sightings: now.sightings, seen_by: now.seen_by })
   }

@@ -6,10 +6,11 @@ import ../../src/bug { BugNumber, Outcome }
 import ../../src/event { Note }
 import ../../src/sightings
 import ../../src/summaries { Summary }
+import ./layout { Field }
 
-fn add_sighting(bug: Summary, note: Note) {
-  // allow(unchecked-edit): a sighting is made at the press, so only a later change can outdate it.
-  outcome = await Server.sightings.add(Seen.of(bug.version), note, none)
+fn add_sighting(bug: Summary, note: Note, given_time: Moment?) {
+  // allow(unchecked-edit): a sighting is added at the press, so only a later change can outdate it.
+  outcome = await Server.sightings.add(Seen.of(bug.version), note, given_time)
   toasts.show(thanks(bug.number, outcome), kind: :success)
 }
 
@@ -31,7 +32,7 @@ pub view SeenButton(bug: Summary) {
     class="ghost small"
     aria-label="Seen it: #{bug.number}"
     data-tip="I've run into this too"
-    on.click={await add_sighting(bug, "")}
+    on.click={await add_sighting(bug, "", none)}
   >
     <Icon name={icons.eye}/><span class="seen-label">"Seen it"</span>
   </button>
@@ -39,14 +40,16 @@ pub view SeenButton(bug: Summary) {
 
 pub view SightingForm(bug: Summary) {
   var has_note = false
+  var has_time = false
 
-  // If the bug is merged while someone is typing, their note stays for them to take along.
+  // If the bug is merged while someone is typing, what they typed stays for them to take along.
   <form
-    hidden={bug.stage is :merged and not @has_note}
+    hidden={bug.stage is :merged and not @has_note and not @has_time}
     on.submit={
       await add_sighting(bug, form)
       form.reset()
       @has_note = false
+      @has_time = false
     }
   >
     <div>
@@ -59,9 +62,24 @@ pub view SightingForm(bug: Summary) {
         ></textarea>
       </label>
     </div>
+    <div>
+      <Field
+        label="When did you run into it?"
+        name="given_time"
+        type="datetime-local"
+        aria-describedby="time-hint"
+        on.input={@has_time = not value.is_empty()}
+      />
+      <small id="time-hint" class="muted">"Optional, and in your time zone. Empty means now."</small>
+    </div>
     <div class="row">
       <button><Icon name={icons.eye}/>"Add my sighting"</button>
-      if bug.stage is :fixed { <p class="muted">"This reopens the bug for a hearing."</p> }
+      if bug.stage is :fixed {
+        <p class="muted">
+          "This reopens the bug for a hearing"
+          if @has_time { ", if you ran into it after the fix." } else { "." }
+        </p>
+      }
     </div>
   </form>
 }

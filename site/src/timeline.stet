@@ -11,7 +11,7 @@ pub view Timeline(entries: [Entry]) {
     for entry in entries {
       <Line entry={entry} bug="it">
         <small class="date muted">{locale.date_time(entry.at)}</small>
-        <Particulars deed={entry.deed}/>
+        <Particulars entry={entry}/>
       </Line>
     }
   </ol>
@@ -22,7 +22,7 @@ pub view NewsFeed(news: [News]) {
     for item in news key "{item.number}/{item.entry.position}" {
       <Line entry={item.entry} bug="#{item.number}">
         <p><a class="written" href="/bugs/{item.number}">"#{item.number} {item.title}"</a></p>
-        <Particulars deed={item.entry.deed}/>
+        <Particulars entry={item.entry}/>
       </Line>
     }
   </ol>
@@ -84,8 +84,9 @@ view DeedIcon(deed: Deed) {
   }
 }
 
-view Particulars(deed: Deed) {
-  match deed {
+view Particulars(entry: Entry) {
+  if entry.given_time is some(time) { <p class="ran-into">"Ran into it on {locale.date_time(time)}"</p> }
+  match entry.deed {
     :sighted(note, _) if not note.is_blank() => <blockquote class="written">{note}</blockquote>
     :archived(_, reason) => <blockquote class="written">{reason}</blockquote>
     :corrected(earlier) => {
