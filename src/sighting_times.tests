@@ -1,4 +1,5 @@
 // Sightings for which the person says when they ran into the bug.
+import tasks
 import test_tabs { css }
 import time
 import server/scenarios { TestClient, kill, start, wait }
@@ -125,5 +126,18 @@ test "a merge goes by the time that was given, and not by when the sighting was 
     } else {
       counted(tia, 1) == some(["cy"])
     }
+  })
+}
+
+test "of three people who give times at once, just those after the displacement are counted"
+    with scenarios {
+  play(() => {
+    (tia, members) = (triager("tia"), ["ann", "bo", "cy"].map(joined))
+    send_to_archive(tia, report(tia, "Crash"))
+    displaced = summary(tia, 1).since
+    wait(1h)
+    calls = [1m, -1m, 2m].map(delay => Server.sightings.add(as_seen(tia, 1), "", displaced + delay))
+    _ = simulate(only: [], () => tasks.map_index(3, i => members[i].post_call(calls[i])))
+    expect counted(tia, 1)?.sorted() == some(["ann", "cy"]) and totals(tia, 1) == (4, 4)
   })
 }

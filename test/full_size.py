@@ -12,11 +12,14 @@ import urllib.request
 import uuid
 from concurrent.futures import ThreadPoolExecutor
 from contextlib import contextmanager
+from datetime import datetime, timedelta, timezone
 from pathlib import Path
 
 URL = os.environ["URL"]
 ADMIN = {"email": "admin@example.com", "password": "a-long-test-password"}
 BUG_COUNT = 5_500
+SIGHTING_COUNT = 200
+LONG_AGO = f"{datetime.now(timezone.utc) - timedelta(days=89):%Y-%m-%dT%H:%M}:00Z"
 MEMORY = "256M"  # The reports take 110 MB, and Stet asks that rows stay under half of this.
 
 TABLE_QUERIES = [
@@ -104,6 +107,11 @@ def turn_down(number):
     call("triage/archive", seen={"number": number, "revision": 1}, reason="Rare")
 
 
+def see_long_ago(number):
+    seen = {"number": number, "revision": 2}
+    return call("sightings/add", seen=seen, note="🐛" * 1_000, given_time=LONG_AGO)
+
+
 def merge(number, into):
     """Both bugs have been turned down, so each is at its second revision."""
     seen, kept = {"number": number, "revision": 2}, {"number": into, "revision": 2}
@@ -184,12 +192,18 @@ with tempfile.TemporaryDirectory() as data, ThreadPoolExecutor(8) as threads:
         assert call("catalog/archive", query={})["total"] == BUG_COUNT - 7
         check_long_arguments_are_cheap()
         archived = sorted(set(range(1, BUG_COUNT + 1)) - set(admitted))
+        outcomes = threads.map(see_long_ago, [archived[-1]] * SIGHTING_COUNT)
+        assert set(outcomes) == {"predates_archiving"}
         kept = merge_all(threads, archived)
 
     with server(data):
         check_every_query_answers()
         dossier = call("summaries/one", number=kept)
-        assert dossier["summary"]["sightings"] == len(archived) == len(dossier["duplicates"]) + 1
+        assert len(dossier["duplicates"]) + 1 == len(archived)
+        assert dossier["summary"]["sightings"] == len(archived) + SIGHTING_COUNT
+        _, *sightings = call("history/of_bug", number=archived[-1])["entries"]
+        times = {datetime.fromisoformat(line["given_time"]) for line in sightings}
+        assert times == {datetime.fromisoformat(LONG_AGO)}
         assert call("summaries/one", number=archived[-1])["merged_into"]["number"] == kept
         assert call("catalog/archive", query={})["total"] == 1
         assert len(call("look_alikes/to_keep", duplicate=kept, search="")) == 7
