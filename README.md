@@ -1,6 +1,6 @@
 # The Short Bug List
 
-A bug triage board with a fixed number of places. Anyone on the team reports bugs and adds sightings. Triagers keep a short ranked list of those that the team will really fix, and admit a bug to a full list only by naming the one that it displaces. That one rests in the archive with the reason, until enough different people have run into it again. A triager can merge a duplicate into the bug that's kept, which takes in its sightings. NOTES.md has the rules, and the questions that the brief left open.
+A bug triage board with a fixed number of places. Anyone on the team reports bugs and adds sightings, and can say when in the last 90 days they ran into one. Triagers keep a short ranked list of those that the team will really fix, and admit a bug to a full list only by naming the one that it displaces. That one rests in the archive with the reason, until enough different people have run into it again. A triager can merge a duplicate into the bug that's kept, which takes in its sightings. NOTES.md has the rules, and the questions that the brief left open.
 
     ADMIN_EMAIL=you@example.com ADMIN_PASSWORD=… stet run --watch
 
@@ -12,13 +12,14 @@ Then sign in at http://127.0.0.1:8081, and invite people from Team. Their mail i
 - The list never has more bugs than places. It has each listed bug once, and no others.
 - A bug gets onto a full list only by displacing one, and each one's history names the other. Nothing is displaced while a place is free.
 - A bug leaves the list only by being marked fixed, by going to the archive with a reason, or by being merged into another listed bug.
-- A bug enters the archive with nobody counted. Everyone who then adds a sighting is counted, once for each account. So is everyone whose later sighting a merge brings it, and nobody else is.
+- A bug enters the archive with nobody counted. Everyone who then adds a sighting is counted, once for each account, unless the time that they give isn't after the displacement. So is everyone whose later sighting a merge brings it, and nobody else is.
 - No bug stays in the archive once enough people are counted, and none leaves sooner, except by being merged.
-- A fixed bug reopens exactly when it gets a sighting, or a merge brings it one from after its fix.
+- A fixed bug reopens exactly when it gets a sighting with no time given or a time after its fix, or a merge brings it one from after its fix.
 - A merge adds the duplicate's totals to the kept bug's, and gives each a line of history that names the other.
 - A merged bug never changes again, and always leads to one unmerged bug, which is the one that took in its sightings.
 - Only a triager admits, archives, ranks or merges a bug. Only a triager, or whoever took it on, marks it fixed. Only a triager corrects it, or its reporter until a triager first decides about it or merges a duplicate into it. Only an admin sets the limits.
 - No bug is deleted. History is only added to, and only under the caller's own account.
+- A sighting's time never changes, and is never later than when it was added.
 - A new title or reason has a character that shows. Which characters show is only tested.
 - Each new bug, and each change to a bug's report, stage or fixer, adds a line to its history. Each line comes last, has the time of its change, and names the kind of change that was made.
 - A bug's revision goes up exactly when its report, stage or fixer changes.
@@ -34,9 +35,10 @@ Those rules can't see a request, so these mutations have proofs of their own. Th
 - An invitation is saved with the address, name and role that were sent, under whoever sent it. A new name or role is saved as it was sent. None of these, nor disabling someone or withdrawing an invitation, changes a bug, the list or a limit.
 - **On a full list, the bug that's named is the one archived,** with the reason given and the winner's number. No third bug changes.
 - An admitted bug lands at the rank that was asked for, or the nearest one. A bug that's moved lands where it was put. Admitting, moving, archiving and fixing leave the other bugs in their order.
-- **A sighting is counted, or reopens a bug, only if it carries the bug's latest revision.** So one that was sent before a displacement or a fix does neither, however late it arrives. A sighting of a waiting or listed bug is always accepted, and one of a merged bug never is.
+- **A sighting is counted, or reopens a bug, only if it carries the bug's latest revision.** So one that was sent before a displacement or a fix does neither, however late it arrives. A sighting of a waiting or listed bug is accepted whatever revision it carries, and one of a merged bug never is.
+- **A sighting's time is saved as it was sent.** A time in the future, or more than 90 days back, is refused, and no other time gets a sighting refused. One that isn't after a bug's displacement or fix changes nothing about that bug but its totals and its history.
 - **A merge loses no sighting and doubles none:** the totals of all unmerged bugs add up to the same as before.
-- **A merge counts exactly those people who reported or saw the duplicate, or any bug merged into it, after the kept bug's displacement.** It goes by the times in their histories, and a tie isn't after. A fixed bug reopens exactly when there's such a person since its fix.
+- **A merge counts exactly those people who reported or saw the duplicate, or any bug merged into it, after the kept bug's displacement.** It goes by the time that was given for each sighting, or else by when it was added, and a tie isn't after. A fixed bug reopens exactly when there's such a person since its fix.
 - A merge closes the bug that was named, takes it off the list, and leads its earlier duplicates to the kept bug. It changes no third bug in any other way. The kept bug keeps its report, reporter, order and fixer. Unless it comes back or reopens, it keeps its stage, date and revision.
 - A merge is accepted exactly when a triager sends it with both bugs' latest revisions, they're different bugs, neither is merged, the duplicate isn't fixed, and a listed one is going into a listed one.
 - Archiving, taking on, releasing, fixing and sighting change the bug that was named, and no other. The reason or the note is saved as it was sent.
@@ -56,6 +58,7 @@ Those rules can't see a request, so these mutations have proofs of their own. Th
 
 - What each screen shows, including the order of hearings, the history, the news, search, look-alikes and the links between merged bugs. That the dialogs' buttons are in view, at 1280 and 390 by 800.
 - That the page sends the bug, rank and reason that the triager chose, and stops them if the newcomer or the bug that they've named changes meanwhile. That work on other bugs doesn't stop them, and that a sighting carries the revision that was on the screen.
+- That the page reads a sighting's time in the person's time zone, shows it in the reader's, and keeps it and the note through a refusal. The words of those refusals.
 - That the page merges the two bugs that its dialog shows, and that a note outlasts a merge.
 - That a good name or invitation is accepted, that someone who has accepted stays when their sender goes, and who may give roles or disable whom.
 - That one email address gets one account. Nothing can tell that two invited addresses are one person's.
@@ -95,6 +98,9 @@ To recover from a flood:
 
 ### Merges and earlier releases
 Bugs that an earlier release saved merge like any others, with no conversion. After the first merge, a release from before merging won't start on the data, and going back takes a backup. Both were tried by hand, and have no test.
+
+### Sightings' times and earlier releases
+Sightings that an earlier release saved have no time given, and read as they did. Once anyone has given a time, an earlier release won't start on the data, and going back takes a backup. Both were tried by hand, and have no test.
 
 ### Invitations from earlier releases
 An invitation that was saved before the app recorded senders has no known sender, so it stays when any admin is disabled or demoted. A triager may have sent it. After upgrading, look over those marked "invited" on Team, and withdraw each one, or send it again to make it yours.
