@@ -22,7 +22,8 @@ fn thanks(number: BugNumber, outcome: Outcome) -> Text {
     :recalled => "That's enough people. #{number} is back for another hearing."
     :reopened => "#{number} has been reopened for a hearing."
     :predates_archiving => "Your sighting has been added. It's from before #{number} was archived, so it doesn't count toward another hearing."
-    :predates_fix => "Your sighting has been added. It's from before the fix, so #{number} stays fixed."
+    :predates_fix =>
+      "Your sighting has been added. It's from before the fix, so #{number} stays fixed."
   }
 }
 
@@ -70,7 +71,9 @@ pub view SightingForm(bug: Summary) {
         aria-describedby="time-hint"
         on.input={@has_time = not value.is_empty()}
       />
-      <small id="time-hint" class="muted">"Optional, and in your time zone. Empty means now."</small>
+      <small id="time-hint" class="muted">
+        "Optional, and in your time zone. Empty means now."
+      </small>
     </div>
     <div class="row">
       <button><Icon name={icons.eye}/>"Add my sighting"</button>

@@ -51,7 +51,8 @@ fn describe(deed: Deed, bug: Str) -> Text {
     :sighted(_, :counted_before) => "saw {bug} again, and had already been counted"
     :sighted(_, :recalled) => "saw {bug}, which brought it back for another hearing"
     :sighted(_, :reopened) => "saw {bug} after its fix, which reopened it"
-    :sighted(_, :predates_archiving) => "saw {bug} before it was archived, which didn't count toward another hearing"
+    :sighted(_, :predates_archiving) =>
+      "saw {bug} before it was archived, which didn't count toward another hearing"
     :sighted(_, :predates_fix) => "saw {bug} before its fix, which didn't reopen it"
     :admitted(none) => "admitted {bug} to the list"
     :admitted(some(loser)) => "admitted {bug} in place of #{loser}"
@@ -85,7 +86,9 @@ view DeedIcon(deed: Deed) {
 }
 
 view Particulars(entry: Entry) {
-  if entry.given_time is some(time) { <p class="ran-into">"Ran into it on {locale.date_time(time)}"</p> }
+  if entry.given_time is some(time) {
+    <p class="ran-into">"Ran into it on {locale.date_time(time)}"</p>
+  }
   match entry.deed {
     :sighted(note, _) if not note.is_blank() => <blockquote class="written">{note}</blockquote>
     :archived(_, reason) => <blockquote class="written">{reason}</blockquote>
