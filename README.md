@@ -7,46 +7,65 @@ A bug triage board with a fixed number of places. Anyone on the team reports bug
 Then sign in at http://127.0.0.1:8081, and invite people from Team. Their mail is printed until you set up a relay. Nobody can join uninvited, so a server that has never had those two settings starts, but has no accounts. Only admins invite. Any admin can demote or disable any other, which withdraws that admin's open invitations. `--watch` and the tests need Node 22.15 or later.
 
 ## What's proved
-`stet prove` shows these of every change that the server can save, starting from no data. They're also checked before each save. The proofs trust Stet's store, which makes changes one at a time.
+`stet prove` shows the rules below, for a server that starts from no data. The proofs trust Stet's store, which makes changes one at a time, and the server's clock. They leave out a request that panics or runs out of memory, which saves nothing. So "accepted" assumes that there's enough memory. With thousands of long reports there isn't enough to lower the number of people needed, even if no bug would come back (REVIEWS.md).
+
+A bug's *stage* says whether it's waiting, listed, archived, fixed or merged. Its *fixer* is whoever has taken it on. Its *revision* is a number that a request carries, to say which version of the bug the person saw. The *limits* are the number of places, and the number of people needed for another hearing. An admin is a triager too.
+
+### Of every change that's saved
+These are also checked before each save.
 
 - The list never has more bugs than places. It has each listed bug once, and no others.
 - A bug gets onto a full list only by displacing one, and each one's history names the other. Nothing is displaced while a place is free.
 - A bug leaves the list only by being marked fixed, by going to the archive with a reason, or by being merged into another listed bug.
-- A bug enters the archive with nobody counted. Everyone who then adds a sighting is counted, once for each account, unless the time that they give isn't after the displacement. So is everyone whose later sighting a merge brings it, and nobody else is.
+- A bug enters the archive with nobody counted toward another hearing. Everyone who then adds a sighting is counted, once for each account, unless they give a time that isn't after it was archived. So is everyone who reported or saw a duplicate after then, once that's merged into it. Nobody else is.
 - No bug stays in the archive once enough people are counted, and none leaves sooner, except by being merged.
-- A fixed bug reopens exactly when it gets a sighting with no time given or a time after its fix, or a merge brings it one from after its fix.
-- A merge adds the duplicate's totals to the kept bug's, and gives each a line of history that names the other.
-- A merged bug never changes again, and always leads to one unmerged bug, which is the one that took in its sightings.
-- Only a triager admits, archives, ranks or merges a bug. Only a triager, or whoever took it on, marks it fixed. Only a triager corrects it, or its reporter until a triager first decides about it or merges a duplicate into it. Only an admin sets the limits.
+- A fixed bug reopens exactly when it gets a sighting from after its fix, directly or through a merge. A new sighting with no time given is always from after the fix.
+- A merge adds the duplicate's totals to those of the bug that's kept, and gives each a line of history that names the other.
+- A merged bug never changes again, and always leads to the one unmerged bug that has its sightings.
+- Only a triager admits, archives, ranks or merges a bug. Only a triager or its fixer marks it fixed. Only an admin sets the limits.
+- Only a triager or its reporter corrects a report. The reporter can't once a triager has decided about the bug, or merged a duplicate into it.
 - No bug is deleted. History is only added to, and only under the caller's own account.
 - A sighting's time never changes, and is never later than when it was added.
 - A new title or reason has a character that shows. Which characters show is only tested.
-- Each new bug, and each change to a bug's report, stage or fixer, adds a line to its history. Each line comes last, has the time of its change, and names the kind of change that was made.
+- Each new bug, and each change to a bug's report, stage or fixer, adds a line at the end of its history. The line says what kind of change it was, and when.
 - A bug's revision goes up exactly when its report, stage or fixer changes.
-- A bug's date is when it reached its present stage. Its totals of sightings and people take in each sighting and each duplicate's totals, and nothing else changes them.
+- A bug's date is when it reached its present stage. Only a sighting or a merge changes its totals of sightings and people, and each one is added in.
 - Only an admin, or the settings that add one, adds a name to the team. Only a triager changes someone else's.
-- Each name that's added for someone else is saved with its sender, and an admin can only put themselves down as a sender.
+- An invited person's name is saved along with the admin who invited them. No admin can put an invitation down to another.
 - Nobody gets a name that has an invisible character, or that passes for a teammate's. Which characters are invisible, and which names pass for each other, is only tested.
 
-Those rules can't see a request, so these mutations have proofs of their own. The proofs say nothing of a call that panics, which saves nothing.
-
+### Of each kind of request
+The team:
 - Every request to join without an invitation is refused.
-- **Disabling or demoting someone removes the name of each person whose open invitation they sent last,** and no other name. Enabling them, or making them an admin, brings none back. That the account and its link go too is checked before each save, and tested.
-- An invitation is saved with the address, name and role that were sent, under whoever sent it. A new name or role is saved as it was sent. None of these, nor disabling someone or withdrawing an invitation, changes a bug, the list or a limit.
-- **On a full list, the bug that's named is the one archived,** with the reason given and the winner's number. No third bug changes.
+- **Disabling or demoting someone withdraws the open invitations that they were the last to send.** It's proved that those people's names are removed and no others, and that restoring the sender brings none back. That the accounts and links go too is checked before each save, and tested. Some invitations from earlier releases stay, as the end of this file says.
+- An invitation is saved with the address, name and role that were sent, under whoever sent it. A new name or role is saved as it was sent.
+- Inviting, renaming, giving a role, disabling and withdrawing an invitation change no bug, and neither the list nor a limit.
+
+The list:
+- **On a full list, the bug that the triager names is the one archived,** with their reason and the admitted bug's number. No third bug changes.
 - An admitted bug lands at the rank that was asked for, or the nearest one. A bug that's moved lands where it was put. Admitting, moving, archiving and fixing leave the other bugs in their order.
-- **A sighting is counted, or reopens a bug, only if it carries the bug's latest revision.** So one that was sent before a displacement or a fix does neither, however late it arrives. A sighting of a waiting or listed bug is accepted whatever revision it carries, and one of a merged bug never is.
-- **A sighting's time is saved as it was sent.** A time in the future, or more than 90 days back, is refused, and no other time gets a sighting refused. One that isn't after a bug's displacement or fix changes nothing about that bug but its totals and its history.
-- **A merge loses no sighting and doubles none:** the totals of all unmerged bugs add up to the same as before.
-- **A merge counts exactly those people who reported or saw the duplicate, or any bug merged into it, after the kept bug's displacement.** It goes by the time that was given for each sighting, or else by when it was added, and a tie isn't after. A fixed bug reopens exactly when there's such a person since its fix.
-- A merge closes the bug that was named, takes it off the list, and leads its earlier duplicates to the kept bug. It changes no third bug in any other way. The kept bug keeps its report, reporter, order and fixer. Unless it comes back or reopens, it keeps its stage, date and revision.
-- A merge is accepted exactly when a triager sends it with both bugs' latest revisions, they're different bugs, neither is merged, the duplicate isn't fixed, and a listed one is going into a listed one.
-- Archiving, taking on, releasing, fixing and sighting change the bug that was named, and no other. The reason or the note is saved as it was sent.
-- A report is saved as it was sent, as a new bug, and is accepted exactly when its title shows as something.
-- A correction saves the report that was sent, raises that bug's revision by one, and adds a line with the old words. It changes nothing else about any bug, and nothing at all if the words are the same. It's accepted exactly when the person may make it, the bug isn't merged, the report hasn't changed meanwhile, and any new title shows as something.
+- Archiving, taking on, unassigning, fixing and sighting change the bug that was named, and no other. The reason or the note is saved as it was sent.
+- A decision about a bug is accepted exactly when the person may make it, the bug's stage and the list allow it, any reason has a character that shows, and each revision that it carries is the latest. An admission carries the displaced bug's too.
 - Both limits are saved as they were sent. They're accepted exactly when an admin sends them, nobody has changed them meanwhile, and the list fits. The list keeps its bugs and their order.
-- No decision, move or sighting changes either limit. Taking on, releasing and sighting leave the list as it was.
-- Each decision about a bug is accepted exactly when the person may make it, the bug's stage and the list allow it, any reason shows as something, and any revision that it carries is the latest. For an admission, that includes the displaced bug's revision.
+- No decision, move or sighting changes either limit. Taking on, unassigning and sighting leave the list as it was.
+
+Sightings:
+- **A sighting of an archived or fixed bug is refused unless it carries the bug's latest revision.** So one that was sent before that bug was archived or fixed isn't counted and doesn't reopen it, however late it arrives. That doesn't hold for a sighting of a duplicate, as "Merges" says below.
+- A sighting of a waiting or listed bug is never refused for its revision. One of a merged bug is always refused.
+- **A sighting's time is saved as it was sent.** A time in the future, or more than 90 days back, is refused, and no other time is.
+- A sighting whose time isn't after the bug was archived or fixed changes only that bug's totals and history.
+
+Merges:
+- **A merge loses no sighting and doubles none:** the totals of all unmerged bugs add up to the same as before.
+- **If the kept bug is archived, a merge counts exactly those who have reported or seen the duplicate since then.** That includes any bug that was merged into the duplicate. If the kept bug is fixed, it reopens exactly when there's such a person since the fix.
+- A merge goes by the time that was given for each sighting, or else by when the server saved it, and a tie isn't after. So a duplicate's sighting with no time given can count even though it was sent just before the kept bug was archived or fixed.
+- A merge closes the duplicate, takes it off the list, and points its own duplicates to the kept bug. No other bug changes. The kept bug keeps its report, reporter, order on the list and fixer. Unless it comes back or reopens, it keeps its stage, date and revision.
+- A merge is accepted exactly when a triager sends it with both bugs' latest revisions, they're different bugs, neither is merged, the duplicate isn't fixed, and a listed one is going into a listed one.
+
+Reports:
+- A report is saved as it was sent, as a new bug. If it's within the lengths allowed, it's accepted exactly when its title has a character that shows.
+- A correction saves the report that was sent, raises that bug's revision by one, and adds a line with the old words. It changes nothing else about any bug, and nothing at all if the words are the same.
+- A correction is accepted exactly when the person may make it, the bug isn't merged, the report hasn't changed meanwhile, and any new title has a character that shows.
 
 ## What's only checked as it runs
 - Before each save, that whoever acts on a bug has a name on the team. The proofs don't see Stet's own table of accounts, so this is what would stop an account that a later feature opened with no name.
@@ -60,7 +79,7 @@ Those rules can't see a request, so these mutations have proofs of their own. Th
 - That the page sends the bug, rank and reason that the triager chose, and stops them if the newcomer or the bug that they've named changes meanwhile. That work on other bugs doesn't stop them, and that a sighting carries the revision that was on the screen.
 - That the page reads a sighting's time in the person's time zone, shows it in the reader's, and keeps it and the note through a refusal. The words of those refusals.
 - That the page merges the two bugs that its dialog shows, and that a note outlasts a merge.
-- That a good name or invitation is accepted, that someone who has accepted stays when their sender goes, and who may give roles or disable whom.
+- That a good name or invitation is accepted, and that someone who has accepted stays when their sender goes. Who may give roles or disable whom, that such a request is accepted, and that a disabled person is shut out.
 - That one email address gets one account. Nothing can tell that two invited addresses are one person's.
 - That a withdrawn invitation's link is refused, and stays so.
 - People acting at once, such as an admin being removed while their link is used. Also lost replies, crashes and restarts.
