@@ -32,3 +32,30 @@ The owner has already settled these, which work as NOTES.md says: a member can t
 - Odd input: times from the year 1 to 202703, with microseconds or an offset; extreme ranks, pages and cursors; markup and control characters in reports; look-alike names and addresses; and searches in six scripts.
 - In the page: double presses, lost replies, outages, a restart, and reload or Back with a note typed. Other triagers' work while a dialog was open. A correction made and undone, a history of two pages, a team of 31, an invitation 120 days old, and a phone's width.
 - As a visitor, a member and a triager: screens and calls that aren't theirs.
+
+## 2027-01-08, a second review, at 93bcb0f
+The code hasn't changed since the review above, so I looked elsewhere, mostly with the built server and Chromium. I found two bugs, which take the same character. Neither loses data or changes a count.
+
+### Bugs
+**1. A member can take a teammate's name, by adding a character that doesn't show.**
+- Input: Tia is a triager. Cy, a member, opens Your account, and changes her name to "Tia" followed by U+FFFC, the object replacement character. Each of them then adds a sighting of the same bug.
+- Right answer: the name is refused, as it is with U+2800 or U+3164. NOTES.md says that no name may have an invisible character, and that nobody gets one that passes for a teammate's. The owner has accepted some names that look nearly alike, but none with a hidden character.
+- What it did: "Your name has been changed." Both lines of the history read "Tia saw it", and the two names are the same width, 19.98 pixels. No reader can tell which note is Cy's.
+- `people/invite` likewise accepts "Admin" followed by U+FFFC, and a name that's only U+FFFC.
+
+**2. A bug can be displaced with a reason that nobody can see, or reported with such a title.**
+- Input: on a full list, a triager admits #8 in place of #1, and pastes just U+FFFC as the reason. A member pastes the same as a new report's title.
+- Right answer: both are refused. NOTES.md says that a new title or reason has at least one character that shows, and the brief says that a displaced bug rests in the archive with the reason.
+- What it did: both were saved. Archive shows "Displaced by #8" with a blank where the reason goes, and a reason can't be corrected. The new bug's row on the board has no title, so there's nothing to click to open it.
+
+To look for others, I drew characters up to U+1FFFF in Chromium, leaving out letters with no case, spaces, ignorable and private characters, and unassigned ones above U+FFFF. U+FFFC was the only blank one that passed as a title. Five unassigned ones, such as U+FB37, also drew nothing here and passed in a name, though that may depend on the font.
+
+### For the owner to decide
+- **Setting the server's clock back can make earlier sightings count.** README.md says that the proofs trust the clock. In a scene, with the clock ten minutes fast, Ann reported #2, and Bo and Cy saw it. The clock was put right. Tia then turned #1 down, and merged #2 into it. #1 came back, though all three had seen #2 before #1 was archived. It also goes the other way. A bug was archived while the clock was an hour fast, and once that was put right, a time given 15 minutes after the archiving was taken to be before it.
+
+### What else I tried
+- Accounts: being disabled or demoted with a page open, and two admins demoting each other at once, 100 times. A session that ends under the Admit dialog or a typed note, with the same person or another signing in. A change of password, and a team of 1,500.
+- Mail, through a relay on this machine: addresses that it refuses, defers or hangs on, among good ones. An outage with a kill, an invitation withdrawn during it, and one sent again. The good ones all arrived. If the relay refuses one, only the server's log says so.
+- In the page: dragging while others admit, fix and rank. Changing the loser after choosing a rank. A confirmation or a merge's choices overtaken by someone else, and two corrections at once. A typed time through a reload, Back and a closed tab. Six locales in seven time zones, odd addresses and limits, a table's last page emptying, 320 pixels, dark mode, and 2,800 random steps.
+- Size: 20,000 short reports coming back at once, a merge of 60,000 sightings, and searches of 5,500 long reports in Russian, Korean and Vietnamese. Each took under a second. After a flood of reports, and one of corrections, README.md's steps to recover worked.
+- Not tried: backups and the Dockerfile. `stet release` passed, but `--verify` and `stet deploy` need tools that this copy of Stet lacks.
