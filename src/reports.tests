@@ -84,6 +84,18 @@ test "a title that shows as nothing is refused, in a report or a correction" wit
   })
 }
 
+test "an object replacement character is no title by itself, but may be part of one"
+    with scenarios {
+  play(() => {
+    (bo, refusal) = (joined("bo"), "Say what's wrong in words that the team can read.")
+    expect report(bo, "\u{fffc}") fails e and e.message == refusal
+    expect report(bo, "Crash\u{fffc}") == 1
+    change = Edit.of(titled("Crash\u{fffc}"), titled("\u{fffc}"))
+    expect bo.send(Server.reports.correct(1, change)) fails e and e.message == refusal
+    expect summary(bo, 1).title == "Crash\u{fffc}"
+  })
+}
+
 test "a correction doesn't overwrite another unasked, and the history keeps the old words"
     with scenarios, test_tabs {
   play(() => {

@@ -151,3 +151,19 @@ test "a bug isn't displaced or archived for a reason that shows as nothing" with
     expect ranked(tia) == [1, 2, 3, 4, 5, 6, 7]
   })
 }
+
+test "an object replacement character is no reason by itself, but may be part of one"
+    with scenarios {
+  play(() => {
+    (tia, refusal) = (triager("tia"), "Give a reason that the team can read.")
+    fill(tia, listed: 7, waiting: 1)
+    blank = Displacement { loser: as_seen(tia, 1).value, reason: "\u{fffc}" }
+    expect tia.send(Server.triage.admit(as_seen(tia, 8), 7, blank)) fails e and e.message == refusal
+    expect send_to_archive(tia, 8, "\u{fffc} \u{fffc}") fails e and e.message == refusal
+    expect ranked(tia) == [1, 2, 3, 4, 5, 6, 7]
+
+    readable = Displacement { ..blank, reason: "Rare\u{fffc}" }
+    tia.send(Server.triage.admit(as_seen(tia, 8), 7, readable))
+    expect ranked(tia) == [2, 3, 4, 5, 6, 7, 8] and summary(tia, 1).stay?.reason == "Rare\u{fffc}"
+  })
+}
