@@ -1,22 +1,15 @@
 #!/usr/bin/env python3
 """Runs the built server with 5,500 of the longest reports, races admissions and merges on real
 threads, and checks what's there after it has been killed, and that every query still answers."""
-import json
-import os
 import re
-import subprocess
 import tempfile
 import time
-import urllib.error
-import urllib.request
-import uuid
 from concurrent.futures import ThreadPoolExecutor
-from contextlib import contextmanager
 from datetime import datetime, timedelta, timezone
 from pathlib import Path
 
-URL = os.environ["URL"]
-ADMIN = {"email": "admin@example.com", "password": "a-long-test-password"}
+from built_server import attempt, call, server
+
 BUG_COUNT = 5_500
 SIGHTING_COUNT = 200
 LONG_AGO = f"{datetime.now(timezone.utc) - timedelta(days=89):%Y-%m-%dT%H:%M}:00Z"
@@ -42,55 +35,6 @@ QUERIES = {
     "people/list": [{}],
     "summaries/one": [{"number": 1}],
 }
-
-browser = urllib.request.build_opener(
-    urllib.request.ProxyHandler({}), urllib.request.HTTPCookieProcessor()
-)
-
-
-def attempt(name, **arguments):
-    headers = {"Content-Type": "application/json", "Idempotency-Key": str(uuid.uuid4()), "Origin": URL}
-    request = urllib.request.Request(f"{URL}/_calls/{name}", json.dumps(arguments).encode(), headers)
-    try:
-        with browser.open(request, timeout=60) as reply:
-            return reply.status, json.loads(reply.read() or "null")
-    except urllib.error.HTTPError as refusal:
-        return refusal.code, refusal.read().decode()
-
-
-def call(name, **arguments):
-    status, result = attempt(name, **arguments)
-    assert status == 200, (name, status, result)
-    return result
-
-
-def wait_until_serving():
-    for _ in range(300):
-        try:
-            return browser.open(f"{URL}/healthz", timeout=5).close()
-        except OSError:
-            time.sleep(0.1)
-    raise TimeoutError("the server didn't start")
-
-
-@contextmanager
-def server(data):
-    settings = {
-        "DATA": data,
-        "STET_MEMORY": MEMORY,
-        "ADMIN_EMAIL": ADMIN["email"],
-        "ADMIN_PASSWORD": ADMIN["password"],
-    }
-    process = subprocess.Popen(
-        [os.environ["PROGRAM"]], env=os.environ | settings, stderr=subprocess.DEVNULL
-    )
-    try:
-        wait_until_serving()
-        call("account/sign_in", **ADMIN)
-        yield
-    finally:
-        process.kill()
-        process.wait()
 
 
 def report(serial):
@@ -172,14 +116,14 @@ def check_long_arguments_are_cheap():
 
 
 with tempfile.TemporaryDirectory() as data, ThreadPoolExecutor(8) as threads:
-    with server(data):
+    with server(data, STET_MEMORY=MEMORY):
         assert sorted(threads.map(report, range(BUG_COUNT))) == list(range(1, BUG_COUNT + 1))
         replies = dict(enumerate(threads.map(admit, range(1, 41)), start=1))
         admitted = [number for number, (status, _) in replies.items() if status == 200]
         assert len(admitted) == 7, replies
         assert sum("The list is full now." in str(body) for _, body in replies.values()) == 33
 
-    with server(data):
+    with server(data, STET_MEMORY=MEMORY):
         check_every_query_answers()
         assert sorted(bug["number"] for bug in call("board/listing")["bugs"]) == admitted
         assert call("board/queue")["total"] == BUG_COUNT - 7
@@ -196,7 +140,7 @@ with tempfile.TemporaryDirectory() as data, ThreadPoolExecutor(8) as threads:
         assert set(outcomes) == {"predates_archiving"}
         kept = merge_all(threads, archived)
 
-    with server(data):
+    with server(data, STET_MEMORY=MEMORY):
         check_every_query_answers()
         dossier = call("summaries/one", number=kept)
         assert len(dossier["duplicates"]) + 1 == len(archived)
