@@ -1,0 +1,73 @@
+#!/usr/bin/env python3
+"""Has Chromium draw each character, and checks that the built server takes none that left no ink for
+something that shows. Unicode has no property for that, so this is what tests src/legible.stet."""
+import json
+import os
+import re
+import shutil
+import subprocess
+import sys
+import tempfile
+from pathlib import Path
+
+from built_server import attempt, call, server
+
+# Planes 2 and 3 are all ideographs, 15 and 16 are for private use, and the others are empty.
+PAGE = """<!doctype html><body><script>
+const pen = new OffscreenCanvas(48, 48).getContext("2d", { willReadFrequently: true })
+pen.font = "16px system-ui"
+const blank = []
+for (const [first, last] of [[0, 0xd7ff], [0xe000, 0x1ffff], [0xe0000, 0xe0fff]]) {
+  for (let code = first; code <= last; code++) {
+    pen.clearRect(0, 0, 48, 48)
+    pen.fillText(String.fromCodePoint(code), 16, 32)
+    if (!new Uint32Array(pen.getImageData(0, 0, 48, 48).data.buffer).some(Boolean)) blank.push(code)
+  }
+}
+document.body.textContent = JSON.stringify(blank)
+</script>"""
+
+
+def blank_characters(chromium):
+    with tempfile.TemporaryDirectory(ignore_cleanup_errors=True) as folder:
+        page = Path(folder, "page.html")
+        page.write_text(PAGE)
+
+        # It opens only the page above, and its sandbox doesn't start in a container.
+        flags = ["--headless", "--no-sandbox", f"--user-data-dir={folder}/profile", "--dump-dom"]
+        drawn = subprocess.check_output(
+            [chromium, *flags, page.as_uri()], stderr=subprocess.DEVNULL, text=True, timeout=300
+        )
+    return [chr(code) for code in json.loads(re.search(r"<body>(.*)</body>", drawn)[1])]
+
+
+def titled(title):
+    return {"title": title, "details": "", "impact": "slowing"}
+
+
+def report(title):
+    return attempt("reports/add", report=titled(title))
+
+
+def turn_down(reason):
+    number = call("reports/add", report=titled("Crash"))
+    return attempt("triage/archive", seen={"number": number, "revision": 1}, reason=reason)
+
+
+def check_refused(request, characters):
+    """The dot shows that it's the character that's refused, and not the rest of the request."""
+    assert request(".")[0] == 200
+    accepted = [f"U+{ord(c):04X}" for c in characters if request(c)[0] != 400]
+    assert not accepted, (request.__name__, accepted)
+
+
+chromium = shutil.which("chromium")
+if not chromium:
+    Path(os.environ["SKIP_FILE"]).write_text("Chromium isn't installed.")
+    sys.exit()
+
+blank = blank_characters(chromium)
+assert "\u200b" in blank and "." not in blank
+with tempfile.TemporaryDirectory() as data, server(data):
+    check_refused(report, blank)
+    check_refused(turn_down, blank)
