@@ -91,6 +91,7 @@ The brief is silent on these, and the owner has settled them.
 - One person at a time takes on a listed bug. They or a triager can unassign it.
 - The list has 1 to 20 places, and can't be given fewer than it has bugs.
 - The number of people needed is 1 to 20. Lowering it brings back every archived bug that then has enough. That's one change, so it's refused if thousands of very long reports would come back at once. Raising it sends none back to the archive.
+- Spaces, and control, formatting, private-use and unassigned characters, don't count as showing. Nor do those that are meant to be blank, such as U+2800 and U+FFFC. Beside a character that shows, a title or a reason may have them.
 - A search goes by its first 2,000 bytes.
 - People can change their own name. Neither that nor an invitation may use a name that has an invisible character, or that passes for a teammate's. Names pass for each other if they differ only in case, spacing, a letter's style (such as full-width), a Cyrillic or Greek letter that looks Latin, or the dot on an i. So do those that swap I, l and 1, or O and 0. Accents count as a difference.
 - An invitation belongs to whoever sent it last. Changing the invited person's role, or their asking for a new link, isn't sending it.
