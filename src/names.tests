@@ -1,6 +1,6 @@
 import calls { Edit, ExportCall }
 import tasks
-import server/scenarios { TestClient, start }
+import server/scenarios { TestClient, checkpoint, start, wait }
 import ./account { joined, signed_in }
 import ./main { play }
 import ./people
@@ -116,6 +116,26 @@ test "neither a new name nor an invitation can pass for a teammate" with scenari
     }
 
     expect team_names(admin) == ["Admin", "bo"]
+  })
+}
+
+test "a name can't hide an object replacement character, or an unassigned one" with scenarios {
+  play(() => {
+    (admin, _, cy) = (signed_in("admin"), joined("tia"), joined("cy"))
+    hiding: List<UserName> = ["Tia\u{fffc}", "Ti\u{fffc}a", "\u{fffc}", "Tia\u{fb37}"]
+    for name in hiding {
+      expect cy.send(renaming(cy, name)) fails e and e.message == invisible
+    }
+
+    since = checkpoint()
+    expect admin.send(Server.people.invite("Admin\u{fffc}", "di@example.com", :member)) fails e
+      and e.message == invisible
+    wait(1m)
+    expect since.outgoing_calls("MAIL di@example.com").is_empty()
+    expect team_names(admin) == ["Admin", "cy", "tia"]
+
+    showing: List<UserName> = ["Tía", "山田 太郎", "محمد\u{200c}رضا"]
+    for name in showing { expect cy.send(renaming(cy, name)) == name }
   })
 }
 
