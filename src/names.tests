@@ -2,6 +2,7 @@ import calls { Edit, ExportCall }
 import tasks
 import server/scenarios { TestClient, checkpoint, start, wait }
 import ./account { joined, signed_in }
+import ./legible { is_legible }
 import ./main { play }
 import ./people
 
@@ -23,6 +24,24 @@ test "a name can't hide a character" {
   expect refusal_of(each("T\u{200b}ia", "T\u{200d}ia", "T\u{ad}ia", "Tia\u{2800}")) == invisible
   expect refusal_of(each("\u{202e}aiT", "\u{3164}")) == invisible
   expect UserName.of(each("\u{200b}", "\u{feff}")) is none
+}
+
+// The first and last of each run of characters that aren't letters, marks, numbers or signs.
+fn odd_characters() -> List<Char> {
+  categories: List<Text> = ["Cc", "Cf", "Co", "Cn", "Z"]
+  ends = categories.flat_map(name => unicode.category_ranges(name) else panic("no such category"))
+  ends.filter_map(code => Char.of(code))
+}
+
+// The teammate's name may have the character instead, if an earlier release saved it.
+test "no character that's blank as a title tells two names apart" {
+  for c in odd_characters() + ['\u{2800}', '\u{3164}', '\u{fe0f}', '\u{fffc}', '\u{1d159}'] {
+    expect not is_legible("{c}")
+    for (start, end) in [("", "Tia"), ("Ti", "a"), ("Tia", ""), ("علی", "حسن")] {
+      (plain, padded) = ("{start}{end}", "{start}{c}{end}")
+      expect refusal_of(padded, beside: plain) != "" and refusal_of(plain, beside: padded) == taken
+    }
+  }
 }
 
 test "a name can't be a teammate's with other case, spacing, encoding or alphabet" {

@@ -54,6 +54,10 @@ def turn_down(reason):
     return attempt("triage/archive", seen={"number": number, "revision": 1}, reason=reason)
 
 
+def pose_as_admin(character):
+    return attempt("people/invite", name=f"Admin{character}", email="di@example.com", role="member")
+
+
 def check_refused(request, characters):
     """The dot shows that it's the character that's refused, and not the rest of the request."""
     assert request(".")[0] == 200
@@ -68,6 +72,7 @@ if not chromium:
 
 blank = blank_characters(chromium)
 assert "\u200b" in blank and "." not in blank
-with tempfile.TemporaryDirectory() as data, server(data):
+with tempfile.TemporaryDirectory() as data, server(data, SMTP="log"):
     check_refused(report, blank)
     check_refused(turn_down, blank)
+    check_refused(pose_as_admin, blank)

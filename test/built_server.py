@@ -16,7 +16,7 @@ browser = urllib.request.build_opener(
 )
 
 
-def attempt(name, **arguments):
+def attempt(name, /, **arguments):
     headers = {"Content-Type": "application/json", "Idempotency-Key": str(uuid.uuid4()), "Origin": URL}
     request = urllib.request.Request(f"{URL}/_calls/{name}", json.dumps(arguments).encode(), headers)
     try:
@@ -26,7 +26,7 @@ def attempt(name, **arguments):
         return refusal.code, refusal.read().decode()
 
 
-def call(name, **arguments):
+def call(name, /, **arguments):
     status, result = attempt(name, **arguments)
     assert status == 200, (name, status, result)
     return result
