@@ -26,7 +26,7 @@ The brief is silent on these, and the owner has settled them.
 - Only an admin, or the server's settings, adds anyone to the team. Nobody joins without an invitation, apart from an admin whom the settings add.
 - Nobody joins by an invitation whose sender has since been disabled or demoted, even if the two happen at once.
 - After a triager's first decision about a bug, only a triager changes its report. That includes a bug that's back for another hearing, and one that has had a duplicate merged into it.
-- Nobody acts in someone else's name, or gets a name that passes for a teammate's.
+- Nobody acts in someone else's name, or gets a name that passes for a teammate's, even by means of a character that doesn't show.
 
 ### The list
 - The list never has more bugs than places, even when two triagers admit bugs at once.
@@ -94,6 +94,7 @@ The brief is silent on these, and the owner has settled them.
 - Spaces, and control, formatting, private-use and unassigned characters, don't count as showing. Nor do those that are meant to be blank, such as U+2800 and U+FFFC. Beside a character that shows, a title or a reason may have them.
 - A search goes by its first 2,000 bytes.
 - People can change their own name. Neither that nor an invitation may use a name that has an invisible character, or that passes for a teammate's. Names pass for each other if they differ only in case, spacing, a letter's style (such as full-width), a Cyrillic or Greek letter that looks Latin, or the dot on an i. So do those that swap I, l and 1, or O and 0. Accents count as a difference.
+- A character that doesn't count as showing makes no difference when names are compared, even in a name that an earlier release saved. A blank or unassigned one is refused in a name as invisible. A private-use one isn't, since some fonts draw it.
 - An invitation belongs to whoever sent it last. Changing the invited person's role, or their asking for a new link, isn't sending it.
 - Disabling or demoting an admin withdraws each invitation of theirs that hasn't been accepted, in that same change, even if it has expired or been disabled. Its name and address are then free, and restoring the admin doesn't revive it. People who had accepted stay.
 - A name stays taken while its owner is invited or disabled. If "Admin" is taken, the next admin whom the settings add is "Admin 2".

@@ -1,16 +1,16 @@
-// Whether a title or a reason shows as anything. Their types can't ask for that, since an earlier
-// release may have saved one that doesn't.
+// Which characters show, and so whether a title or a reason does. Their types can't ask for that,
+// since an earlier release may have saved one that doesn't.
 import unicode
 
 pub fn is_legible(text: Str) -> Bool { text.chars.any(c => is_drawn(c)) }
 
-fn is_drawn(c: Char) -> Bool {
+pub fn is_drawn(c: Char) -> Bool {
   unicode.is_printable(c)
     and not (c.is_space() or unicode.is_default_ignorable(c) or is_blank_by_design(c))
 }
 
 // Unicode files these as symbols, letters or marks, but they're meant to be drawn as nothing.
-table is_blank_by_design(c: Char) -> Bool {
+pub table is_blank_by_design(c: Char) -> Bool {
   '\u{2800}'                 => true  // braille with no dots
   '\u{fffc}'                 => true  // stands in for a picture in copied text
   '\u{13441}' or '\u{13442}' => true  // blanks among hieroglyphs

@@ -3,6 +3,7 @@
 import error
 import unicode
 import server/account as logins
+import ./legible { is_blank_by_design, is_drawn }
 import ./state { State, UserName }
 
 pub fn give(edit db: State, user_id: Str, name: UserName) {
@@ -34,7 +35,10 @@ pub fn is_anothers(db: State, user_id: Str, name: Str) -> Bool {
 }
 
 // Ignoring invisible characters wouldn't be enough, since one of them shows "aiT" as "Tia".
-pub fn is_all_visible(name: Str) -> Bool { logins.is_visible_name(unicode.words(name).join(" ")) }
+pub fn is_all_visible(name: Str) -> Bool {
+  logins.is_visible_name(unicode.words(name).join(" "))
+    and not name.chars.any(c => is_blank_by_design(c) or unicode.category(c) is :unassigned)
+}
 
 // Whether a reader could take one name for the other.
 pub fn are_alike(ours: [Letter], theirs: [Letter]) -> Bool {
@@ -51,14 +55,15 @@ fn Letter.passes_for(self, other: Letter) -> Bool {
 
 const dot_above: Char = '\u{307}'
 
-// Spaces don't count, since some are too thin to see. Nor does a dot that replaces a letter's own.
+// Only what's sure to show counts, and some spaces are too thin to see. A dot that replaces a
+// letter's own doesn't count either.
 pub fn letters(name: Str) -> List<Letter> {
   var found = List<Letter>()
 
   // Decomposing would turn the sigma that looks like a C into an ordinary one.
   for written in unicode.nfkd(name.replace("\u{3f9}", "C").replace("\u{3f2}", "c")).chars {
     for c in unicode.nfd(unicode.name_key("{written}")).chars {
-      if c.is_space() or unicode.is_default_ignorable(c) { continue }
+      if not is_drawn(c) { continue }
       if c == dot_above and found.last()?.spelling is some('i' | 'j') { continue }
       found.push(Letter { spelling: as_latin(c), shape: other_shape(written) else as_latin(c) })
     }
