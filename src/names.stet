@@ -11,7 +11,8 @@ pub fn give(edit db: State, user_id: Str, name: UserName) {
     fail error.bad_request("That name has an invisible character in it. Type it again.")
   }
 
-  if is_anothers(db, user_id, name) {
+  // Anyone may keep the name that they have, even if an earlier release let someone else copy it.
+  if db.names.get(user_id) != name and is_anothers(db, user_id, name) {
     fail error.bad_request("Someone else on the team goes by that name.")
   }
 

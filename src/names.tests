@@ -12,8 +12,9 @@ const invisible = "That name has an invisible character in it. Type it again."
 // What Bo is told when he asks for this name, or "" if he gets it.
 fn refusal_of(name: UserName, beside: UserName = "Tia") -> Text {
   var db = State {}
-  team: List<UserName> = ["Zoë Lee", "علیرضا", "Bo"]
+  team: List<UserName> = ["Zoë Lee", "علیرضا"]
   for teammate in team { db.names.put(teammate, teammate) }
+  db.names.put("Bo", "Bo Jr.")
   db.names.put("another id", beside)
   give(edit db, "Bo", name) catch refusal { return "{refusal.reason}" }
   expect db.names.get("Bo") == name
@@ -112,7 +113,7 @@ test "each character passes for the letter that it looks like, and other Latin l
 }
 
 test "any other name is accepted, including one's own" {
-  expect refusal_of(each("BO", "Tía", "Tia B. ", "Тая", "山田\u{3000}太郎", "محمد\u{200c}رضا"))
+  expect refusal_of(each("BO JR.", "Tía", "Tia B. ", "Тая", "山田\u{3000}太郎", "محمد\u{200c}رضا"))
     == ""
 }
 
