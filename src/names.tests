@@ -1,10 +1,12 @@
 import calls { Edit, ExportCall }
 import tasks
+import test_tabs { css }
 import server/scenarios { TestClient, checkpoint, start, wait }
 import ./account { joined, signed_in }
 import ./legible { is_legible }
 import ./main { play }
 import ./people
+import ./reports { report }
 
 const taken = "Someone else on the team goes by that name."
 const invisible = "That name has an invisible character in it. Type it again."
@@ -156,6 +158,30 @@ test "a name can't hide an object replacement character, or an unassigned one" w
 
     showing: List<UserName> = ["Tía", "山田 太郎", "محمد\u{200c}رضا"]
     for name in showing { expect cy.send(renaming(cy, name)) == name }
+  })
+}
+
+test "a name can have an emoji, whose hidden characters don't set it apart"
+    with scenarios, test_tabs {
+  play(() => {
+    (bo, cy, heart) = (joined("bo"), joined("cy"), "Bo \u{2764}\u{fe0f}")
+    tab = bo.open_tab("/account")
+    tab.type("Your name", heart)
+    tab.click("Change name")
+    expect tab.is_visible("Your name has been changed.")
+    tab.visit("/bugs/{report(bo, "Crash")}")
+    expect tab.texts(css(".history .deed")) == ["{heart} reported it"]
+
+    expect cy.send(renaming(cy, "Bo \u{2764}")) fails e and e.message == taken
+    expect cy.send(renaming(cy, "Cy 👩\u{200d}💻")) == "Cy 👩\u{200d}💻"
+    hiding: List<UserName> = ["Tia\u{fe0f}", "T\u{200d}ia"]
+    for name in hiding {
+      expect cy.send(renaming(cy, name)) fails e and e.message == invisible
+    }
+
+    admin = signed_in("admin")
+    admin.send(Server.people.invite("Di \u{2600}\u{fe0f}", "di@example.com", :member))
+    expect team_names(admin) == ["Admin", heart, "Cy 👩\u{200d}💻", "Di \u{2600}\u{fe0f}"]
   })
 }
 
