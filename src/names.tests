@@ -119,6 +119,77 @@ test "any other name is accepted, including one's own" {
     == ""
 }
 
+// The forms that an emoji takes, from Unicode's report 51.
+type Finish = plain | in_color | skin_tone
+data Picture { choice: u16, finish: Finish }
+type Pictures = List<Picture> where 1 <= it.size <= 4
+type Emoji = joined_up(Pictures) | keycap(u8) | country | region(u8)
+
+fn pictographs() -> List<Char> {
+  ends = unicode.property_ranges("Extended_Pictographic") else panic("no such property")
+  var found = List<Char>()
+  for at in 0..ends.size by 2 {
+    for code in ends[at]..=ends[at + 1] {
+      if Char.of(code) is some(c) and unicode.category(c) is not :unassigned { found.push(c) }
+    }
+  }
+
+  found
+}
+
+const all_pictographs: List<Char> = pictographs()
+
+fn as_typed(emoji: Emoji) -> Text {
+  match emoji {
+    :joined_up(pictures) => pictures
+      .map(picture => {
+        base = all_pictographs[Int(picture.choice) % all_pictographs.size]
+        match picture.finish {
+          :plain => "{base}"
+          :in_color => "{base}\u{fe0f}"
+          :skin_tone => "{base}\u{1f3fd}"
+        }
+      })
+      .join("\u{200d}")
+    :keycap(key) => "{Char("#*0123456789"[Int(key) % 12])}\u{fe0f}\u{20e3}"
+    :country => "🇳🇿"
+    :region(choice) => {
+      codes: List<Text> = ["gbeng", "gbsct", "gbwls"]
+      "🏴{as_tags(codes[Int(choice) % 3])}"
+    }
+  }
+}
+
+fn as_tags(code: Str) -> Text {
+  code.bytes.map(b => "{Char.of(0xe0000 + Int(b)) else panic("ASCII")}").join("") + "\u{e007f}"
+}
+
+test "any emoji is accepted, and only the hidden characters that belong to it" (emoji: Emoji) {
+  typed = as_typed(emoji)
+  shown =
+    typed.chars.list().filter(c => not unicode.is_default_ignorable(c)).map(c => "{c}").join("")
+  expect refusal_of(each("{typed}", "Cy {typed}", "{typed}Cy{typed}{typed}")) == ""
+  expect refusal_of("Cy {typed}", beside: "Cy {shown}") == taken
+  expect refusal_of("Cy {shown}", beside: "Cy {typed}") == taken
+
+  strays: List<Text> = ["\u{200d}", "\u{200b}", "\u{fe0f}\u{fe0f}", "\u{fe0e}", as_tags("cy")]
+  for stray in strays {
+    for name in ["Cy {stray}{typed}", "Cy {typed}{stray}", "{typed}{stray}Cy"] {
+      expect refusal_of(name) == invisible
+    }
+  }
+}
+
+test "every picture can be in color, and no letter or digit can" {
+  for c in all_pictographs { expect refusal_of("Cy {c}\u{fe0f}") == "" }
+  expect refusal_of(each("Cy\u{fe0f}", "Cy 1\u{fe0f}", "Cy #\u{fe0f}", "y\u{fe0f}\u{20e3}"))
+    == invisible
+  expect refusal_of(
+    each("1\u{200d}2", "❤ \u{fe0f}", "👩\u{200d}\u{200d}💻", "👩\u{200d}\u{fe0f}💻")
+  ) == invisible
+  expect refusal_of("🏴{as_tags("gbeng")}{as_tags("gbsct")}") == invisible
+}
+
 fn renaming(member: TestClient, name: UserName) -> ExportCall<UserName> {
   Server.account.rename(Edit.of(member.send(Server.account.me()).name, name))
 }
