@@ -95,6 +95,7 @@ The brief is silent on these, and the owner has settled them.
 - A search goes by its first 2,000 bytes.
 - People can change their own name. Neither that nor an invitation may use a name that has an invisible character, or that passes for a teammate's. Names pass for each other if they differ only in case, spacing, a letter's style (such as full-width), a Cyrillic or Greek letter that looks Latin, or the dot on an i. So do those that swap I, l and 1, or O and 0. Accents count as a difference.
 - A character that doesn't count as showing makes no difference when names are compared, even in a name that an earlier release saved. A blank or unassigned one is refused in a name as invisible. A private-use one isn't, since some fonts draw it.
+- An emoji in a name is accepted as a keyboard types it, and saved as sent. The hidden characters that belong to it aren't refused as invisible, and make no difference when names are compared. README.md says which those are.
 - Where an earlier release saved two names that pass for each other, a person can save theirs unchanged, or be invited under it again, unless it has an invisible character.
 - An invitation belongs to whoever sent it last. Changing the invited person's role, or their asking for a new link, isn't sending it.
 - Disabling or demoting an admin withdraws each invitation of theirs that hasn't been accepted, in that same change, even if it has expired or been disabled. Its name and address are then free, and restoring the admin doesn't revive it. People who had accepted stay.

@@ -3,6 +3,7 @@
 import error
 import unicode
 import server/account as logins
+import ./emoji
 import ./legible { is_blank_by_design, is_drawn }
 import ./state { State, UserName }
 
@@ -37,7 +38,7 @@ pub fn is_anothers(db: State, user_id: Str, name: Str) -> Bool {
 
 // Ignoring invisible characters wouldn't be enough, since one of them shows "aiT" as "Tia".
 pub fn is_all_visible(name: Str) -> Bool {
-  logins.is_visible_name(unicode.words(name).join(" "))
+  logins.is_visible_name(unicode.words(emoji.without_hidden_parts(name)).join(" "))
     and not name.chars.any(c => is_blank_by_design(c) or unicode.category(c) is :unassigned)
 }
 
