@@ -32,6 +32,7 @@ The brief is silent on these, and the owner has settled them.
 - The list never has more bugs than places, even when two triagers admit bugs at once.
 - No bug is on the list twice, and a bug is shown as listed exactly when it's on the list.
 - To admit a bug to a full list, a triager names the one that it displaces, and says why.
+- A bug is admitted at the rank that its dialog shows, by number. If the list gets too short for that while the request is on its way, it goes last.
 - A bug leaves the list only by being fixed, by going to the archive with a reason, or by being merged into another listed bug.
 
 ### A sighting's time
@@ -78,7 +79,7 @@ The brief is silent on these, and the owner has settled them.
 - If a triager decides about a bug while its reporter is correcting it, the form stays open with what they typed, and saving it is refused.
 - The board shows the first twelve waiting bugs, and also the one that its triager last began to decide about.
 - If the bug that a triager has chosen to displace, or to keep in a merge, changes in one of those ways, they're told, and have to choose again.
-- An admitted bug gets the rank that was chosen, by number, even if another bug has that rank by then.
+- The Admit dialog's Rank always shows the rank that the bug will get. A chosen rank goes by number, even if another bug has it by then, and shows as the end while it falls at or past the end. "At the end" follows the end until Admit is pressed.
 - The Admit dialog never shows a rank beyond the places.
 - A merged bug's page links to the bug that now has its sightings, and that one's page links to all its duplicates. A merged bug still shows the totals that it had, and its sightings' notes stay in its own history.
 - A merged bug is in All bugs, but not on the board or in Archive. Where its title is a look-alike, the kept bug is offered instead, once.

@@ -7,6 +7,7 @@ const keycap: Char = '\u{20e3}'
 
 // England's, Scotland's and Wales's are each a black flag, and then a code in hidden letters.
 const black_flag = "🏴"
+
 const coded_flags: List<Text> = [
   "🏴\u{e0067}\u{e0062}\u{e0065}\u{e006e}\u{e0067}\u{e007f}",
   "🏴\u{e0067}\u{e0062}\u{e0073}\u{e0063}\u{e0074}\u{e007f}",
@@ -27,7 +28,10 @@ pub fn without_hidden_parts(text: Str) -> Text {
 }
 
 fn is_hidden_part(previous: Char, c: Char, next: Char?) -> Bool {
-  if c == in_color { return is_picture(previous) or (is_key(previous) and next == keycap) }
+  if c == in_color {
+    return is_picture(previous) or (is_key(previous) and next == keycap)
+  }
+
   c == joiner
     and (is_picture(previous) or previous == in_color)
     and next is some(following)

@@ -25,15 +25,18 @@ pub view AdmitDialog(bug: Summary, seen: Seen<Version>, on.close) {
 
 // The list may change while this is open, so what it asks for follows the list as it is now.
 view AdmitForm(listing: Listing, seen: Seen<Version>, on.close) {
-  var named: Version? = none  // A bug that changes after it's chosen has to be chosen again.
-  var rank: Int? = none       // None is for the last place, whichever that is.
-  var typed_reason = ""       // This outlasts its field, which goes while a place is free.
+  var named: Version? = none    // A bug that changes after it's chosen has to be chosen again.
+  var chosen_rank: Int? = none  // None is for the last place, whichever that is.
+  var typed_reason = ""         // This outlasts its field, which goes while a place is free.
   live is_full = listing.bugs.size == listing.places
   live loser = listing.bugs.first_where(bug => @is_full and @named == bug.version)
   live staying = listing.bugs.filter(bug => @loser?.number != bug.number)
 
   // Until a full list's loser is chosen, its last bug is left out, so no rank is beyond the places.
   live rivals = @staying[..min(@staying.size, listing.places - 1)]
+
+  // This is both what the field shows and what's sent.
+  live rank = min(@chosen_rank else listing.places, @rivals.size + 1)
 
   fn admit(reason: Reason?) {
     var displacement: Displacement? = none
@@ -44,7 +47,7 @@ view AdmitForm(listing: Listing, seen: Seen<Version>, on.close) {
     }
 
     number = seen.value.number
-    await Server.triage.admit(seen, @rank else listing.places, displacement)
+    await Server.triage.admit(seen, @rank, displacement)
     toasts.show("#{number} is on the list.", kind: :success)
     await on.close()
   }
@@ -64,7 +67,12 @@ view AdmitForm(listing: Listing, seen: Seen<Version>, on.close) {
         </label>
       </div>
     }
-    <RankChoice others={@rivals} rank={edit @rank} disabled={@is_full and @loser is none}/>
+    <RankChoice
+      others={@rivals}
+      rank={@rank}
+      disabled={@is_full and @loser is none}
+      on.choose={@chosen_rank = value}
+    />
     <footer class="pinned">
       <button type="button" on.click={on.close()}>"Cancel"</button>
       <button class="primary">
@@ -101,10 +109,12 @@ view LoserChoice(bugs: [Summary], edit named: Version?) {
   }
 }
 
-view RankChoice(others: [Summary], edit rank: Int?, disabled: Bool) {
+view RankChoice(others: [Summary], rank: Int, disabled: Bool, on.choose: Int?) {
+  live selected = if rank <= others.size { some(rank) } else { none }
+
   <label>
     "Rank"
-    <select value={edit @rank} disabled={disabled}>
+    <select value={@selected} disabled={disabled} on.change={on.choose(value)}>
       for position, other in others {
         <option value="{position + 1}">"{position + 1}, above “{other.title}”"</option>
       }
