@@ -11,16 +11,21 @@ from contextlib import contextmanager
 URL = os.environ["URL"]
 ADMIN = {"email": "admin@example.com", "password": "a-long-test-password"}
 
-browser = urllib.request.build_opener(
-    urllib.request.ProxyHandler({}), urllib.request.HTTPCookieProcessor()
-)
+
+def new_browser():
+    return urllib.request.build_opener(
+        urllib.request.ProxyHandler({}), urllib.request.HTTPCookieProcessor()
+    )
 
 
-def attempt(name, /, **arguments):
+admin = new_browser()
+
+
+def attempt(name, /, by=admin, **arguments):
     headers = {"Content-Type": "application/json", "Idempotency-Key": str(uuid.uuid4()), "Origin": URL}
     request = urllib.request.Request(f"{URL}/_calls/{name}", json.dumps(arguments).encode(), headers)
     try:
-        with browser.open(request, timeout=60) as reply:
+        with by.open(request, timeout=60) as reply:
             return reply.status, json.loads(reply.read() or "null")
     except urllib.error.HTTPError as refusal:
         return refusal.code, refusal.read().decode()
@@ -35,23 +40,21 @@ def call(name, /, **arguments):
 def wait_until_serving():
     for _ in range(300):
         try:
-            return browser.open(f"{URL}/healthz", timeout=5).close()
+            return admin.open(f"{URL}/healthz", timeout=5).close()
         except OSError:
             time.sleep(0.1)
     raise TimeoutError("the server didn't start")
 
 
 @contextmanager
-def server(data, **settings):
+def server(data, log=subprocess.DEVNULL, **settings):
     """Runs it on this folder with the admin signed in, and then kills it."""
     settings |= {
         "DATA": data,
         "ADMIN_EMAIL": ADMIN["email"],
         "ADMIN_PASSWORD": ADMIN["password"],
     }
-    process = subprocess.Popen(
-        [os.environ["PROGRAM"]], env=os.environ | settings, stderr=subprocess.DEVNULL
-    )
+    process = subprocess.Popen([os.environ["PROGRAM"]], env=os.environ | settings, stderr=log)
     try:
         wait_until_serving()
         call("account/sign_in", **ADMIN)
