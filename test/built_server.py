@@ -1,12 +1,14 @@
 """How the scripts in this folder start the built server, and call it as the page would."""
 import json
 import os
+import re
 import subprocess
 import time
 import urllib.error
 import urllib.request
 import uuid
 from contextlib import contextmanager
+from pathlib import Path
 
 URL = os.environ["URL"]
 ADMIN = {"email": "admin@example.com", "password": "a-long-test-password"}
@@ -62,3 +64,11 @@ def server(data, log=subprocess.DEVNULL, **settings):
     finally:
         process.kill()
         process.wait()
+
+
+def exported(kind):
+    return {
+        f"{source.stem}/{name}"
+        for source in (Path(__file__).resolve().parent.parent / "src").glob("*.stet")
+        for name in re.findall(rf"^export {kind} (\w+)", source.read_text("utf-8"), re.MULTILINE)
+    }

@@ -1,14 +1,12 @@
 #!/usr/bin/env python3
 """Runs the built server with 5,500 of the longest reports, races admissions and merges on real
 threads, and checks what's there after it has been killed, and that every query still answers."""
-import re
 import tempfile
 import time
 from concurrent.futures import ThreadPoolExecutor
 from datetime import datetime, timedelta, timezone
-from pathlib import Path
 
-from built_server import attempt, call, server
+from built_server import attempt, call, exported, server
 
 BUG_COUNT = 5_500
 SIGHTING_COUNT = 200
@@ -77,16 +75,8 @@ def merge_all(threads, numbers):
     return kept
 
 
-def exported_queries():
-    return {
-        f"{source.stem}/{name}"
-        for source in (Path(__file__).resolve().parent.parent / "src").glob("*.stet")
-        for name in re.findall(r"^export query (\w+)", source.read_text("utf-8"), re.MULTILINE)
-    }
-
-
 def check_every_query_answers():
-    assert set(QUERIES) == exported_queries()
+    assert set(QUERIES) == exported("query")
     statuses = [(name, attempt(name, **case)[0]) for name, cases in QUERIES.items() for case in cases]
     failures = [(name, status) for name, status in statuses if status != 200]
     assert not failures, failures

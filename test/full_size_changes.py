@@ -1,16 +1,25 @@
 #!/usr/bin/env python3
-"""Runs the built server with 5,500 of the longest reports in 256 MB, and checks that changes are
-still saved."""
+"""Runs the built server with 5,500 of the longest reports in 256 MB, and checks that every kind of
+change is still saved. One that copied all the bugs, or whose rules did, would run out of memory."""
 import re
 import tempfile
 import time
 from concurrent.futures import ThreadPoolExecutor
 from pathlib import Path
 
-from built_server import call, new_browser, server
+import built_server
+from built_server import exported, new_browser, server
 
 BUG_COUNT = 5_500
 PASSWORD = "a-long-test-password"
+
+accepted = set()
+
+
+def call(name, /, **arguments):
+    result = built_server.call(name, **arguments)
+    accepted.add(name)
+    return result
 
 
 def mailed_code(log, email):
@@ -69,6 +78,45 @@ def check_people_needed_goes_both_ways(threads, tia, members):
     assert call("catalog/archive", query={})["total"] == BUG_COUNT - 1
 
 
+def change_bugs():
+    first, second, third = (call("reports/add", report=longest("Crash")) for _ in range(3))
+    call("reports/correct", number=first, change={"was": longest("Crash"), "now": longest("Lag")})
+    for number in [first, second]:
+        call("triage/admit", seen=seen(number), rank=1)
+    call("triage/move", number=first, above=second)
+    call("fixing/take_on", seen=seen(first))
+    call("fixing/release", seen=seen(first))
+    set_limits(places=2)
+    displacement = {"loser": seen(second), "reason": "🐛" * 500}
+    call("triage/admit", seen=seen(third), rank=1, displacement=displacement)
+    set_limits(places=20)
+    call("sightings/add", seen=seen(second), note="🐛" * 1_000)
+    call("merging/merge", seen=seen(second), into=seen(first))
+    call("fixing/mark_fixed", seen=seen(first))
+    call("triage/archive", seen=seen(third), reason="🐛" * 500)
+    for quorum in [20, 1]:
+        set_limits(quorum=quorum)
+
+
+def change_people(log):
+    di = joined(log, "Di", "admin")
+    call("account/rename", by=di, name={"was": "Di", "now": "Di " + "❤\ufe0f" * 48})
+    call("account/change_password", by=di, old_password=PASSWORD, new_password=PASSWORD * 2)
+    call("reset/send_link", by=new_browser(), email="di@example.com")
+    invite("Ed")
+    ids = {person["email"]: person["id"] for person in call("people/list")}
+    call("people/withdraw", id=ids["ed@example.com"])
+    call("people/set_role", id=ids["di@example.com"], role="member")
+    call("people/set_disabled", id=ids["di@example.com"], is_disabled=True)
+
+
+def check_every_mutation_is_saved(log):
+    accepted.clear()
+    change_bugs()
+    change_people(log)
+    assert exported("mutation") - accepted == {"account/join"}  # which is always refused
+
+
 with tempfile.TemporaryDirectory() as folder, ThreadPoolExecutor(8) as threads:
     log = Path(folder, "log")
     with log.open("w") as output, server(f"{folder}/data", output, STET_MEMORY="256M", SMTP="log"):
@@ -76,3 +124,4 @@ with tempfile.TemporaryDirectory() as folder, ThreadPoolExecutor(8) as threads:
         reports = (longest(f"Bug {number}") for number in range(1, BUG_COUNT + 1))
         list(threads.map(lambda report: call("reports/add", by=bo, report=report), reports))
         check_people_needed_goes_both_ways(threads, tia, [bo, cy])
+        check_every_mutation_is_saved(log)
