@@ -177,7 +177,10 @@ pub fn none_returns_early(before: State, after: State) -> Bool {
 // If the quorum has gone down, a bug may be due even though it hasn't changed.
 pub fn none_is_overdue(before: State, after: State) -> Bool {
   if after.quorum < before.quorum {
-    after.bugs.all().values().all(bug => people_counted(bug) < after.quorum)
+    // A copy of every bug at once might not fit in memory.
+    after.bugs.all().keys().all(number => {
+      after.bugs.get(number) is some(bug) and people_counted(bug) < after.quorum
+    })
   } else {
     after.bugs.all_new_values(
       before.bugs,
