@@ -30,7 +30,10 @@ export mutation rename(edit db: State, edit tx: Tx, name: Edit<UserName>) -> Use
       and as_sent(name, was) == result
       and db.names.row(tx.user_id) == result
       and names.is_all_visible(result)
-      and (result == was or not names.is_anothers(db, tx.user_id, result))
+  }
+
+  claim if succeeds {
+    identical(db, old db) or not names.is_anothers(db, tx.user_id, result)
   }
 
   claim db.names.differs_only_at((old db).names, tx.user_id) and changes_only_people(old db, db)

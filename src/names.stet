@@ -13,7 +13,8 @@ pub fn give(edit db: State, user_id: Str, name: UserName) {
   }
 
   // Anyone may keep the name that they have, even if an earlier release let someone else copy it.
-  if db.names.get(user_id) != name and is_anothers(db, user_id, name) {
+  if db.names.get(user_id) == name { return }
+  if is_anothers(db, user_id, name) {
     fail error.bad_request("Someone else on the team goes by that name.")
   }
 
@@ -38,8 +39,11 @@ pub fn is_anothers(db: State, user_id: Str, name: Str) -> Bool {
 
 // Ignoring invisible characters wouldn't be enough, since one of them shows "aiT" as "Tia".
 pub fn is_all_visible(name: Str) -> Bool {
+  for c in name.chars {
+    if is_blank_by_design(c) or unicode.category(c) is :unassigned { return false }
+  }
+
   logins.is_visible_name(unicode.words(emoji.without_hidden_parts(name)).join(" "))
-    and not name.chars.any(c => is_blank_by_design(c) or unicode.category(c) is :unassigned)
 }
 
 // Whether a reader could take one name for the other.
