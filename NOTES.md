@@ -1,7 +1,7 @@
 # Notes
 
 ## Open questions
-- **Does a sighting that's dated before a bug's fix reopen it?** The ticket that allows earlier times doesn't say. Today it's saved and totaled, and the bug stays fixed. The bug wasn't fixed when it was seen, and the same sighting wouldn't reopen it through a merge. The alternative is to reopen a fixed bug for any sighting that's added to it, whatever its time.
+There are none.
 
 ### Decided
 The brief is silent on these, and the owner has settled them.
@@ -13,6 +13,12 @@ The brief is silent on these, and the owner has settled them.
 - **Who is on the team?** Only people who have been invited. If anyone could join, one person could open three accounts and bring back any bug.
 - **What happens to a bug that loses its hearing?** A triager archives it with a reason. That counts as a displacement, so its count starts again from nobody.
 - **When is a sighting "made"?** At the time that the person gives, or if they give none, when they press the button. If the bug is archived or fixed before their screen shows that, or while the sighting is on its way, it's refused, and they may add it again.
+- **Does a sighting that's dated before a bug's fix reopen it?** No. It's saved and totaled, and the bug stays fixed.
+- **When does a merge take a sighting with no time given to be made?** When the server saved it.
+- **What does a typed time mean?** The start of its minute, and the first of two that the clocks repeat. Whoever isn't counted is told, and can add another sighting.
+- **What if the server's clock is set back?** It's still trusted.
+- **What becomes of an invitation with no known sender?** It stays until someone withdraws it.
+- **What stops one person from getting two accounts?** That's for the admins to see to.
 - **How alike may two names be?** Those under "Other rules" are refused. A teammate's name is still accepted with "rn" for "m", an added full stop, or a look-alike from a third alphabet such as Armenian. The comparison isn't to be sharpened further. Names that were saved earlier stay as they are.
 - **How many places, and how many people are enough?** Seven places and three people, until an admin changes them.
 
@@ -58,7 +64,7 @@ The brief is silent on these, and the owner has settled them.
 
 ### The record
 - No bug is deleted, and nothing in a bug's history is changed or removed.
-- A new title or reason has at least one character that shows.
+- A new title or reason has at least one character that shows. Names, titles and reasons that an earlier release saved stay as they are, and their people and bugs go on working.
 - Each report, correction, change of stage and change of who has taken a bug on adds a line to its history, which says what happened and when. A merge adds one to both bugs' histories, and each names the other bug.
 - A bug's `revision` goes up exactly when its report, its stage or who has taken it on changes.
 - A bug's date is when it reached its present stage. Its totals of sightings and people take in each sighting and each duplicate's totals, and nothing else changes them.
@@ -91,7 +97,7 @@ The brief is silent on these, and the owner has settled them.
 - Where the hearings are below the list, as on a phone, the top of the board says how many wait, and links to them. There's no link when none wait.
 - One person at a time takes on a listed bug. They or a triager can unassign it.
 - The list has 1 to 20 places, and can't be given fewer than it has bugs.
-- The number of people needed is 1 to 20. Lowering it brings back every archived bug that then has enough. That's one change, so it's refused if thousands of very long reports would come back at once. Raising it sends none back to the archive.
+- The number of people needed is 1 to 20. Lowering it brings back every archived bug that then has enough. That's one change, so it's refused if thousands of very long reports would come back at once, but not for the size of those that stay where they are. Raising it sends none back to the archive.
 - Spaces, and control, formatting, private-use and unassigned characters, don't count as showing. Nor do those that are meant to be blank, such as U+2800 and U+FFFC. Beside a character that shows, a title or a reason may have them.
 - A search goes by its first 2,000 bytes.
 - People can change their own name. Neither that nor an invitation may use a name that has an invisible character, or that passes for a teammate's. Names pass for each other if they differ only in case, spacing, a letter's style (such as full-width), a Cyrillic or Greek letter that looks Latin, or the dot on an i. So do those that swap I, l and 1, or O and 0. Accents count as a difference.

@@ -7,7 +7,7 @@ A bug triage board with a fixed number of places. Anyone on the team reports bug
 Then sign in at http://127.0.0.1:8081, and invite people from Team. Their mail is printed until you set up a relay. Nobody can join uninvited, so a server that has never had those two settings starts, but has no accounts. Only admins invite. Any admin can demote or disable any other, which withdraws that admin's open invitations. `--watch` and the tests need Node 22.15 or later.
 
 ## What's proved
-`stet prove` shows the rules below, for a server that starts from no data. The proofs trust Stet's store, which makes changes one at a time, and the server's clock. They leave out a request that panics or runs out of memory, which saves nothing. So "accepted" assumes that there's enough memory. With thousands of long reports there isn't enough to lower the number of people needed, even if no bug would come back (REVIEWS.md).
+`stet prove` shows the rules below, for a server that starts from no data. The proofs trust Stet's store, which makes changes one at a time, and the server's clock. They leave out a request that panics or runs out of memory, which saves nothing. So "accepted" assumes that there's enough memory. There isn't enough to lower the number of people needed if thousands of very long reports would come back at once.
 
 A bug's *stage* says whether it's waiting, listed, archived, fixed or merged. Its *fixer* is whoever has taken it on. Its *revision* is a number that a request carries, to say which version of the bug the person saw. The *limits* are the number of places, and the number of people needed for another hearing. An admin is a triager too.
 
@@ -32,7 +32,7 @@ These are also checked before each save.
 - A bug's date is when it reached its present stage. Only a sighting or a merge changes its totals of sightings and people, and each one is added in.
 - Only an admin, or the settings that add one, adds a name to the team. Only a triager changes someone else's.
 - An invited person's name is saved along with the admin who invited them. No admin can put an invitation down to another.
-- Nobody gets a name that has an invisible character, or that passes for a teammate's. Which characters are invisible, and which names pass for each other, is only tested.
+- Nobody gets a name that has an invisible character, or that passes for a teammate's. Which characters are invisible, which belong to an emoji, and which names pass for each other, is only tested.
 
 ### Of each kind of request
 The team:
@@ -77,6 +77,9 @@ Reports:
 
 - What each screen shows, including the order of hearings, the history, the news, search, look-alikes and the links between merged bugs. That the dialogs' buttons are in view, at 1280 and 390 by 800.
 - That the page sends the bug, rank and reason that the triager chose, and stops them if the newcomer or the bug that they've named changes meanwhile. That work on other bugs doesn't stop them, and that a sighting carries the revision that was on the screen.
+- That the Admit dialog's Rank shows the rank that's sent, however the list changes while it's open.
+- That no character that Chromium draws as nothing, with this machine's fonts, passes as a title or a reason, or sets a name apart from a teammate's. That leaves out the planes of rare ideographs and of private use, and is skipped without Chromium.
+- That a name may have any form of emoji, and that people and bugs that an earlier release saved with a blank character still work.
 - That the page reads a sighting's time in the person's time zone, shows it in the reader's, and keeps it and the note through a refusal. The words of those refusals.
 - That the page merges the two bugs that its dialog shows, and that a note outlasts a merge.
 - That a good name or invitation is accepted, and that someone who has accepted stays when their sender goes. Who may give roles or disable whom, that such a request is accepted, and that a disabled person is shut out.
@@ -84,7 +87,16 @@ Reports:
 - That a withdrawn invitation's link is refused, and stays so.
 - People acting at once, such as an admin being removed while their link is used. Also lost replies, crashes and restarts.
 - That a visitor learns nothing about any bug, and a member learns nobody's email address. The whole team may see every bug, so no table is private.
-- That the built server answers every query with 5,500 of the longest reports, in 256 MB of memory, and merges nearly all of them into one. A search reads every bug, so this suits thousands of them, and not millions.
+- That the built server answers every query with 5,500 of the longest reports, in 256 MB of memory, and merges nearly all of them into one. At that size it also saves every kind of change, including a lower number of people needed. A search reads every bug, so this suits thousands of them, and not millions.
+
+## Known limits
+- **A sighting that's dated before a fix leaves the bug fixed,** and isn't in the news. If the bug is still there, someone has to add a later one.
+- **A merge takes a sighting with no time given to be made when the server saved it.** So one that was still on its way when the kept bug was archived or fixed can count for that bug, or reopen it.
+- **A typed time means the start of its minute,** and the first of two that the clocks repeat. So a sighting just after a displacement or a fix can be taken to be before it. The person is told, and can add another.
+- **The server's clock is trusted, even if it's set back.** A merge can then count sightings from before a displacement, and a later time that's given can be taken to be before it.
+- **An invitation with no known sender stays until someone withdraws it,** as the end of this file says.
+- **It's for admins to see that one person doesn't get two accounts.** Someone who is invited at two addresses counts twice.
+- **An emoji in a name may have only these hidden characters:** U+FE0F straight after an emoji character or inside a keycap, U+200D between two emoji characters, and the codes in the flags of England, Scotland and Wales. The rule doesn't ask whether two joined emoji make one picture. Names are compared without those characters, so the three flags pass for each other and for 🏴. Any other is refused as invisible, including U+FE0E, and so is an emoji that's newer than Unicode 17.
 
 ## Where things are
 Start with src/bug.stet and src/short_list.stet, which are the two ideas. src/state.stet has what's saved, src/rules.stet what every change has to keep true, and src/access.stet who may do what. src/triage.stet has the claims about a displacement, and src/merging.stet those about a merge. Most other files in src/ export what the screens in site/src/ call.
