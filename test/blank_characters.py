@@ -33,7 +33,7 @@ def blank_characters(chromium):
         page = Path(folder, "page.html")
         page.write_text(PAGE)
 
-        # It opens only the page above, and its sandbox doesn't start in a container.
+        # It opens only the page above, so it can do without its sandbox, which a container may lack.
         flags = ["--headless", "--no-sandbox", f"--user-data-dir={folder}/profile", "--dump-dom"]
         drawn = subprocess.check_output(
             [chromium, *flags, page.as_uri()], stderr=subprocess.DEVNULL, text=True, timeout=300
