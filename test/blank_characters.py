@@ -8,30 +8,32 @@ import shutil
 import subprocess
 import sys
 import tempfile
+from concurrent.futures import ThreadPoolExecutor
 from pathlib import Path
 
 from built_server import attempt, call, server
 
 # Planes 2 and 3 are all ideographs, 15 and 16 are for private use, and the others are empty.
+CODES = [*range(0xD800), *range(0xE000, 0x20000), *range(0xE0000, 0xE1000)]
+WORKERS = 4
+
 PAGE = """<!doctype html><body><script>
 const pen = new OffscreenCanvas(48, 48).getContext("2d", { willReadFrequently: true })
 pen.font = "16px system-ui"
 const blank = []
-for (const [first, last] of [[0, 0xd7ff], [0xe000, 0x1ffff], [0xe0000, 0xe0fff]]) {
-  for (let code = first; code <= last; code++) {
-    pen.clearRect(0, 0, 48, 48)
-    pen.fillText(String.fromCodePoint(code), 16, 32)
-    if (!new Uint32Array(pen.getImageData(0, 0, 48, 48).data.buffer).some(Boolean)) blank.push(code)
-  }
+for (const code of %s) {
+  pen.clearRect(0, 0, 48, 48)
+  pen.fillText(String.fromCodePoint(code), 16, 32)
+  if (!new Uint32Array(pen.getImageData(0, 0, 48, 48).data.buffer).some(Boolean)) blank.push(code)
 }
 document.body.textContent = JSON.stringify(blank)
 </script>"""
 
 
-def blank_characters(chromium):
+def blank_characters(chromium, codes):
     with tempfile.TemporaryDirectory(ignore_cleanup_errors=True) as folder:
         page = Path(folder, "page.html")
-        page.write_text(PAGE)
+        page.write_text(PAGE % json.dumps(codes))
 
         # It opens only the page above, so it can do without its sandbox, which a container may lack.
         flags = ["--headless", "--no-sandbox", f"--user-data-dir={folder}/profile", "--dump-dom"]
@@ -61,7 +63,9 @@ def pose_as_admin(character):
 def check_refused(request, characters):
     """The dot shows that it's the character that's refused, and not the rest of the request."""
     assert request(".")[0] == 200
-    accepted = [f"U+{ord(c):04X}" for c in characters if request(c)[0] != 400]
+    with ThreadPoolExecutor(WORKERS) as threads:
+        replies = zip(characters, threads.map(request, characters))
+    accepted = [f"U+{ord(c):04X}" for c, (status, _) in replies if status != 400]
     assert not accepted, (request.__name__, accepted)
 
 
@@ -70,7 +74,9 @@ if not chromium:
     Path(os.environ["SKIP_FILE"]).write_text("Chromium isn't installed.")
     sys.exit()
 
-blank = blank_characters(chromium)
+with ThreadPoolExecutor(WORKERS) as painters:
+    shares = painters.map(lambda at: blank_characters(chromium, CODES[at::WORKERS]), range(WORKERS))
+blank = sorted(c for share in shares for c in share)
 assert "\u200b" in blank and "." not in blank
 with tempfile.TemporaryDirectory() as data, server(data, SMTP="log"):
     check_refused(report, blank)
