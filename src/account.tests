@@ -91,6 +91,19 @@ test "nobody joins without an invitation, or is offered that" with scenarios, te
   })
 }
 
+test "a request to join is forbidden, from a member or with a teammate's address" with scenarios {
+  play(() => {
+    (bo, _) = (joined("bo"), invited("tia", :triager))
+    as_di = Server.account.join("Di", "di@example.com", "a-password", none)
+    as_tia = Server.account.join("tia", "tia@example.com", "a-password", "123456")
+    for (client, request) in [(bo, as_di), (anonymous(), as_tia)] {
+      expect client.send(request) fails e
+        and e.kind is :forbidden
+        and e.message == "You need an invitation to join."
+    }
+  })
+}
+
 test "a member changes the name that the team sees, but not to another's"
     with scenarios, test_tabs {
   play(() => {

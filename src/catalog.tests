@@ -3,6 +3,7 @@ import test_tabs { css }
 import server/scenarios { becomes_true, kill, start, wait }
 import ./account { joined }
 import ./bug { Report }
+import ./look_alikes
 import ./main { play }
 import ./reports { report }
 import ./sightings { see, summary }
@@ -121,6 +122,21 @@ test "all bugs can be searched, filtered, sorted and paged" with scenarios, test
     for (query, expected) in cases {
       tab.visit("/bugs?{query}")
       expect tab.texts(css(".row-link")).join(", ") == expected
+    }
+  })
+}
+
+test "a search goes by its first 2,000 bytes, in All bugs and for the bug to keep" with scenarios {
+  play(() => {
+    tia = triager("tia")
+    for title in ["Crash", "Typo"] { report(tia, title) }
+    cases: [(Int, List<Int>)] = [(1_995, [1]), (1_994, [])]
+    for (spaces, expected) in cases {
+      search = "crash{" ".repeat(spaces)}zebra"
+      in_all_bugs = tia.send(Server.catalog.everything(Query { search })).rows
+      to_keep = tia.send(Server.look_alikes.to_keep(2, search))
+      expect in_all_bugs.map(bug => bug.number) == expected
+      expect to_keep.map(bug => bug.number) == expected
     }
   })
 }

@@ -336,6 +336,48 @@ test "turning a bug down takes a reason, and is stopped if it has just been admi
   })
 }
 
+test "a bug that's corrected while a triager is turning it down takes a second press"
+    with scenarios, test_tabs {
+  play(() => {
+    (tia, uma) = (triager("tia"), triager("uma"))
+    tab = tia.open_tab("/bugs/{report(tia, "Crash")}")
+    tab.click("Turn down #1")
+    tab.type("Why won't it be fixed now?", "Rare")
+    _ = uma.send(Server.reports.correct(1, Edit.of(titled("Crash"), titled("Crash on save"))))
+    wait(5s)
+    tab.click("Archive it")
+    expect tab.is_visible(
+      "That wasn't saved, because this has changed since you opened it. Please check it and try again."
+    )
+    expect summary(tia, 1).stage is :reported and tab.value("Why won't it be fixed now?") == "Rare"
+    tab.click("Archive it")
+    expect summary(tia, 1).stage is :archived and summary(tia, 1).stay?.reason == "Rare"
+  })
+}
+
+test "each dialog starts afresh after Cancel, which decides nothing" with scenarios, test_tabs {
+  play(() => {
+    tia = triager("tia")
+    tab = about_to_displace(tia)
+    for button in ["Cancel", "Admit #8"] { tab.click(button) }
+    expect tab.count(css("input:checked")) == 0 and tab.value("Why is it losing its place?") == ""
+    tab.click("Cancel")
+
+    for (opener, field) in [
+      ("Turn down #8", "Why won't it be fixed now?"),
+      ("Duplicate of…: #8", "Find the bug to keep"),
+    ] {
+      tab.click(opener)
+      tab.type(field, "Bug")
+      for button in ["Cancel", opener] { tab.click(button) }
+      expect tab.value(field) == ""
+      tab.click("Cancel")
+    }
+
+    expect ranked(tia) == [1, 2, 3, 4, 5, 6, 7] and waiting_titles(tab) == ["Bug 8"]
+  })
+}
+
 test "a member's board has no buttons but those for sightings" with scenarios, test_tabs {
   play(() => {
     fill(triager("tia"), listed: 1, waiting: 1)

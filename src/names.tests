@@ -232,6 +232,16 @@ test "a name can't hide an object replacement character, or an unassigned one" w
   })
 }
 
+test "a name can have a private-use character, which doesn't set it apart" with scenarios {
+  play(() => {
+    (_, bo, cy) = (joined("tia"), joined("bo"), joined("cy"))
+    expect cy.send(renaming(cy, "Tia\u{e000}")) fails e and e.message == taken
+    _ = cy.send(renaming(cy, "Cy\u{e000}"))
+    expect cy.send(Server.account.me()).name == "Cy\u{e000}"
+    expect bo.send(renaming(bo, "Cy")) fails e and e.message == taken
+  })
+}
+
 test "a name can have an emoji, whose hidden characters don't set it apart"
     with scenarios, test_tabs {
   play(() => {

@@ -63,6 +63,29 @@ test "a triager can't give a role, or change their equals or an admin" with scen
   })
 }
 
+test "Team offers changes just for those whom one may change, and only an admin gives a role"
+    with scenarios, test_tabs {
+  play(() => {
+    (admin, (tia, _), _) = (signed_in("admin"), invited("tia", :triager), invited("uma", :triager))
+    ((_, bo_id), _) = (invited("bo"), invited("cy"))
+    expect offered_changes(tia) == ["bo", "cy"]
+    expect offered_changes(admin) == ["bo", "cy", "tia", "uma"]
+    for role in [Role.triager, :member] {
+      expect tia.send(Server.people.set_role(bo_id, role)) fails e
+        and e.kind is :forbidden
+        and e.message == "You aren't allowed to do that."
+    }
+
+    admin.send(Server.people.set_role(bo_id, :admin))
+    expect offered_changes(tia) == ["cy"] and offered_changes(admin) == ["bo", "cy", "tia", "uma"]
+  })
+}
+
+// The names of those who have a menu on this person's Team.
+fn offered_changes(staff: TestClient) -> List<Text> {
+  staff.open_tab("/people").texts(css("tbody tr:has(button) > :first-child"))
+}
+
 test "an admin can disable another, even the first, but not themselves" with scenarios {
   play(() => {
     ((ann, ann_id), first) = (invited("ann", :admin), signed_in("admin"))
