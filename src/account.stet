@@ -1,10 +1,8 @@
-// Joining, signing in, and a user's own account.
+// Signing in, and a user's own account.
 import calls { Edit }
 import error
 import server/backend { Password, Session, Tx, User }
-import ../share/joining { anyone_may_join }
 import ./access
-import ./account_mail
 import ./effects { as_sent, changes_only_people }
 import ./names
 import ./state { database, State }
@@ -43,10 +41,9 @@ export mutation rename(edit db: State, edit tx: Tx, name: Edit<UserName>) -> Use
   new_name
 }
 
-// The page calls this twice: the first call mails a code, and the second brings it. Without that, a
-// stranger could take someone's address, and be taken for them by a triager who goes by it. The
-// function that's passed last runs in the transaction that adds the user. It can refuse them or
-// save rows.
+// The only way in is an admin's invitation, since one person with several accounts could bring any
+// bug back from the archive. So the page never calls this, and anyone who does is told why not.
+// allow(unread): the parameters only say what a well-formed request is.
 export mutation join(
   edit session: Session,
   name: UserName,
@@ -56,19 +53,9 @@ export mutation join(
 ) by anyone {
   safe to repeat
 
-  // Counting each person once rests on this, so it doesn't follow the setting.
   claim fails and backend.sign_up_with_code never called
 
-  check_may_join()
-  account_mail.check_can_send()
-  backend.sign_up_with_code(edit session, email, password, code, database, (draft, user) => {
-    check_may_join()  // The rules' proofs see only what the transaction itself checks.
-    names.give(edit draft.state, user.id, name)
-  })
-}
-
-fn check_may_join() {
-  if not anyone_may_join { fail error.forbidden("You need an invitation to join.") }
+  fail error.forbidden("You need an invitation to join.")
 }
 
 export mutation sign_in(edit session: Session, email: Text, password: Password) by anyone {

@@ -1,6 +1,6 @@
 import test_tabs { BrowserTab, css, open_tab }
 import server/scenarios { TestClient, anonymous, kill, start, wait }
-import ./account { join_by_form, joined }
+import ./account { joined, sign_in_by_form }
 import ./fixing
 import ./main { play }
 import ./sightings { see, summary }
@@ -32,8 +32,8 @@ test "a visitor can't report a bug" with scenarios {
 
 test "a report needs a title, and what was typed stays until it has one" with scenarios, test_tabs {
   play(() => {
-    tab = open_tab("/")
-    join_by_form(tab, "ann")
+    (_, tab) = (joined("ann"), open_tab("/"))
+    sign_in_by_form(tab, "ann", "a-password")
     tab.click("Report a bug")
     tab.type("What's wrong?", " ")
     tab.type("Details", "It happens on Mondays.")
