@@ -2,13 +2,16 @@ import calls { Edit }
 import server/access_test { Customer }
 import server/scenarios { TestClient, anonymous }
 import server/two_worlds
-import ./account { joined, signed_in }
+import ./account
 import ./fixing
+import ./helpers {
+  admission, admit_last, as_seen, fill, invited, joined, merge_now, merger, ranked, report,
+  send_to_archive, signed_in, titled,
+}
 import ./main { play }
-import ./merging { merge_now, merger }
-import ./people { invited }
-import ./reports { report, titled }
-import ./triage { admission, admit_last, as_seen, fill, ranked, send_to_archive }
+import ./people
+import ./reports
+import ./triage
 
 // This fails if a user can see or change what's another's, or use what's only for triagers. It
 // finds each export by itself, apart from those that are listed, since the whole team shares its

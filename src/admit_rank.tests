@@ -2,9 +2,9 @@
 import test_tabs { BrowserTab, css }
 import server/scenarios { TestClient, wait }
 import ./fixing
+import ./helpers { admit_last, as_seen, fill, ranked, report, triager }
 import ./main { play }
-import ./reports { report }
-import ./triage { admit_last, as_seen, fill, ranked, triager }
+import ./triage
 
 // #1 to #4 are listed, and the triager has begun to admit #5.
 fn admitting_fifth(member: TestClient) -> BrowserTab {

@@ -1,22 +1,17 @@
 import calls { Edit }
 import test_tabs { BrowserTab, css }
-import server/scenarios { TestClient, becomes_true, wait }
-import ./account { joined }
-import ./bug { Report, Title }
+import server/scenarios { becomes_true, wait }
+import ./account
+import ./bug { Report }
 import ./fixing
-import ./main { play }
-import ./reports { report }
-import ./sightings { see }
-import ./triage { admit_last, as_seen, fill, ranked, send_to_archive, triager }
-
-pub fn listed_titles(tab: BrowserTab) -> List<Text> { tab.texts(css(".places .bug-title")) }
-pub fn waiting_titles(tab: BrowserTab) -> List<Text> { tab.texts(css(".hearings .bug-title")) }
-
-// Whether all of the target's height shows in its frame, and in a window that's 800 high.
-pub fn is_in_view(tab: BrowserTab, target: Str, frame: Str) -> Bool {
-  (box, around) = (tab.bounding_box(target), tab.bounding_box(frame))
-  box.y >= max(around.y, 0.0) and box.y + box.height <= min(around.y + around.height, 800.0)
+import ./helpers {
+  admit_last, as_seen, crowd_the_board, fill, is_in_view, joined, listed_titles, ranked, report,
+  report_blocking, see, send_to_archive, triager, waiting_titles,
 }
+import ./main { play }
+import ./reports
+import ./sightings
+import ./triage
 
 test "the board shows the list in order, and its free places, as they change"
     with scenarios, test_tabs {
@@ -51,21 +46,6 @@ test "bugs that came back are heard first, then the most widely seen, then the o
       == ["4 people", "4 people", "2 people", "1 person", "1 person"]
     expect tab.texts(css(".plea")) == ["3 people ran into it after it was archived with “Too rare”"]
   })
-}
-
-fn report_blocking(member: TestClient, title: Title) -> ignorable BugNumber {
-  member.send(Server.reports.add(Report { title, details: "", impact: :blocking }))
-}
-
-// Fills the list, and leaves 14 bugs waiting. #20 is back from the archive, and only #21 blocks
-// work.
-pub fn crowd_the_board(tia: TestClient) {
-  (ann, bo) = (joined("ann"), joined("bo"))
-  fill(tia, listed: 7, waiting: 0)
-  for number in 8..=20 { report(ann, "Bug {number}") }
-  send_to_archive(tia, 20)
-  for member in [ann, copy bo, joined("cy")] { see(member, 20) }
-  report_blocking(bo, "Bug 21")
 }
 
 test "a new blocking bug is heard first, however many older ones wait" with scenarios, test_tabs {

@@ -1,13 +1,11 @@
 import tasks
 import test_tabs { css }
-import server/scenarios { becomes_true, kill, start, wait }
-import ./account { joined }
+import server/scenarios { becomes_true, kill, start }
 import ./bug { Report }
+import ./helpers { admit_last, fill, joined, report, see, send_to_archive, summary, triager }
 import ./look_alikes
 import ./main { play }
-import ./reports { report }
-import ./sightings { see, summary }
-import ./triage { admit_last, fill, send_to_archive, triager }
+import ./reports
 
 test "the archive gives each reason and count, with the nearest to a hearing first"
     with scenarios, test_tabs {

@@ -2,14 +2,15 @@
 import calls { Edit }
 import test_tabs { BrowserTab, css }
 import server/scenarios { TestClient, wait }
-import ./account { joined }
-import ./board { crowd_the_board, is_in_view, listed_titles, waiting_titles }
 import ./bug { Report }
 import ./fixing
+import ./helpers {
+  admit_last, as_seen, crowd_the_board, fill, is_in_view, joined, listed_titles, ranked, report,
+  see, send_to_archive, summary, titled, triager, waiting_titles,
+}
 import ./main { play }
-import ./reports { report, titled }
-import ./sightings { see, summary }
-import ./triage { admit_last, as_seen, fill, ranked, send_to_archive, triager }
+import ./reports
+import ./triage
 
 test "a triager admits a bug to a free place, last unless they rank it" with scenarios, test_tabs {
   play(() => {

@@ -1,32 +1,14 @@
 // What a duplicate's sightings do for an archived or fixed bug. A minute passes between steps.
 import calls { Edit }
 import test_tabs { css }
-import server/scenarios { TestClient, kill, move_clock, start, wait }
-import ./account { joined, signed_in }
-import ./board { waiting_titles }
-import ./fixing
+import server/scenarios { kill, move_clock, start }
+import ./helpers {
+  counted, joined, later, mark_fixed, merge_now, report, see, send_to_archive, signed_in, summary,
+  totals, triager, waiting_titles,
+}
 import ./limits { Limits }
 import ./main { play }
-import ./merging { merge_now, totals }
-import ./reports { report }
-import ./sightings { see, summary }
 import ./summaries { Summary }
-import ./triage { as_seen, send_to_archive, triager }
-
-// Gives back the member a minute later, for their next step.
-pub fn later(member: TestClient) -> TestClient {
-  wait(1m)
-  member
-}
-
-pub fn counted(member: TestClient, number: BugNumber) -> List<Text>? {
-  bug = summary(member, number)
-  if bug.stage is :archived { bug.stay?.witnesses } else { none }
-}
-
-pub fn mark_fixed(member: TestClient, number: BugNumber) {
-  member.send(Server.fixing.mark_fixed(as_seen(member, number)))
-}
 
 test "three people's fresh reports bring an archived bug back, once they're merged into it"
     with scenarios, test_tabs {

@@ -1,12 +1,12 @@
 import test_tabs { css }
 import server/scenarios { TestClient }
 import ./access { Action }
-import ./account { joined }
-import ./board { listed_titles, waiting_titles }
+import ./helpers {
+  admission, admit_last, as_seen, fill, joined, listed_titles, merge_now, ranked, send_to_archive,
+  summary, triager, waiting_titles,
+}
 import ./main { play }
-import ./merging { merge_now }
-import ./sightings { summary }
-import ./triage { admission, admit_last, as_seen, fill, ranked, send_to_archive, triager }
+import ./triage
 
 test "a member takes on a bug and fixes it, and a sighting then reopens it"
     with scenarios, test_tabs {

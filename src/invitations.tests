@@ -2,9 +2,10 @@
 import tasks
 import test_tabs { BrowserTab, css }
 import server/scenarios { anonymous, checkpoint, kill, start, wait }
-import ./account { mailed_code, signed_in }
+import ./account
+import ./helpers { accept, id_of, invited, mailed_code, send_invitation, signed_in }
 import ./main { play }
-import ./people { accept, id_of, invited, send_invitation }
+import ./people
 import ./reset
 import ./roles { Role }
 

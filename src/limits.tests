@@ -1,11 +1,10 @@
 import tasks
 import test_tabs { css }
 import server/scenarios
-import ./account { joined, signed_in }
-import ./board { waiting_titles }
+import ./helpers {
+  admission, fill, joined, see, send_to_archive, signed_in, triager, waiting_titles,
+}
 import ./main { play }
-import ./sightings { see }
-import ./triage { admission, fill, send_to_archive, triager }
 
 const usual = Limits { places: 7, quorum: 3 }
 

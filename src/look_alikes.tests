@@ -1,9 +1,7 @@
 import test_tabs { css }
 import server/scenarios { becomes_true }
+import ./helpers { merge_now, report, send_to_archive, triager }
 import ./main { play }
-import ./merging { merge_now }
-import ./reports { report }
-import ./triage { send_to_archive, triager }
 
 expect keywords("The “Café” page can't load, or LOAD").keys() == ["cafe", "page", "load"]
 expect shared_words(keywords("exports crash"), "Crashes in export") == 2

@@ -1,14 +1,11 @@
 // A triager's merges, made through the page.
 import test_tabs { BrowserTab, css }
 import server/scenarios { wait }
-import ./account { joined }
-import ./board { is_in_view, waiting_titles }
-import ./duplicates { later }
+import ./helpers {
+  fill, is_in_view, joined, later, merge_now, ranked, report, see, send_to_archive, summary,
+  triager, waiting_titles,
+}
 import ./main { play }
-import ./merging { merge_now }
-import ./reports { report }
-import ./sightings { see, summary }
-import ./triage { fill, ranked, send_to_archive, triager }
 
 // Returns the titles that are offered.
 fn search(tab: BrowserTab, text: Str) -> ignorable List<Text> {

@@ -1,31 +1,17 @@
 // These call the server directly, as anyone who is signed in could.
-import calls { Edit, ExportCall }
+import calls { Edit }
 import tasks
 import test_tabs { css }
 import server/scenarios { TestClient, stored_rows }
-import ./account { joined, signed_in }
 import ./bug { BugNumber }
 import ./fixing
+import ./helpers {
+  admit_last, as_seen, fill, joined, merge_now, merger, ranked, report, see, send_to_archive,
+  signed_in, summary, titled, totals, triager,
+}
 import ./main { play }
-import ./reports { report, titled }
-import ./sightings { see, summary }
+import ./reports
 import ./summaries { Summary }
-import ./triage { admit_last, as_seen, fill, ranked, send_to_archive, triager }
-
-// The call that a page would make if it were drawn now.
-pub fn merger(member: TestClient, number: BugNumber, into: BugNumber) -> ExportCall<MergeOutcome> {
-  Server.merging.merge(as_seen(member, number), as_seen(member, into).value)
-}
-
-pub fn merge_now(member: TestClient, number: BugNumber, into: BugNumber) -> ignorable MergeOutcome {
-  member.send(merger(member, number, into))
-}
-
-// How many times the bug has been seen, and by how many people.
-pub fn totals(member: TestClient, number: BugNumber) -> (Int, Int) {
-  bug = summary(member, number)
-  (bug.sightings, bug.people)
-}
 
 test "the kept bug takes in the duplicate's totals, and each history names the other"
     with scenarios, test_tabs {

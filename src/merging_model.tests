@@ -5,8 +5,9 @@ import server/saved_state
 import ./bug { Version }
 import ./duplicates
 import ./fixing
+import ./helpers { titled }
 import ./merging
-import ./reports { titled }
+import ./reports
 import ./roles { Role }
 import ./sightings
 import ./state { State }

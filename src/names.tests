@@ -2,11 +2,11 @@ import calls { Edit, ExportCall }
 import tasks
 import test_tabs { css }
 import server/scenarios { TestClient, checkpoint, start, wait }
-import ./account { joined, signed_in }
+import ./account
+import ./helpers { joined, report, signed_in }
 import ./legible { is_legible }
 import ./main { play }
 import ./people
-import ./reports { report }
 
 const taken = "Someone else on the team goes by that name."
 const invisible = "That name has an invisible character in it. Type it again."

@@ -1,33 +1,11 @@
 import test_tabs { css }
 import server/scenarios { TestClient, anonymous, checkpoint, start, wait }
-import ./account { mailed_code, signed_in }
+import ./account
+import ./helpers { accept, id_of, invited, mailed_code, send_invitation, signed_in }
 import ./main { play }
 import ./people
 import ./reset
 import ./roles { Role }
-
-// Returns someone whom the admin has invited, and their account's id.
-pub fn invited(name: Str, role: Role = :member) -> (TestClient, Text) {
-  admin = signed_in("admin")
-  accept(send_invitation(admin, name, role))
-  (signed_in(name), id_of(admin, name))
-}
-
-// Returns the code in the link that's mailed.
-pub fn send_invitation(sender: TestClient, name: Str, role: Role = :member) -> Text {
-  since = checkpoint()
-  sender.send(Server.people.invite(name, "{name}@example.com", role))
-  mailed_code(name, since)
-}
-
-pub fn accept(code: Str) {
-  anonymous().send(Server.reset.set_password(code, "a-password"))
-}
-
-pub fn id_of(staff: TestClient, name: Str) -> Text {
-  everyone = staff.send(Server.people.list())
-  copy (everyone.first_where(it => it.email == "{name}@example.com") else panic("not listed")).id
-}
 
 test "an admin invites someone as a triager, demotes them, and disables them"
     with scenarios, test_tabs {

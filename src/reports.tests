@@ -1,16 +1,11 @@
 import test_tabs { BrowserTab, css, open_tab }
-import server/scenarios { TestClient, anonymous, kill, start, wait }
-import ./account { joined, sign_in_by_form }
+import server/scenarios { anonymous, kill, start, wait }
 import ./fixing
-import ./main { play }
-import ./sightings { see, summary }
-import ./triage { admission, admit_last, as_seen, send_to_archive, triager }
-
-pub fn titled(title: Str) -> Report { Report { title, details: "", impact: :slowing } }
-
-pub fn report(member: TestClient, title: Str) -> ignorable BugNumber {
-  member.send(Server.reports.add(titled(title)))
+import ./helpers {
+  admission, admit_last, as_seen, joined, report, see, send_to_archive, sign_in_by_form, summary,
+  titled, triager,
 }
+import ./main { play }
 
 test "a bug is reported once, even if it's sent again after a restart" with scenarios {
   play(() => {

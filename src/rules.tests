@@ -4,7 +4,7 @@ import server/members
 import server/saved_state
 import ./bug { Cause, MergeOutcome, Outcome, Quorum, Standing }
 import ./event { Event }
-import ./reports { titled }
+import ./helpers { titled }
 import ./short_list { Places, ShortList }
 
 // Ann reported all of these. Bugs 1 and 2 fill the list, 3 is waiting, 4 is in the archive,

@@ -4,7 +4,8 @@ import server/saved_state { Tx }
 import ./account
 import ./bug { Bug, Stay, Version }
 import ./event { Event }
-import ./reports { titled }
+import ./helpers { titled }
+import ./reports
 import ./roles { Role }
 import ./sightings
 import ./state { State }

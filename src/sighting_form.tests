@@ -1,15 +1,12 @@
 // Saying when one ran into a bug, through the page. Each scene begins on March 1, 2027.
 import test_tabs { BrowserTab, css, open_blank_tab }
 import server/scenarios { TestClient, kill, start, wait }
-import ./account { joined }
-import ./duplicates { counted, mark_fixed }
+import ./helpers {
+  admit_last, counted, joined, mark_fixed, merge_now, report, send_to_archive, summary, totals,
+  triager, wait_until,
+}
 import ./main { play }
-import ./merging { merge_now, totals }
-import ./reports { report }
-import ./sighting_times { wait_until }
-import ./sightings { summary }
 import ./summaries { Summary }
-import ./triage { admit_last, send_to_archive, triager }
 
 const note_field = "Where did you run into it?"
 const time_field = "When did you run into it?"

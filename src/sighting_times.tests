@@ -1,21 +1,16 @@
 // Sightings for which the person says when they ran into the bug.
 import tasks
 import test_tabs { css }
-import time
 import server/scenarios { TestClient, kill, start, wait }
-import ./account { joined }
 import ./bug { BugNumber, Outcome }
-import ./duplicates { counted, later, mark_fixed }
+import ./helpers {
+  as_seen, counted, joined, later, mark_fixed, merge_now, report, see, send_to_archive, summary,
+  totals, triager, utc, wait_until,
+}
 import ./history { Entry }
 import ./main { play }
-import ./merging { merge_now, totals }
-import ./reports { report }
-import ./sightings { see, summary }
+import ./sightings
 import ./summaries { Summary }
-import ./triage { as_seen, send_to_archive, triager }
-
-// Reads a time such as "2027-03-02T14:30:00".
-fn utc(text: Str) -> Moment { time.parse("{text}Z") else panic("not a time") }
 
 fn see_at(member: TestClient, number: BugNumber, given_time: Moment) -> ignorable Outcome {
   member.send(Server.sightings.add(as_seen(member, number), "", given_time))
@@ -24,8 +19,6 @@ fn see_at(member: TestClient, number: BugNumber, given_time: Moment) -> ignorabl
 fn lines(member: TestClient, number: BugNumber) -> List<Entry> {
   member.send(Server.history.of_bug(number, none)).entries
 }
-
-pub fn wait_until(text: Str) { wait(utc(text) - Clock.now()) }
 
 test "the server takes a time from the last 90 days, saves it as given, and refuses any other"
     with scenarios {

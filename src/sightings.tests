@@ -1,20 +1,8 @@
 import test_tabs { css }
-import server/scenarios { TestClient, anonymous, becomes_true, wait }
-import ./account { joined }
-import ./bug { BugNumber }
+import server/scenarios { anonymous, becomes_true, wait }
+import ./helpers { admit_last, as_seen, joined, report, see, send_to_archive, summary, triager }
 import ./main { play }
-import ./reports { report }
-import ./summaries { Summary }
-import ./triage { admit_last, as_seen, send_to_archive, triager }
 import ./fixing
-
-pub fn see(member: TestClient, number: BugNumber) -> ignorable Outcome {
-  member.send(Server.sightings.add(as_seen(member, number), "", none))
-}
-
-pub fn summary(member: TestClient, number: BugNumber) -> Summary {
-  member.send(Server.summaries.one(number)).summary
-}
 
 test "a bug's screen counts its sightings and its people, and lists what each said"
     with scenarios, test_tabs {

@@ -1,10 +1,8 @@
 // What a bug's screen shows of merges.
 import test_tabs { css }
 import server/scenarios { wait }
-import ./account { joined }
+import ./helpers { fill, joined, merge_now, totals, triager }
 import ./main { play }
-import ./merging { merge_now, totals }
-import ./triage { fill, triager }
 
 test "duplicates link to the bug that has their sightings now, and it links to them all"
     with scenarios, test_tabs {

@@ -1,47 +1,11 @@
 // These call the server directly, as anyone who is signed in could.
-import calls { ExportCall }
 import tasks
-import server/scenarios { TestClient, kill, start }
-import ./account { joined, signed_in }
-import ./board
+import server/scenarios { kill, start }
+import ./helpers {
+  admission, admit_last, as_seen, fill, joined, ranked, report, see, send_to_archive, signed_in,
+  summary, triager,
+}
 import ./main { play }
-import ./people { invited }
-import ./reports { report }
-import ./sightings { see, summary }
-
-pub fn triager(name: Str) -> TestClient { invited(name, :triager).0 }
-
-pub fn as_seen(member: TestClient, number: BugNumber) -> Seen<Version> {
-  Seen.of(summary(member, number).version)
-}
-
-// The call that a page would make if it were drawn now.
-pub fn admission(
-  member: TestClient,
-  number: BugNumber,
-  loser: BugNumber? = none,
-) -> ExportCall<()> {
-  displacement = loser.map(it => Displacement { loser: as_seen(member, it).value, reason: "Rare" })
-  Server.triage.admit(as_seen(member, number), 99, displacement)
-}
-
-pub fn admit_last(member: TestClient, number: BugNumber, loser: BugNumber? = none) {
-  member.send(admission(member, number, loser))
-}
-
-pub fn send_to_archive(member: TestClient, number: BugNumber, reason: Reason = "Rare") {
-  member.send(Server.triage.archive(as_seen(member, number), reason))
-}
-
-// Reports "Bug 1", "Bug 2" and so on, and admits the first of them. The list has seven places.
-pub fn fill(member: TestClient, listed: Int, waiting: Int) {
-  for number in 1..=listed + waiting { report(member, "Bug {number}") }
-  for number in 1..=listed { admit_last(member, number) }
-}
-
-pub fn ranked(member: TestClient) -> List<BugNumber> {
-  member.send(Server.board.listing()).bugs.map(bug => bug.number)
-}
 
 test "a full list admits a bug only in place of one that's named" with scenarios {
   play(() => {
