@@ -1,16 +1,13 @@
-import calls { Edit }
 import server/access_test { Customer }
 import server/scenarios { TestClient, anonymous }
 import server/two_worlds
 import ./account
-import ./fixing
 import ./helpers {
-  admission, admit_last, as_seen, fill, invited, joined, merge_now, merger, ranked, report,
-  send_to_archive, signed_in, titled,
+  admission, admit_last, as_seen, correct_to, fill, invited, joined, mark_fixed, merge_now, merger,
+  ranked, release, report, send_to_archive, signed_in, take_on, titled,
 }
 import ./main { play }
 import ./people
-import ./reports
 import ./triage
 
 // This fails if a user can see or change what's another's, or use what's only for triagers. It
@@ -49,8 +46,8 @@ test "only triagers can tell what a member's email address is" with scenarios {
     // The test can't make up arguments for these.
     _ = bo.post_call(Server.triage.move(1, none))
     _ = bo.post_call(merger(bo, 2, into: 1))
-    bo.send(Server.fixing.take_on(as_seen(bo, 1)))
-    bo.send(Server.fixing.release(as_seen(bo, 1)))
+    take_on(bo, 1)
+    release(bo, 1)
     _ = bo.post_call(Server.account.change_password("a-password", "another-password"))
   })
 }
@@ -109,10 +106,10 @@ fn triage_bugs(triager: TestClient) {
 
 fn fix_a_bug(member: TestClient, triager: TestClient) {
   number = report(member, "Lag")
-  _ = member.send(Server.reports.correct(number, Edit.of(titled("Lag"), titled("Long lag"))))
+  correct_to(member, number, titled("Long lag"))
   admit_last(triager, number)
-  member.send(Server.fixing.take_on(as_seen(member, number)))
-  member.send(Server.fixing.release(as_seen(member, number)))
-  member.send(Server.fixing.take_on(as_seen(member, number)))
-  member.send(Server.fixing.mark_fixed(as_seen(member, number)))
+  take_on(member, number)
+  release(member, number)
+  take_on(member, number)
+  mark_fixed(member, number)
 }

@@ -1,8 +1,7 @@
 // The Admit dialog's Rank, while others change the list.
 import test_tabs { BrowserTab, css }
 import server/scenarios { TestClient, wait }
-import ./fixing
-import ./helpers { admit_last, as_seen, fill, ranked, report, triager }
+import ./helpers { admit_last, fill, mark_fixed, name_loser, ranked, report, triager }
 import ./main { play }
 import ./triage
 
@@ -17,19 +16,16 @@ fn admitting_fifth(member: TestClient) -> BrowserTab {
 // What the field says, or "" if it's blank.
 fn rank_shown(tab: BrowserTab) -> Text { tab.texts(css("option:checked")).join("") }
 
-fn mark_fixed(member: TestClient, number: Int) {
-  member.send(Server.fixing.mark_fixed(as_seen(member, number)))
-  wait(2s)
-}
-
 test "a chosen rank that falls at or past the end shows as the end" with scenarios, test_tabs {
   play(() => {
     (tia, uma) = (triager("tia"), triager("uma"))
     tab = admitting_fifth(tia)
     tab.type("Rank", "4, above “Bug 4”")
     mark_fixed(uma, 1)
+    wait(2s)
     expect rank_shown(tab) == "4, at the end"
     mark_fixed(uma, 2)
+    wait(2s)
     expect rank_shown(tab) == "3, at the end"
     tab.click("Admit")
     expect ranked(tia) == [3, 4, 5]
@@ -42,6 +38,7 @@ test "a chosen rank goes by number when another bug comes to have it" with scena
     tab = admitting_fifth(tia)
     tab.type("Rank", "2, above “Bug 2”")
     mark_fixed(uma, 1)
+    wait(2s)
     expect rank_shown(tab) == "2, above “Bug 3”"
     tab.click("Admit")
     expect ranked(tia) == [2, 5, 3, 4]
@@ -70,8 +67,7 @@ type Steps = List<Step> where 1 <= it.size <= 5
 // On a full list this names the first bug to displace. It returns the bugs that would stay.
 fn make_room(tab: BrowserTab, listed: List<Int>) -> List<Int> {
   if listed.size < 7 { return listed }
-  tab.click("Displace Bug {listed[0]}")
-  tab.type("Why is it losing its place?", "Rare")
+  name_loser(tab, "Bug {listed[0]}")
   listed.filter(number => number != listed[0])
 }
 

@@ -3,10 +3,9 @@ import test_tabs { BrowserTab, css }
 import server/scenarios { becomes_true, wait }
 import ./account
 import ./bug { Report }
-import ./fixing
 import ./helpers {
   admit_last, as_seen, crowd_the_board, fill, is_in_view, joined, listed_titles, ranked, report,
-  report_blocking, see, send_to_archive, triager, waiting_titles,
+  report_blocking, see, send_to_archive, take_on, triager, waiting_titles,
 }
 import ./main { play }
 import ./reports
@@ -175,7 +174,7 @@ test "every screen fits its window, with the longest words that people can write
       _ = tia.send(Server.sightings.add(as_seen(tia, number), "W".repeat(1_000), none))
     }
 
-    tia.send(Server.fixing.take_on(as_seen(tia, 1)))
+    take_on(tia, 1)
 
     tab = tia.open_tab("/")
     var too_wide = List<Text>()

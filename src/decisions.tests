@@ -1,15 +1,12 @@
 // A triager's decisions, made through the page.
-import calls { Edit }
 import test_tabs { BrowserTab, css }
 import server/scenarios { TestClient, wait }
-import ./bug { Report }
-import ./fixing
 import ./helpers {
-  admit_last, as_seen, crowd_the_board, fill, is_in_view, joined, listed_titles, ranked, report,
-  see, send_to_archive, summary, titled, triager, waiting_titles,
+  admit_last, blocking, correct_to, crowd_the_board, fill, is_in_view, joined, listed_titles,
+  name_loser, ranked, report, see, send_to_archive, summary, take_on, titled, triager,
+  waiting_titles,
 }
 import ./main { play }
-import ./reports
 import ./triage
 
 test "a triager admits a bug to a free place, last unless they rank it" with scenarios, test_tabs {
@@ -72,11 +69,6 @@ test "the Admit dialog keeps its buttons and its refusals in view, and shows no 
   })
 }
 
-fn name_loser(tab: BrowserTab, title: Str) {
-  tab.click("Displace {title}")
-  tab.type("Why is it losing its place?", "Rare")
-}
-
 test "a triager who is beaten to the last place is told, and can then displace a bug"
     with scenarios, test_tabs {
   play(() => {
@@ -122,21 +114,17 @@ fn about_to_displace(member: TestClient) -> BrowserTab {
   tab
 }
 
-fn take_on(member: TestClient, number: Int) {
-  member.send(Server.fixing.take_on(as_seen(member, number)))
-}
-
-fn correct(member: TestClient, number: Int) {
-  was = titled("Bug {number}")
-  _ = member.send(Server.reports.correct(number, Edit.of(was, Report { ..was, impact: :blocking })))
-}
-
 test "a bug that changes after a triager has named it is displaced only if it's named again"
     with scenarios, test_tabs {
   play(() => {
     (tia, uma) = (triager("tia"), triager("uma"))
     tab = about_to_displace(tia)
-    if each(true, false) { take_on(joined("ann"), 2) } else { correct(uma, 2) }
+    if each(true, false) {
+      take_on(joined("ann"), 2)
+    } else {
+      correct_to(uma, 2, blocking("Bug 2"))
+    }
+
     wait(5s)
     expect tab.is_visible("#2 has changed since you chose it. Look it over, and choose again.")
     tab.click("Admit")
@@ -173,7 +161,7 @@ test "a bug that's corrected while a triager is admitting it takes a second pres
   play(() => {
     (tia, uma) = (triager("tia"), triager("uma"))
     tab = about_to_displace(tia)
-    correct(uma, 8)
+    correct_to(uma, 8, blocking("Bug 8"))
     wait(5s)
     tab.click("Admit, and displace #2")
     expect tab.has_text(css("dialog"), "this has changed since you opened it")
@@ -344,7 +332,7 @@ test "a bug that's corrected while a triager is turning it down takes a second p
     tab = tia.open_tab("/bugs/{report(tia, "Crash")}")
     tab.click("Turn down #1")
     tab.type("Why won't it be fixed now?", "Rare")
-    _ = uma.send(Server.reports.correct(1, Edit.of(titled("Crash"), titled("Crash on save"))))
+    correct_to(uma, 1, titled("Crash on save"))
     wait(5s)
     tab.click("Archive it")
     expect tab.is_visible(

@@ -4,7 +4,7 @@ import test_tabs { css }
 import server/scenarios { kill, move_clock, start }
 import ./helpers {
   counted, joined, later, mark_fixed, merge_now, report, see, send_to_archive, signed_in, summary,
-  totals, triager, waiting_titles,
+  totals, triager, usual_limits, waiting_titles,
 }
 import ./limits { Limits }
 import ./main { play }
@@ -77,8 +77,8 @@ test "sightings keep their times through two merges, whatever became of the bug 
     tab = ann.open_tab("/archive")
     expect tab.texts(css(".bug-title")) == ["Crash"]
 
-    usual = Limits { places: 7, quorum: 3 }
-    _ = signed_in("admin").send(Server.limits.set(Edit.of(usual, Limits { ..usual, quorum: 2 })))
+    lowered = Limits { ..usual_limits, quorum: 2 }
+    _ = signed_in("admin").send(Server.limits.set(Edit.of(usual_limits, lowered)))
     expect [1, 2, 3].map(number => summary(tia, number).stage) == [:recalled, :merged, :merged]
   })
 }

@@ -62,13 +62,12 @@ test "a bug that has just been taken on isn't taken again, or displaced unawares
 
 // In a merge, the other bug is 6, which is listed.
 fn attempt(member: TestClient, action: Action, number: Int) {
-  seen = as_seen(member, number)
   match action {
-    :admit => member.send(Server.triage.admit(seen, 1, none))
-    :archive => member.send(Server.triage.archive(seen, "Rare"))
-    :take_on => member.send(Server.fixing.take_on(seen))
-    :release => member.send(Server.fixing.release(seen))
-    :mark_fixed => member.send(Server.fixing.mark_fixed(seen))
+    :admit => member.send(Server.triage.admit(as_seen(member, number), 1, none))
+    :archive => send_to_archive(member, number)
+    :take_on => helpers.take_on(member, number)
+    :release => helpers.release(member, number)
+    :mark_fixed => helpers.mark_fixed(member, number)
     :merge => _ = merge_now(member, number, into: 6)
     :keep => _ = merge_now(member, 6, into: number)
   }

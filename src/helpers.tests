@@ -2,7 +2,7 @@
 //
 // `Server.FILE.NAME(…)` makes the call that the page would. A client's `send` sends it and returns
 // the result, or fails as it would on the page. `post_call` returns the whole reply.
-import calls { ExportCall, Seen }
+import calls { Edit, ExportCall, Seen }
 import test_tabs { BrowserTab, css }
 import time
 import server/scenarios {
@@ -12,6 +12,7 @@ import ./account
 import ./board
 import ./bug { BugNumber, MergeOutcome, Outcome, Reason, Report, Title, Version }
 import ./fixing
+import ./limits { Limits }
 import ./merging
 import ./people
 import ./reports
@@ -106,12 +107,19 @@ pub fn ranked(member: TestClient) -> List<BugNumber> {
 
 pub fn titled(title: Str) -> Report { Report { title, details: "", impact: :slowing } }
 
+pub fn blocking(title: Str) -> Report { Report { ..titled(title), impact: :blocking } }
+
 pub fn report(member: TestClient, title: Str) -> ignorable BugNumber {
   member.send(Server.reports.add(titled(title)))
 }
 
 pub fn report_blocking(member: TestClient, title: Title) -> ignorable BugNumber {
-  member.send(Server.reports.add(Report { title, details: "", impact: :blocking }))
+  member.send(Server.reports.add(blocking(title)))
+}
+
+pub fn correct_to(member: TestClient, number: BugNumber, wanted: Report) -> ignorable Report {
+  was = member.send(Server.summaries.one(number)).report
+  member.send(Server.reports.correct(number, Edit.of(was, wanted)))
 }
 
 pub fn see(member: TestClient, number: BugNumber) -> ignorable Outcome {
@@ -138,6 +146,14 @@ pub fn send_to_archive(member: TestClient, number: BugNumber, reason: Reason = "
   member.send(Server.triage.archive(as_seen(member, number), reason))
 }
 
+pub fn take_on(member: TestClient, number: BugNumber) {
+  member.send(Server.fixing.take_on(as_seen(member, number)))
+}
+
+pub fn release(member: TestClient, number: BugNumber) {
+  member.send(Server.fixing.release(as_seen(member, number)))
+}
+
 pub fn mark_fixed(member: TestClient, number: BugNumber) {
   member.send(Server.fixing.mark_fixed(as_seen(member, number)))
 }
@@ -152,6 +168,8 @@ pub fn merge_now(member: TestClient, number: BugNumber, into: BugNumber) -> igno
 }
 
 // ## Filling the board
+
+pub const usual_limits = Limits { places: 7, quorum: 3 }
 
 // Reports "Bug 1", "Bug 2" and so on, and admits the first of them. The list has seven places.
 pub fn fill(member: TestClient, listed: Int, waiting: Int) {
@@ -176,6 +194,12 @@ pub fn sign_in_by_form(tab: BrowserTab, name: Str, password: Str) {
   tab.type("Email", "{name}@example.com")
   tab.type("Password", password)
   tab.click("Sign in")
+}
+
+// In the Admit dialog, on a full list.
+pub fn name_loser(tab: BrowserTab, title: Str) {
+  tab.click("Displace {title}")
+  tab.type("Why is it losing its place?", "Rare")
 }
 
 pub fn listed_titles(tab: BrowserTab) -> List<Text> { tab.texts(css(".places .bug-title")) }

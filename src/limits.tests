@@ -2,11 +2,9 @@ import tasks
 import test_tabs { css }
 import server/scenarios
 import ./helpers {
-  admission, fill, joined, see, send_to_archive, signed_in, triager, waiting_titles,
+  admission, fill, joined, see, send_to_archive, signed_in, triager, usual_limits, waiting_titles,
 }
 import ./main { play }
-
-const usual = Limits { places: 7, quorum: 3 }
 
 test "the list can shrink, but not below the bugs that it has" with scenarios, test_tabs {
   play(() => {
@@ -75,7 +73,7 @@ test "an admission and a shrinking that race can't both succeed" with scenarios 
   play(() => {
     clients = [signed_in("admin"), triager("tia")]
     fill(clients[1], listed: 2, waiting: 1)
-    shrinking = Server.limits.set(Edit.of(usual, Limits { ..usual, places: 2 }))
+    shrinking = Server.limits.set(Edit.of(usual_limits, Limits { ..usual_limits, places: 2 }))
     admitting = admission(clients[1], 3)
     replies = simulate(only: [], () => tasks.map_index(2, i => {
       if i == 0 { clients[i].post_call(shrinking) } else { clients[i].post_call(admitting) }
@@ -89,7 +87,7 @@ test "a triager can't set the limits, and isn't offered that" with scenarios, te
   play(() => {
     tia = triager("tia")
     expect not tia.open_tab("/").is_visible("Limits")
-    expect tia.send(Server.limits.set(Edit.of(usual, Limits { ..usual, places: 8 }))) fails e
-      and e.message == "Only an admin can set the limits."
+    growing = Server.limits.set(Edit.of(usual_limits, Limits { ..usual_limits, places: 8 }))
+    expect tia.send(growing) fails e and e.message == "Only an admin can set the limits."
   })
 }

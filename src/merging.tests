@@ -1,16 +1,13 @@
 // These call the server directly, as anyone who is signed in could.
-import calls { Edit }
 import tasks
 import test_tabs { css }
-import server/scenarios { TestClient, stored_rows }
+import server/scenarios { stored_rows }
 import ./bug { BugNumber }
-import ./fixing
 import ./helpers {
-  admit_last, as_seen, fill, joined, merge_now, merger, ranked, report, see, send_to_archive,
-  signed_in, summary, titled, totals, triager,
+  admit_last, as_seen, correct_to, fill, joined, mark_fixed, merge_now, merger, ranked, report, see,
+  send_to_archive, signed_in, summary, take_on, titled, totals, triager,
 }
 import ./main { play }
-import ./reports
 import ./summaries { Summary }
 
 test "the kept bug takes in the duplicate's totals, and each history names the other"
@@ -38,28 +35,23 @@ test "a listed bug is merged only into another listed one, and frees its place" 
   play(() => {
     (tia, bo, cy) = (triager("tia"), joined("bo"), joined("cy"))
     fill(tia, listed: 7, waiting: 1)
-    bo.send(Server.fixing.take_on(as_seen(bo, 2)))
-    cy.send(Server.fixing.take_on(as_seen(cy, 5)))
+    take_on(bo, 2)
+    take_on(cy, 5)
     expect merge_now(tia, 2, into: 8) fails e
       and e.message == "A listed bug can only be merged into another listed bug."
     merge_now(tia, 2, into: 5)
     expect ranked(tia) == [1, 3, 4, 5, 6, 7] and summary(tia, 5).fixer == "cy"
-    expect bo.send(Server.fixing.mark_fixed(as_seen(bo, 2))) fails e and e.kind is :forbidden
+    expect mark_fixed(bo, 2) fails e and e.kind is :forbidden
     admit_last(tia, 8)
     expect ranked(tia) == [1, 3, 4, 5, 6, 7, 8]
   })
-}
-
-fn retitle(member: TestClient, number: BugNumber) {
-  was = titled("Bug {number}")
-  _ = member.send(Server.reports.correct(number, Edit.of(was, titled("Add a dark mode"))))
 }
 
 test "each refusal says why, and changes nothing" with scenarios {
   play(() => {
     (tia, ann, bo) = (triager("tia"), joined("ann"), joined("bo"))
     fill(ann, listed: 0, waiting: 4)
-    tia.send(Server.fixing.mark_fixed(as_seen(tia, 4)))
+    mark_fixed(tia, 4)
     merge_now(tia, 2, into: 1)
     saved = [stored_rows("bugs"), stored_rows("history"), stored_rows("keepers")]
 
@@ -83,16 +75,16 @@ test "each refusal says why, and changes nothing" with scenarios {
 
     expect see(bo, 2) fails e and e.message == "#2 was merged into #1. Add your sighting there."
     expect admit_last(tia, 2) fails e and e.message == merged
-    expect retitle(tia, 2) fails e
+    expect correct_to(tia, 2, titled("Add a dark mode")) fails e
       and e.message == "This bug has been merged into another, so nobody can correct it."
-    expect retitle(ann, 1) fails e
+    expect correct_to(ann, 1, titled("Add a dark mode")) fails e
       and e.message == "A triager has decided about this bug, so only a triager can correct it."
     expect [stored_rows("bugs"), stored_rows("history"), stored_rows("keepers")] == saved
 
     offered = [1, 2, 3].map(number => ann.send(Server.summaries.one(number)).may_correct)
     expect offered == [false, false, true]
-    retitle(ann, 3)
-    retitle(tia, 1)
+    correct_to(ann, 3, titled("Add a dark mode"))
+    correct_to(tia, 1, titled("Add a dark mode"))
   })
 }
 
@@ -105,9 +97,9 @@ test "a merge is refused if either bug has changed, but not for a sighting" with
     late = merger(tia, 2, into: 1)
     (number, change) = (each(1, 2), each(Change.all))
     match change {
-      :edited => retitle(tom, number)
+      :edited => correct_to(tom, number, titled("Add a dark mode"))
       :moved => send_to_archive(tom, number)
-      :taken_on => tom.send(Server.fixing.take_on(as_seen(tom, number)))
+      :taken_on => take_on(tom, number)
       :seen => see(tom, number)
     }
 

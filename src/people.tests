@@ -1,10 +1,9 @@
 import test_tabs { css }
-import server/scenarios { TestClient, anonymous, checkpoint, start, wait }
+import server/scenarios { TestClient, checkpoint, start, wait }
 import ./account
 import ./helpers { accept, id_of, invited, mailed_code, send_invitation, signed_in }
 import ./main { play }
 import ./people
-import ./reset
 import ./roles { Role }
 
 test "an admin invites someone as a triager, demotes them, and disables them"
@@ -16,7 +15,7 @@ test "an admin invites someone as a triager, demotes them, and disables them"
     office.type("Their email", "ann@example.com")
     office.type("Their role", "triager")
     office.click("Invite")
-    anonymous().send(Server.reset.set_password(mailed_code("ann", since), "a-password"))
+    accept(mailed_code("ann", since))
 
     ann = signed_in("ann")
     expect ann.send(Server.people.list()).size == 2

@@ -1,9 +1,8 @@
 import test_tabs { BrowserTab, css, open_tab }
 import server/scenarios { anonymous, kill, start, wait }
-import ./fixing
 import ./helpers {
-  admission, admit_last, as_seen, joined, report, see, send_to_archive, sign_in_by_form, summary,
-  titled, triager,
+  admission, admit_last, correct_to, joined, mark_fixed, report, see, send_to_archive,
+  sign_in_by_form, summary, titled, triager,
 }
 import ./main { play }
 
@@ -73,8 +72,7 @@ test "a title that shows as nothing is refused, in a report or a correction" wit
   play(() => {
     (ann, refusal) = (joined("ann"), "Say what's wrong in words that the team can read.")
     expect report(ann, "\u{3164}") fails e and e.message == refusal
-    change = Edit.of(titled("Crash"), titled("\u{3164}"))
-    expect ann.send(Server.reports.correct(report(ann, "Crash"), change)) fails e
+    expect correct_to(ann, report(ann, "Crash"), titled("\u{3164}")) fails e
       and e.message == refusal
   })
 }
@@ -85,8 +83,7 @@ test "an object replacement character is no title by itself, but may be part of 
     (bo, refusal) = (joined("bo"), "Say what's wrong in words that the team can read.")
     expect report(bo, "\u{fffc}") fails e and e.message == refusal
     expect report(bo, "Crash\u{fffc}") == 1
-    change = Edit.of(titled("Crash\u{fffc}"), titled("\u{fffc}"))
-    expect bo.send(Server.reports.correct(1, change)) fails e and e.message == refusal
+    expect correct_to(bo, 1, titled("\u{fffc}")) fails e and e.message == refusal
     expect summary(bo, 1).title == "Crash\u{fffc}"
   })
 }
@@ -115,7 +112,7 @@ test "another member can't correct a report, and isn't offered that" with scenar
   play(() => {
     (number, bo) = (report(joined("ann"), "Crash"), joined("bo"))
     expect not bo.open_tab("/bugs/1").is_visible("Correct the report")
-    expect bo.send(Server.reports.correct(number, Edit.of(titled("Crash"), titled("Typo")))) fails e
+    expect correct_to(bo, number, titled("Typo")) fails e
       and e.message == "Only its reporter or a triager can correct a report."
   })
 }
@@ -124,7 +121,7 @@ test "a bug isn't admitted if its report has changed since the triager read it" 
   play(() => {
     (ann, tia) = (joined("ann"), triager("tia"))
     late = admission(tia, report(ann, "Crash"))
-    _ = ann.send(Server.reports.correct(1, Edit.of(titled("Crash"), titled("Add dark mode"))))
+    correct_to(ann, 1, titled("Add dark mode"))
     expect tia.send(late) fails e and e.message.starts_with("#1 has changed since you saw it.")
   })
 }
@@ -169,21 +166,21 @@ test "a reporter can't correct a bug that's archived, fixed or back again, but c
     (bo, tia) = (joined("bo"), triager("tia"))
     for _ in 1..=4 { report(bo, "Crash") }
     for number in [1, 2] { send_to_archive(tia, number) }
-    for number in [3, 4] { tia.send(Server.fixing.mark_fixed(as_seen(tia, number))) }
+    for number in [3, 4] { mark_fixed(tia, number) }
     for person in [bo, tia, joined("cy")] { see(person, 2) }
     see(tia, 4)
     expect [1, 2, 3, 4].map(number => summary(bo, number).stage)
       == [:archived, :recalled, :fixed, :reopened]
 
-    change = Edit.of(titled("Crash"), titled("Add a dark mode"))
+    wanted = titled("Add a dark mode")
     for number in 1..=4 {
       tab = bo.open_tab("/bugs/{number}")
       expect not tab.is_visible("Correct the report")
-      expect bo.send(Server.reports.correct(number, change)) fails e and e.message == decided
+      expect correct_to(bo, number, wanted) fails e and e.message == decided
       tab.type("Where did you run into it?", "On my phone")
       tab.click("Add my sighting")
       expect tab.texts(css(".history blockquote"))[0] == "On my phone"
-      expect tia.send(Server.reports.correct(number, change)).title == "Add a dark mode"
+      expect correct_to(tia, number, wanted).title == "Add a dark mode"
     }
   })
 }

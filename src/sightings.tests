@@ -1,8 +1,9 @@
 import test_tabs { css }
 import server/scenarios { anonymous, becomes_true, wait }
-import ./helpers { admit_last, as_seen, joined, report, see, send_to_archive, summary, triager }
+import ./helpers {
+  admit_last, as_seen, joined, mark_fixed, report, see, send_to_archive, summary, triager,
+}
 import ./main { play }
-import ./fixing
 
 test "a bug's screen counts its sightings and its people, and lists what each said"
     with scenarios, test_tabs {
@@ -71,7 +72,7 @@ test "a late sighting is added to a bug that has been admitted, but doesn't reop
     late = Server.sightings.add(as_seen(tia, report(tia, "Crash")), "", none)
     admit_last(tia, 1)
     expect tia.send(late) is :noted
-    tia.send(Server.fixing.mark_fixed(as_seen(tia, 1)))
+    mark_fixed(tia, 1)
     expect tia.send(late) fails e and e.message.contains("is marked fixed")
     expect summary(tia, 1).stage is :fixed
   })
