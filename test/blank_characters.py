@@ -12,6 +12,7 @@ from concurrent.futures import ThreadPoolExecutor
 from pathlib import Path
 
 from built_server import attempt, call, server
+from helpers import titled
 
 # Planes 2 and 3 are all ideographs, 15 and 16 are for private use, and the others are empty.
 CODES = [*range(0xD800), *range(0xE000, 0x20000), *range(0xE0000, 0xE1000)]
@@ -43,15 +44,11 @@ def blank_characters(chromium, codes):
     return [chr(code) for code in json.loads(re.search(r"<body>(.*)</body>", drawn)[1])]
 
 
-def titled(title):
-    return {"title": title, "details": "", "impact": "slowing"}
-
-
 def report(title):
     return attempt("reports/add", report=titled(title))
 
 
-def turn_down(reason):
+def give_reason(reason):
     number = call("reports/add", report=titled("Crash"))
     return attempt("triage/archive", seen={"number": number, "revision": 1}, reason=reason)
 
@@ -80,5 +77,5 @@ blank = sorted(c for share in shares for c in share)
 assert "\u200b" in blank and "." not in blank
 with tempfile.TemporaryDirectory() as data, server(data, SMTP="log"):
     check_refused(report, blank)
-    check_refused(turn_down, blank)
+    check_refused(give_reason, blank)
     check_refused(pose_as_admin, blank)

@@ -7,11 +7,10 @@ from concurrent.futures import ThreadPoolExecutor
 from datetime import datetime, timedelta, timezone
 
 from built_server import attempt, call, exported, server
+from helpers import BUG_COUNT, MEMORY, longest, turn_down
 
-BUG_COUNT = 5_500
 SIGHTING_COUNT = 200
 LONG_AGO = f"{datetime.now(timezone.utc) - timedelta(days=89):%Y-%m-%dT%H:%M}:00Z"
-MEMORY = "256M"  # The reports take 110 MB, and Stet asks that rows stay under half of this.
 
 TABLE_QUERIES = [
     {},
@@ -37,16 +36,11 @@ QUERIES = {
 
 def report(serial):
     title = f"serial{serial:04} {'export crashes ' * 8}"[:120]
-    details = "Café ".ljust(5_000, "🐛")
-    return call("reports/add", report={"title": title, "details": details, "impact": "slowing"})
+    return call("reports/add", report=longest(title, "Café "))
 
 
 def admit(number):
     return attempt("triage/admit", seen={"number": number, "revision": 1}, rank=1)
-
-
-def turn_down(number):
-    call("triage/archive", seen={"number": number, "revision": 1}, reason="Rare")
 
 
 def see_long_ago(number):

@@ -9,8 +9,8 @@ from pathlib import Path
 
 import built_server
 from built_server import exported, new_browser, server
+from helpers import BUG_COUNT, MEMORY, longest, turn_down
 
-BUG_COUNT = 5_500
 PASSWORD = "a-long-test-password"
 
 accepted = set()
@@ -44,10 +44,6 @@ def joined(log, name, role="member"):
     return browser
 
 
-def longest(title):
-    return {"title": title, "details": "🐛" * 5_000, "impact": "slowing"}
-
-
 def summary(number):
     return call("summaries/one", number=number)["summary"]
 
@@ -66,10 +62,7 @@ def check_people_needed_goes_both_ways(threads, tia, members):
     for quorum in [4, 3, 2, 3]:
         set_limits(quorum=quorum)
 
-    def turn_down(number):
-        call("triage/archive", by=tia, seen={"number": number, "revision": 1}, reason="Rare")
-
-    list(threads.map(turn_down, range(1, BUG_COUNT + 1)))
+    list(threads.map(lambda number: turn_down(number, by=tia), range(1, BUG_COUNT + 1)))
     for member in members:
         call("sightings/add", by=member, seen=seen(1), note="")
     assert summary(1)["stage"] == "archived"
@@ -119,7 +112,7 @@ def check_every_mutation_is_saved(log):
 
 with tempfile.TemporaryDirectory() as folder, ThreadPoolExecutor(8) as threads:
     log = Path(folder, "log")
-    with log.open("w") as output, server(f"{folder}/data", output, STET_MEMORY="256M", SMTP="log"):
+    with log.open("w") as output, server(f"{folder}/data", output, STET_MEMORY=MEMORY, SMTP="log"):
         tia, bo, cy = joined(log, "Tia", "triager"), joined(log, "Bo"), joined(log, "Cy")
         reports = (longest(f"Bug {number}") for number in range(1, BUG_COUNT + 1))
         list(threads.map(lambda report: call("reports/add", by=bo, report=report), reports))
