@@ -1,4 +1,5 @@
 """How the scripts in this folder start the built server, and call it as the page would."""
+import fcntl
 import json
 import os
 import re
@@ -12,6 +13,10 @@ from pathlib import Path
 
 URL = os.environ["URL"]
 ADMIN = {"email": "admin@example.com", "password": "a-long-test-password"}
+TEST_FOLDER = Path(__file__).resolve().parent
+
+# These scripts can run beside each other, but not beside play.sh, which says why.
+fcntl.flock(os.open(TEST_FOLDER, os.O_RDONLY), fcntl.LOCK_SH)
 
 
 def new_browser():
@@ -69,6 +74,6 @@ def server(data, log=subprocess.DEVNULL, **settings):
 def exported(kind):
     return {
         f"{source.stem}/{name}"
-        for source in (Path(__file__).resolve().parent.parent / "src").glob("*.stet")
+        for source in (TEST_FOLDER.parent / "src").glob("*.stet")
         for name in re.findall(rf"^export {kind} (\w+)", source.read_text("utf-8"), re.MULTILINE)
     }
