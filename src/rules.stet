@@ -67,6 +67,42 @@ pub fn only_admins_set_limits(before: State, after: State, role: Int) -> Bool {
     or (after.list.places == before.list.places and after.quorum == before.quorum)
 }
 
+// ## Reports
+
+pub fn bugs_stay(before: State, after: State, user_id: Str) -> Bool {
+  after.bugs.all_changes(before.bugs, (_, was, now) => {
+    now is some(bug) and bug.reporter_id == (was?.reporter_id else user_id)
+  })
+}
+
+pub fn reports_are_own(before: State, after: State, user_id: Str, role: Int) -> Bool {
+  role >= Role.triager.rank() or after.bugs.all_changes(before.bugs, (_, was, now) => {
+    bug = was else return true
+    bug.reporter_id == user_id or now?.report == bug.report
+  })
+}
+
+// Only a triager moves a bug on from `:reported`, or gives it a duplicate, and neither is undone.
+pub fn only_triagers_correct_decided_bugs(before: State, after: State, role: Int) -> Bool {
+  role >= Role.triager.rank() or after.bugs.all_changes(before.bugs, (number, was, now) => {
+    bug = was else return true
+    is_undecided =
+      bug.standing is :reported and before.keepers.count_by(it => it.keeper, number) == 0
+    is_undecided or now?.report == bug.report
+  })
+}
+
+pub fn new_words_are_legible(before: State, after: State) -> Bool {
+  titles = after.bugs.all_changes(before.bugs, (_, was, now) => {
+    bug = now else return true
+    was?.report.title == bug.report.title or is_legible(bug.report.title)
+  })
+
+  titles and after.history.all_changes(before.history, (_, _, now) => {
+    if now?.deed is some(:archived(_, reason)) { is_legible(reason) } else { true }
+  })
+}
+
 // ## The list
 
 pub fn list_fits(db: State) -> Bool { db.list.ranked.size <= db.list.places }
@@ -211,118 +247,32 @@ pub fn reopens_exactly_when_sighted(before: State, after: State) -> Bool {
   })
 }
 
-// ## Merges
-
-// The rules about sightings leave such a bug to those below.
-fn takes_in_duplicate(before: State, after: State, number: BugNumber) -> Bool {
-  added_deed(before, after, number) is some(:took_in(_, _))
-}
-
-pub fn merges_are_paired(before: State, after: State) -> Bool {
-  after.history.all_changes(before.history, ((number, _), _, now) => match now?.deed {
-    some(:merged(kept)) => added_deed(before, after, kept) is some(:took_in(duplicate, _))
-      and duplicate == number
-      and (is_listed(after, kept) or not is_listed(before, number))
-    some(:took_in(duplicate, _)) => added_deed(before, after, duplicate) == some(:merged(number))
-    else => true
-  })
-}
-
-pub fn merges_add_up(before: State, after: State) -> Bool {
-  after.history.all_changes(before.history, ((number, _), _, now) => {
-    some(:took_in(taken, _)) = now?.deed else return true
-    before.bugs.get(number) is some(was)
-      and before.bugs.get(taken) is some(duplicate)
-      and after.bugs.get(number) is some(bug)
-      and bug.sightings == was.sightings + duplicate.sightings
-      and bug.seen_by == was.seen_by.union(duplicate.seen_by)
-  })
-}
-
-// This shares `witnesses_after` with the code, since that has a claim of its own.
-pub fn merges_count_later_sightings(before: State, after: State) -> Bool {
-  after.history.all_changes(before.history, ((number, _), _, now) => {
-    some(:took_in(duplicate, _)) = now?.deed else return true
-    (some(was), some(bug)) = (before.bugs.get(number), after.bugs.get(number)) else return false
-    later = duplicates.witnesses_after(before, duplicate, was.since)
-    match (was.standing, bug.standing) {
-      (:archived(earlier), :archived(stay) | :recalled(stay)) => stay
-        == Stay { ..earlier, witnesses: earlier.witnesses.union(later) }
-      (:fixed, standing) => (standing is :fixed) == later.is_empty()
-      else => true
-    }
-  })
-}
-
-pub fn merged_bugs_stay(before: State, after: State) -> Bool {
-  after.bugs.all_old_rows(before.bugs, bug => bug.standing is not :merged)
-}
-
-// A bug gets a new keeper only when it, or its keeper, is merged into that one.
-pub fn keepers_follow_merges(before: State, after: State) -> Bool {
-  after.keepers.all_changes(before.keepers, (number, was, now) => {
-    now is some(kept) and added_deed(before, after, was else number) == some(:merged(kept))
-  })
-}
-
-pub fn merged_bugs_have_a_keeper(before: State, after: State) -> Bool {
-  keepers_are_unmerged = after.keepers.all_changes(before.keepers, (number, _, now) => {
-    kept = now else return is_merged(after, number) != true
-    is_merged(after, number) == true and is_merged(after, kept) == false
-  })
-
-  keepers_are_unmerged and after.bugs.all_changes(before.bugs, (number, _, _) => {
-    (is_merged(after, number) == true) == after.keepers.has(number)
-      and (is_merged(after, number) == false
-        or after.keepers.count_by(it => it.keeper, number) == 0)
-  })
-}
-
-// This is none if there's no such bug.
-fn is_merged(db: State, number: BugNumber) -> Bool? {
-  db.bugs.read(number, bug => bug.standing is :merged)
-}
-
 // ## The record
-
-pub fn bugs_stay(before: State, after: State, user_id: Str) -> Bool {
-  after.bugs.all_changes(before.bugs, (_, was, now) => {
-    now is some(bug) and bug.reporter_id == (was?.reporter_id else user_id)
-  })
-}
-
-pub fn reports_are_own(before: State, after: State, user_id: Str, role: Int) -> Bool {
-  role >= Role.triager.rank() or after.bugs.all_changes(before.bugs, (_, was, now) => {
-    bug = was else return true
-    bug.reporter_id == user_id or now?.report == bug.report
-  })
-}
-
-// Only a triager moves a bug on from `:reported`, or gives it a duplicate, and neither is undone.
-pub fn only_triagers_correct_decided_bugs(before: State, after: State, role: Int) -> Bool {
-  role >= Role.triager.rank() or after.bugs.all_changes(before.bugs, (number, was, now) => {
-    bug = was else return true
-    is_undecided =
-      bug.standing is :reported and before.keepers.count_by(it => it.keeper, number) == 0
-    is_undecided or now?.report == bug.report
-  })
-}
-
-pub fn new_words_are_legible(before: State, after: State) -> Bool {
-  titles = after.bugs.all_changes(before.bugs, (_, was, now) => {
-    bug = now else return true
-    was?.report.title == bug.report.title or is_legible(bug.report.title)
-  })
-
-  titles and after.history.all_changes(before.history, (_, _, now) => {
-    if now?.deed is some(:archived(_, reason)) { is_legible(reason) } else { true }
-  })
-}
 
 pub fn history_stays(before: State, after: State, user_id: Str) -> Bool {
   after.history.all_changes(before.history, (_, was, now) => {
     was is none and now is some(event) and event.actor_id == user_id
   })
+}
+
+// A decision carries the revision that it was made on. So this refuses a stale one, and lets one
+// through after a mere sighting.
+pub fn revisions_follow_changes(before: State, after: State) -> Bool {
+  after.bugs.all_changes(before.bugs, (_, was, now) => {
+    (some(earlier), some(bug)) = (was, now) else return true
+    if could_alter_decision(earlier, bug) {
+      bug.revision > earlier.revision
+    } else {
+      bug.revision == earlier.revision
+    }
+  })
+}
+
+fn could_alter_decision(was: Bug, now: Bug) -> Bool {
+  was.report != now.report or match (was.standing, now.standing) {
+    (:archived(_), :archived(_)) => false
+    (from, to) => from != to
+  }
 }
 
 pub fn changes_are_recorded(before: State, after: State) -> Bool {
@@ -399,26 +349,6 @@ pub fn given_times_have_come(before: State, after: State) -> Bool {
   })
 }
 
-// A decision carries the revision that it was made on. So this refuses a stale one, and lets one
-// through after a mere sighting.
-pub fn revisions_follow_changes(before: State, after: State) -> Bool {
-  after.bugs.all_changes(before.bugs, (_, was, now) => {
-    (some(earlier), some(bug)) = (was, now) else return true
-    if could_alter_decision(earlier, bug) {
-      bug.revision > earlier.revision
-    } else {
-      bug.revision == earlier.revision
-    }
-  })
-}
-
-fn could_alter_decision(was: Bug, now: Bug) -> Bool {
-  was.report != now.report or match (was.standing, now.standing) {
-    (:archived(_), :archived(_)) => false
-    (from, to) => from != to
-  }
-}
-
 // The archive shows `since` as the time of the displacement.
 pub fn dates_follow_stages(before: State, after: State, time: Moment) -> Bool {
   after.bugs.all_changes(before.bugs, (_, was, now) => {
@@ -443,6 +373,78 @@ pub fn totals_follow_sightings(before: State, after: State, user_id: Str) -> Boo
     if is_sighted { people.add(user_id) }
     bug.seen_by == people and bug.sightings == (was?.sightings else 0) + Int(is_sighted)
   })
+}
+
+// ## Merges
+
+// The rules about sightings leave such a bug to those below.
+fn takes_in_duplicate(before: State, after: State, number: BugNumber) -> Bool {
+  added_deed(before, after, number) is some(:took_in(_, _))
+}
+
+pub fn merges_are_paired(before: State, after: State) -> Bool {
+  after.history.all_changes(before.history, ((number, _), _, now) => match now?.deed {
+    some(:merged(kept)) => added_deed(before, after, kept) is some(:took_in(duplicate, _))
+      and duplicate == number
+      and (is_listed(after, kept) or not is_listed(before, number))
+    some(:took_in(duplicate, _)) => added_deed(before, after, duplicate) == some(:merged(number))
+    else => true
+  })
+}
+
+pub fn merges_add_up(before: State, after: State) -> Bool {
+  after.history.all_changes(before.history, ((number, _), _, now) => {
+    some(:took_in(taken, _)) = now?.deed else return true
+    before.bugs.get(number) is some(was)
+      and before.bugs.get(taken) is some(duplicate)
+      and after.bugs.get(number) is some(bug)
+      and bug.sightings == was.sightings + duplicate.sightings
+      and bug.seen_by == was.seen_by.union(duplicate.seen_by)
+  })
+}
+
+// This shares `witnesses_after` with the code, since that has a claim of its own.
+pub fn merges_count_later_sightings(before: State, after: State) -> Bool {
+  after.history.all_changes(before.history, ((number, _), _, now) => {
+    some(:took_in(duplicate, _)) = now?.deed else return true
+    (some(was), some(bug)) = (before.bugs.get(number), after.bugs.get(number)) else return false
+    later = duplicates.witnesses_after(before, duplicate, was.since)
+    match (was.standing, bug.standing) {
+      (:archived(earlier), :archived(stay) | :recalled(stay)) => stay
+        == Stay { ..earlier, witnesses: earlier.witnesses.union(later) }
+      (:fixed, standing) => (standing is :fixed) == later.is_empty()
+      else => true
+    }
+  })
+}
+
+pub fn merged_bugs_stay(before: State, after: State) -> Bool {
+  after.bugs.all_old_rows(before.bugs, bug => bug.standing is not :merged)
+}
+
+// A bug gets a new keeper only when it, or its keeper, is merged into that one.
+pub fn keepers_follow_merges(before: State, after: State) -> Bool {
+  after.keepers.all_changes(before.keepers, (number, was, now) => {
+    now is some(kept) and added_deed(before, after, was else number) == some(:merged(kept))
+  })
+}
+
+pub fn merged_bugs_have_a_keeper(before: State, after: State) -> Bool {
+  keepers_are_unmerged = after.keepers.all_changes(before.keepers, (number, _, now) => {
+    kept = now else return is_merged(after, number) != true
+    is_merged(after, number) == true and is_merged(after, kept) == false
+  })
+
+  keepers_are_unmerged and after.bugs.all_changes(before.bugs, (number, _, _) => {
+    (is_merged(after, number) == true) == after.keepers.has(number)
+      and (is_merged(after, number) == false
+        or after.keepers.count_by(it => it.keeper, number) == 0)
+  })
+}
+
+// This is none if there's no such bug.
+fn is_merged(db: State, number: BugNumber) -> Bool? {
+  db.bugs.read(number, bug => bug.standing is :merged)
 }
 
 // ## Every state

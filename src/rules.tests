@@ -396,9 +396,13 @@ test "a new line in the history comes last, and says what happened and when" {
     :merged(2), :took_in(3, :reopened),
   ]
 
+  // On a full list, the rule about displacing would refuse the untrue admission first.
+  var with_room = sample()
+  with_room.list.places = 3
   for deed in untrue {
     expect broken_rule("ann", :admin, db => record(edit db, "ann", 1, deed)) == rule
-    expect rule == broken_rule("ann", :admin, db => {
+    tx = saved_state.fake_tx("ann", Moment.epoch(), Role.admin.rank())
+    expect rule == rule_broken_in(with_room, tx, db => {
       db.list.remove(1)
       act(edit db, "ann", 1, :archived(seen_by([])), deed)
     })

@@ -77,9 +77,14 @@ pub State is saved_state.Stored {
 
   // This runs after every change, whichever mutation, job or sign-up made it. If a rule is broken,
   // nothing is saved. A `proved require` also has `stet prove` show that no change could break it.
+  //
+  // The sections are those of rules.stet, and `invariants` below adds to three of them. Only the
+  // first broken rule is reported, so rules.tests depends on the order.
   fn rules(before: State, after: State, edit tx: saved_state.Tx) {
     // A new table won't compile until it's listed here, as a reminder to give it a rule.
     State { names: _, senders: _, bugs: _, history: _, keepers: _, list: _, quorum: _ } = after
+
+    // ## People
 
     own_names = tx.keeps_rule(
       "only a triager can set someone else's name",
@@ -93,6 +98,8 @@ pub State is saved_state.Stored {
     )
     proved require by_invitation
 
+    tx.guard_rule("only someone on the team acts on a bug", rules.only_teammates_act(before, after))
+
     has_sender = tx.keeps_rule(
       "an invitation is saved under the admin who sends it",
       rules.senders_are_recorded(before, after, tx.user_id, tx.role),
@@ -103,8 +110,6 @@ pub State is saved_state.Stored {
       "no invitation stays open once its sender is disabled or demoted",
       rules.senders_are_still_admins(before, after, tx.members),
     )
-
-    tx.guard_rule("only someone on the team acts on a bug", rules.only_teammates_act(before, after))
 
     distinct_names = tx.keeps_rule(
       "nobody gets a name that passes for a teammate's",
@@ -117,6 +122,8 @@ pub State is saved_state.Stored {
       rules.only_admins_set_limits(before, after, tx.role),
     )
     proved require admins_set_limits
+
+    // ## Reports
 
     bugs_stay = tx.keeps_rule(
       "a bug stays on record, in its reporter's name",
@@ -142,11 +149,7 @@ pub State is saved_state.Stored {
     )
     proved require legible
 
-    history_stays = tx.keeps_rule(
-      "history is only added to, and only in one's own name",
-      rules.history_stays(before, after, tx.user_id),
-    )
-    proved require history_stays
+    // ## The list
 
     triagers_rank = tx.keeps_rule(
       "only a triager ranks the list",
@@ -159,6 +162,14 @@ pub State is saved_state.Stored {
       rules.stages_follow_in_order(before, after, tx.user_id, tx.role),
     )
     proved require in_order
+
+    displaces = tx.keeps_rule(
+      "a bug gets onto a full list only by displacing one, and each names the other",
+      rules.full_list_takes_a_displacement(before, after),
+    )
+    proved require displaces
+
+    // ## The archive
 
     only_new = tx.keeps_rule(
       "only sightings since the latest displacement count, once for each person",
@@ -178,11 +189,21 @@ pub State is saved_state.Stored {
     )
     proved require not_early
 
+    // ## Fixed bugs
+
     reopens = tx.keeps_rule(
       "a fixed bug reopens exactly when it gets a sighting made after its fix",
       rules.reopens_exactly_when_sighted(before, after),
     )
     proved require reopens
+
+    // ## The record
+
+    history_stays = tx.keeps_rule(
+      "history is only added to, and only in one's own name",
+      rules.history_stays(before, after, tx.user_id),
+    )
+    proved require history_stays
 
     revised = tx.keeps_rule(
       "a bug's revision goes up exactly when its report, stage or fixer changes",
@@ -208,12 +229,6 @@ pub State is saved_state.Stored {
     )
     proved require not_ahead
 
-    displaces = tx.keeps_rule(
-      "a bug gets onto a full list only by displacing one, and each names the other",
-      rules.full_list_takes_a_displacement(before, after),
-    )
-    proved require displaces
-
     dated = tx.keeps_rule(
       "a bug's date is when it reached its present stage",
       rules.dates_follow_stages(before, after, tx.now),
@@ -225,6 +240,8 @@ pub State is saved_state.Stored {
       rules.totals_follow_sightings(before, after, tx.user_id),
     )
     proved require totaled
+
+    // ## Merges
 
     paired = tx.keeps_rule(
       "a merge is in both bugs' histories, and a listed bug goes only into a listed one",
@@ -253,6 +270,8 @@ pub State is saved_state.Stored {
     )
     proved require followed
 
+    // ## Every state
+
     // A new server starts out valid, so with this it always is.
     if not tx.skips_proof {
       proved require if rules.is_valid(before) { rules.is_valid(after) }
@@ -261,12 +280,20 @@ pub State is saved_state.Stored {
 
   // These are tested after every change too, and on the rows that a new release starts with.
   fn invariants(before: State, after: State, edit checks: saved_state.Checks) {
+    // ## The list
+
     checks.guard_rule("the list never has more bugs than places", rules.list_fits(after))
     checks.guard_rule("the list has each listed bug once", rules.list_matches_bugs(before, after))
+
+    // ## The archive
+
     checks.guard_rule(
       "a bug comes back as soon as enough people have seen it",
       rules.none_is_overdue(before, after),
     )
+
+    // ## Merges
+
     checks.guard_rule(
       "each merged bug leads to one that isn't merged",
       rules.merged_bugs_have_a_keeper(before, after),
