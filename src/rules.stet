@@ -1,5 +1,11 @@
 // The rules in NOTES.md, as tests of the saved data before and after a change. state.stet lists
-// them. They don't call the code that makes the changes, so one slip can't be in both.
+// them. A row is called `was` before the change and `next` after it, and is none if it's not there.
+//
+// They don't call the code that makes the changes, so one slip can't be in both. That's why they
+// have their own `people_counted` and `added_event`. They do share three jobs with that code:
+// - Which characters show (`is_legible`), which is only tested.
+// - Which names are visible or alike (names.stet), which is only tested too.
+// - Who saw a duplicate after a given time (`witnesses_after`), which has a claim of its own.
 import server/members { Members }
 import ./bug { Bug, BugNumber, Stay }
 import ./duplicates
@@ -31,16 +37,16 @@ pub fn senders_are_recorded(before: State, after: State, user_id: Str, role: Int
     was is not none or id == user_id or after.senders.get(id) == user_id
   })
 
-  newcomers_have_one and after.senders.all_changes(before.senders, (_, _, now) => {
-    now is none or (now == user_id and role >= Role.admin.rank())
+  newcomers_have_one and after.senders.all_changes(before.senders, (_, _, next) => {
+    next is none or (next == user_id and role >= Role.admin.rank())
   })
 }
 
 // A rule can't see which accounts have changed, so this looks at every sender. Forgetting one while
 // their invitation is open would get round that.
 pub fn senders_are_still_admins(before: State, after: State, accounts: Members) -> Bool {
-  none_forgotten = after.senders.all_changes(before.senders, (id, _, now) => {
-    now is not none or accounts.get(id)?.invited != true
+  none_forgotten = after.senders.all_changes(before.senders, (id, _, next) => {
+    next is not none or accounts.get(id)?.invited != true
   })
 
   none_forgotten and Set.of(after.senders.all().values()).all(id => {
@@ -48,11 +54,10 @@ pub fn senders_are_still_admins(before: State, after: State, accounts: Members) 
   })
 }
 
-// This looks only at new names, since an earlier release may have saved two that are alike. It
-// does share with the code what makes names alike, which names.tests covers.
+// This looks only at new names, since an earlier release may have saved two that are alike.
 pub fn new_names_are_distinct(before: State, after: State) -> Bool {
-  after.names.all_changes(before.names, (id, _, now) => {
-    name = now else return true
+  after.names.all_changes(before.names, (id, _, next) => {
+    name = next else return true
     wanted = names.letters(name)
     everyone = after.names.all().to_list()
     names.is_all_visible(name)
@@ -70,36 +75,36 @@ pub fn only_admins_set_limits(before: State, after: State, role: Int) -> Bool {
 // ## Reports
 
 pub fn bugs_stay(before: State, after: State, user_id: Str) -> Bool {
-  after.bugs.all_changes(before.bugs, (_, was, now) => {
-    now is some(bug) and bug.reporter_id == (was?.reporter_id else user_id)
+  after.bugs.all_changes(before.bugs, (_, was, next) => {
+    next is some(bug) and bug.reporter_id == (was?.reporter_id else user_id)
   })
 }
 
 pub fn reports_are_own(before: State, after: State, user_id: Str, role: Int) -> Bool {
-  role >= Role.triager.rank() or after.bugs.all_changes(before.bugs, (_, was, now) => {
+  role >= Role.triager.rank() or after.bugs.all_changes(before.bugs, (_, was, next) => {
     bug = was else return true
-    bug.reporter_id == user_id or now?.report == bug.report
+    bug.reporter_id == user_id or next?.report == bug.report
   })
 }
 
 // Only a triager moves a bug on from `:reported`, or gives it a duplicate, and neither is undone.
 pub fn only_triagers_correct_decided_bugs(before: State, after: State, role: Int) -> Bool {
-  role >= Role.triager.rank() or after.bugs.all_changes(before.bugs, (number, was, now) => {
+  role >= Role.triager.rank() or after.bugs.all_changes(before.bugs, (number, was, next) => {
     bug = was else return true
     is_undecided =
       bug.standing is :reported and before.keepers.count_by(it => it.keeper, number) == 0
-    is_undecided or now?.report == bug.report
+    is_undecided or next?.report == bug.report
   })
 }
 
 pub fn new_words_are_legible(before: State, after: State) -> Bool {
-  titles = after.bugs.all_changes(before.bugs, (_, was, now) => {
-    bug = now else return true
+  titles = after.bugs.all_changes(before.bugs, (_, was, next) => {
+    bug = next else return true
     was?.report.title == bug.report.title or is_legible(bug.report.title)
   })
 
-  titles and after.history.all_changes(before.history, (_, _, now) => {
-    if now?.deed is some(:archived(_, reason)) { is_legible(reason) } else { true }
+  titles and after.history.all_changes(before.history, (_, _, next) => {
+    if next?.deed is some(:archived(_, reason)) { is_legible(reason) } else { true }
   })
 }
 
@@ -129,8 +134,8 @@ pub fn only_triagers_rank(before: State, after: State, role: Int) -> Bool {
 
 pub fn stages_follow_in_order(before: State, after: State, user_id: Str, role: Int) -> Bool {
   is_triager = role >= Role.triager.rank()
-  after.bugs.all_changes(before.bugs, (_, was, now) => {
-    bug = now else return true
+  after.bugs.all_changes(before.bugs, (_, was, next) => {
+    bug = next else return true
     match (was?.standing else :reported, bug.standing) {
       (:reported | :recalled(_) | :reopened, :listed(none) | :archived(_) | :fixed) => is_triager
       (:listed(_), :archived(_)) => is_triager
@@ -164,7 +169,7 @@ pub fn full_list_takes_a_displacement(before: State, after: State) -> Bool {
 // A bug arrives in the archive with nobody counted. After that, its count changes only by taking in
 // the person whose new sighting is being saved, or by a merge.
 pub fn only_new_sightings_count(before: State, after: State, user_id: Str) -> Bool {
-  after.bugs.all_changes(before.bugs, (number, was, now) => match (was?.standing, now?.standing) {
+  after.bugs.all_changes(before.bugs, (number, was, next) => match (was?.standing, next?.standing) {
     (some(:archived(earlier)), some(:archived(stay) | :recalled(stay))) => {
       var expected = copy earlier
       if adds_new_sighting(before, after, number) { expected.witnesses.add(user_id) }
@@ -191,9 +196,9 @@ fn is_new_sighting(line: Event?, was: Bug?) -> Bool {
 }
 
 pub fn every_new_sighting_counts(before: State, after: State) -> Bool {
-  after.history.all_changes(before.history, (key, _, now) => {
-    event = now else return true
-    if not is_new_sighting(now, before.bugs.get(key.0)) { return true }
+  after.history.all_changes(before.history, (key, _, next) => {
+    event = next else return true
+    if not is_new_sighting(next, before.bugs.get(key.0)) { return true }
     match (before.bugs.get(key.0)?.standing, after.bugs.get(key.0)?.standing) {
       (some(:archived(_)), some(:archived(stay) | :recalled(stay))) =>
         stay.witnesses.has(event.actor_id)
@@ -203,7 +208,7 @@ pub fn every_new_sighting_counts(before: State, after: State) -> Bool {
 }
 
 pub fn none_returns_early(before: State, after: State) -> Bool {
-  after.bugs.all_changes(before.bugs, (_, was, now) => match (was?.standing, now?.standing) {
+  after.bugs.all_changes(before.bugs, (_, was, next) => match (was?.standing, next?.standing) {
     (some(:archived(_)), some(:recalled(stay))) => stay.witnesses.size >= after.quorum
     (some(:archived(_)), standing) => standing is some(:archived(_) | :merged)
     else => true
@@ -233,15 +238,15 @@ fn people_counted(bug: Bug) -> Int {
 // ## Fixed bugs
 
 pub fn reopens_exactly_when_sighted(before: State, after: State) -> Bool {
-  only_when_sighted = after.bugs.all_changes(before.bugs, (number, was, now) => {
+  only_when_sighted = after.bugs.all_changes(before.bugs, (number, was, next) => {
     was?.standing is not some(:fixed)
-      or now?.standing is some(:fixed)
+      or next?.standing is some(:fixed)
       or adds_new_sighting(before, after, number)
       or takes_in_duplicate(before, after, number)
   })
 
-  only_when_sighted and after.history.all_changes(before.history, (key, _, now) => {
-    not is_new_sighting(now, before.bugs.get(key.0))
+  only_when_sighted and after.history.all_changes(before.history, (key, _, next) => {
+    not is_new_sighting(next, before.bugs.get(key.0))
       or before.bugs.get(key.0)?.standing is not some(:fixed)
       or after.bugs.get(key.0)?.standing is some(:reopened)
   })
@@ -250,16 +255,16 @@ pub fn reopens_exactly_when_sighted(before: State, after: State) -> Bool {
 // ## The record
 
 pub fn history_stays(before: State, after: State, user_id: Str) -> Bool {
-  after.history.all_changes(before.history, (_, was, now) => {
-    was is none and now is some(event) and event.actor_id == user_id
+  after.history.all_changes(before.history, (_, was, next) => {
+    was is none and next is some(event) and event.actor_id == user_id
   })
 }
 
 // A decision carries the revision that it was made on. So this refuses a stale one, and lets one
 // through after a mere sighting.
 pub fn revisions_follow_changes(before: State, after: State) -> Bool {
-  after.bugs.all_changes(before.bugs, (_, was, now) => {
-    (some(earlier), some(bug)) = (was, now) else return true
+  after.bugs.all_changes(before.bugs, (_, was, next) => {
+    (some(earlier), some(bug)) = (was, next) else return true
     if could_alter_decision(earlier, bug) {
       bug.revision > earlier.revision
     } else {
@@ -268,55 +273,46 @@ pub fn revisions_follow_changes(before: State, after: State) -> Bool {
   })
 }
 
-fn could_alter_decision(was: Bug, now: Bug) -> Bool {
-  was.report != now.report or match (was.standing, now.standing) {
+fn could_alter_decision(was: Bug, next: Bug) -> Bool {
+  was.report != next.report or match (was.standing, next.standing) {
     (:archived(_), :archived(_)) => false
     (from, to) => from != to
   }
 }
 
 pub fn changes_are_recorded(before: State, after: State) -> Bool {
-  after.bugs.all_changes(before.bugs, (number, was, now) => {
-    (was is some(earlier) and now is some(bug) and not could_alter_decision(earlier, bug))
+  after.bugs.all_changes(before.bugs, (number, was, next) => {
+    (was is some(earlier) and next is some(bug) and not could_alter_decision(earlier, bug))
       or added_deed(before, after, number) is not none
   })
 }
 
 // What this change wrote at the end of the bug's history.
 fn added_event(before: State, after: State, number: BugNumber) -> Event? {
-  next = (number, before.history.count_under(number))
-  if before.history.has(next) { none } else { after.history.get(next) }
+  key = (number, before.history.count_under(number))
+  if before.history.has(key) { none } else { after.history.get(key) }
 }
 
 fn added_deed(before: State, after: State, number: BugNumber) -> Deed? {
   added_event(before, after, number)?.deed
 }
 
-pub fn history_is_true(before: State, after: State, time: Moment) -> Bool {
-  after.history.all_changes(before.history, ((number, position), _, now) => {
-    event = now else return true
+pub fn history_is_true(before: State, after: State, now: Moment) -> Bool {
+  after.history.all_changes(before.history, ((number, position), _, next) => {
+    event = next else return true
     position == before.history.count_under(number)
-      and event.at == time
+      and event.at == now
       and after.bugs.get(number) is some(bug)
       and describes(event, before.bugs.get(number), bug)
   })
 }
 
+// Whether the line says what became of the bug.
 fn describes(event: Event, was: Bug?, bug: Bug) -> Bool {
   deed = event.deed
   earlier = was else return deed is :reported and bug.standing is :reported
   if earlier.report != bug.report {
     return deed == :corrected(earlier.report) and earlier.standing == bug.standing
-  }
-
-  if deed is :took_in(_, outcome) {
-    return match (earlier.standing, bug.standing) {
-      (:merged, _) => false
-      (:archived(_), :archived(_)) => outcome is :stayed
-      (:archived(_), :recalled(_)) => outcome is :recalled
-      (:fixed, :reopened) => outcome is :reopened
-      (from, to) => from == to and outcome is :stayed
-    }
   }
 
   match (earlier.standing, bug.standing) {
@@ -328,45 +324,46 @@ fn describes(event: Event, was: Bug?, bug: Bug) -> Bool {
     (:reported | :recalled(_) | :reopened | :listed(_), :fixed) => deed is :fixed
     (:listed(none), :listed(some(_))) => deed is :taken_on
     (:listed(some(_)), :listed(none)) => deed is :released
-    (:archived(from), :archived(to)) if from == to => if is_new_sighting(event, was) {
-      deed is :sighted(_, :counted_before)
-    } else {
-      deed is :sighted(_, :predates_archiving)
+    (:archived(from), :archived(to)) if from == to => match deed {
+      :sighted(_, :counted_before) => is_new_sighting(event, was)
+      :sighted(_, :predates_archiving) => not is_new_sighting(event, was)
+      else => deed is :took_in(_, :stayed)
     }
-    (:archived(_), :archived(_)) => deed is :sighted(_, :counted)
-    (:archived(_), :recalled(_)) => deed is :sighted(_, :recalled) | :lowered_quorum(_)
-    (:fixed, :reopened) => deed is :sighted(_, :reopened)
-    (:fixed, :fixed) => deed is :sighted(_, :predates_fix)
-    (from, to) => from == to and deed is :sighted(_, :noted)
+    (:archived(_), :archived(_)) => deed is :sighted(_, :counted) | :took_in(_, :stayed)
+    (:archived(_), :recalled(_)) =>
+      deed is :sighted(_, :recalled) | :took_in(_, :recalled) | :lowered_quorum(_)
+    (:fixed, :reopened) => deed is :sighted(_, :reopened) | :took_in(_, :reopened)
+    (:fixed, :fixed) => deed is :sighted(_, :predates_fix) | :took_in(_, :stayed)
+    (from, to) => from == to and deed is :sighted(_, :noted) | :took_in(_, :stayed)
   }
 }
 
 pub fn given_times_have_come(before: State, after: State) -> Bool {
-  after.history.all_changes(before.history, (_, _, now) => {
-    event = now else return true
+  after.history.all_changes(before.history, (_, _, next) => {
+    event = next else return true
     time = event.given_time else return true
     event.deed is :sighted(_, _) and time <= event.at
   })
 }
 
 // The archive shows `since` as the time of the displacement.
-pub fn dates_follow_stages(before: State, after: State, time: Moment) -> Bool {
-  after.bugs.all_changes(before.bugs, (_, was, now) => {
-    bug = now else return true
-    earlier = was else return bug.since == time
+pub fn dates_follow_stages(before: State, after: State, now: Moment) -> Bool {
+  after.bugs.all_changes(before.bugs, (_, was, next) => {
+    bug = next else return true
+    earlier = was else return bug.since == now
     bug.since
-      == (if bug.standing.stage() == earlier.standing.stage() { earlier.since } else { time })
+      == (if bug.standing.stage() == earlier.standing.stage() { earlier.since } else { now })
   })
 }
 
 pub fn totals_follow_sightings(before: State, after: State, user_id: Str) -> Bool {
-  none_missed = after.history.all_changes(before.history, (key, _, now) => {
-    now?.deed is not some(:sighted(_, _))
+  none_missed = after.history.all_changes(before.history, (key, _, next) => {
+    next?.deed is not some(:sighted(_, _))
       or after.bugs.get(key.0)?.sightings != before.bugs.get(key.0)?.sightings
   })
 
-  none_missed and after.bugs.all_changes(before.bugs, (number, was, now) => {
-    bug = now else return true
+  none_missed and after.bugs.all_changes(before.bugs, (number, was, next) => {
+    bug = next else return true
     if takes_in_duplicate(before, after, number) { return true }
     is_sighted = was is none or adds_sighting(before, after, number)
     var people = was?.seen_by else Set<Text>()
@@ -377,13 +374,13 @@ pub fn totals_follow_sightings(before: State, after: State, user_id: Str) -> Boo
 
 // ## Merges
 
-// The rules about sightings leave such a bug to those below.
+// The rules about sightings leave such a bug to those in this section.
 fn takes_in_duplicate(before: State, after: State, number: BugNumber) -> Bool {
   added_deed(before, after, number) is some(:took_in(_, _))
 }
 
 pub fn merges_are_paired(before: State, after: State) -> Bool {
-  after.history.all_changes(before.history, ((number, _), _, now) => match now?.deed {
+  after.history.all_changes(before.history, ((number, _), _, next) => match next?.deed {
     some(:merged(kept)) => added_deed(before, after, kept) is some(:took_in(duplicate, _))
       and duplicate == number
       and (is_listed(after, kept) or not is_listed(before, number))
@@ -393,8 +390,8 @@ pub fn merges_are_paired(before: State, after: State) -> Bool {
 }
 
 pub fn merges_add_up(before: State, after: State) -> Bool {
-  after.history.all_changes(before.history, ((number, _), _, now) => {
-    some(:took_in(taken, _)) = now?.deed else return true
+  after.history.all_changes(before.history, ((number, _), _, next) => {
+    some(:took_in(taken, _)) = next?.deed else return true
     before.bugs.get(number) is some(was)
       and before.bugs.get(taken) is some(duplicate)
       and after.bugs.get(number) is some(bug)
@@ -403,10 +400,9 @@ pub fn merges_add_up(before: State, after: State) -> Bool {
   })
 }
 
-// This shares `witnesses_after` with the code, since that has a claim of its own.
 pub fn merges_count_later_sightings(before: State, after: State) -> Bool {
-  after.history.all_changes(before.history, ((number, _), _, now) => {
-    some(:took_in(duplicate, _)) = now?.deed else return true
+  after.history.all_changes(before.history, ((number, _), _, next) => {
+    some(:took_in(duplicate, _)) = next?.deed else return true
     (some(was), some(bug)) = (before.bugs.get(number), after.bugs.get(number)) else return false
     later = duplicates.witnesses_after(before, duplicate, was.since)
     match (was.standing, bug.standing) {
@@ -424,14 +420,14 @@ pub fn merged_bugs_stay(before: State, after: State) -> Bool {
 
 // A bug gets a new keeper only when it, or its keeper, is merged into that one.
 pub fn keepers_follow_merges(before: State, after: State) -> Bool {
-  after.keepers.all_changes(before.keepers, (number, was, now) => {
-    now is some(kept) and added_deed(before, after, was else number) == some(:merged(kept))
+  after.keepers.all_changes(before.keepers, (number, was, next) => {
+    next is some(kept) and added_deed(before, after, was else number) == some(:merged(kept))
   })
 }
 
 pub fn merged_bugs_have_a_keeper(before: State, after: State) -> Bool {
-  keepers_are_unmerged = after.keepers.all_changes(before.keepers, (number, _, now) => {
-    kept = now else return is_merged(after, number) != true
+  keepers_are_unmerged = after.keepers.all_changes(before.keepers, (number, _, next) => {
+    kept = next else return is_merged(after, number) != true
     is_merged(after, number) == true and is_merged(after, kept) == false
   })
 
