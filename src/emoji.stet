@@ -40,6 +40,7 @@ fn is_hidden_part(previous: Char, c: Char, next: Char?) -> Bool {
 
 fn is_key(c: Char) -> Bool { c is '0'..='9' | '#' | '*' }
 
+// The first and the last code of each run of emoji, in turn, so every two of these make a range.
 const emoji_ranges: List<Int> = unicode.property_ranges("Emoji") else panic("no such property")
 
 // Unicode counts the keys as emoji too, but alone they're plain text.

@@ -4,6 +4,8 @@ import unicode
 
 pub fn is_legible(text: Str) -> Bool { text.chars.any(c => is_drawn(c)) }
 
+// Whether it's sure to show, so a private-use character isn't, since only some fonts draw it. A
+// name may have some that aren't, as names.stet explains.
 pub fn is_drawn(c: Char) -> Bool {
   unicode.is_printable(c)
     and not (c.is_space() or unicode.is_default_ignorable(c) or is_blank_by_design(c))

@@ -1,5 +1,14 @@
 // The names that the team knows each other by. The history shows people by name, so taking one that
 // passes for a teammate's would be acting as them.
+//
+// `give` asks two things of a name, which this file takes in turn, and then saves it as it was
+// sent. Their ideas of a character that shows differ on purpose:
+// - Does it hide anything? `is_all_visible` lets through what may show, or has a use in a name.
+// - Does it pass for a teammate's? `letters` keeps only what's sure to show, which is `is_drawn`.
+//
+// So some characters are accepted, and yet don't set a name apart. Those are spaces, the hidden
+// parts of an emoji, the joiners in Persian and Indic words, and private-use characters, which only
+// some fonts draw.
 import error
 import unicode
 import server/account as logins
@@ -32,35 +41,36 @@ pub fn free_for_admin(db: State, user_id: Str) -> UserName {
   name
 }
 
-pub fn is_anothers(db: State, user_id: Str, name: Str) -> Bool {
-  wanted = letters(name)
-  db.names.all().to_list().any(((id, other)) => id != user_id and are_alike(wanted, letters(other)))
-}
+// ## Does it hide anything?
 
 // Ignoring invisible characters wouldn't be enough, since one of them shows "aiT" as "Tia".
 pub fn is_all_visible(name: Str) -> Bool {
+  // Stet's own test, below, misses some of these. Keep this a loop: when it was written with `any`,
+  // `account.rename`'s claim about a teammate's name wasn't proved.
   for c in name.chars {
     if is_blank_by_design(c) or unicode.category(c) is :unassigned { return false }
   }
 
-  logins.is_visible_name(unicode.words(emoji.without_hidden_parts(name)).join(" "))
+  // That test refuses an emoji's hidden parts, a space at either end, and any space but the plain
+  // one. A name may have all of those, so it's tested without the parts, and with plain spacing.
+  words = unicode.words(emoji.without_hidden_parts(name))
+  logins.is_visible_name(words.join(" "))
 }
 
-// Whether a reader could take one name for the other.
-pub fn are_alike(ours: [Letter], theirs: [Letter]) -> Bool {
-  ours.size == theirs.size and every at in 0..ours.size { ours[at].passes_for(theirs[at]) }
+// ## Does it pass for a teammate's?
+
+pub fn is_anothers(db: State, user_id: Str, name: Str) -> Bool {
+  wanted = letters(name)
+  db.names.all().to_list().any(((id, other)) => id != user_id and are_alike(wanted, letters(other)))
 }
 
 // A character can be read in two ways. "I" is the letter i, and has the shape of "l". So it passes
 // for both, though they don't for each other.
 pub type Letter { spelling: Char, shape: Char }
 
-fn Letter.passes_for(self, other: Letter) -> Bool {
-  [@spelling, @shape].any(reading => reading == other.spelling or reading == other.shape)
-}
-
 const dot_above: Char = '\u{307}'
 
+// A name as it's compared: in plain style and lower case, with each accent apart from its letter.
 // Only what's sure to show counts, and some spaces are too thin to see. A dot that replaces a
 // letter's own doesn't count either.
 pub fn letters(name: Str) -> List<Letter> {
@@ -76,6 +86,15 @@ pub fn letters(name: Str) -> List<Letter> {
   }
 
   found
+}
+
+// Whether a reader could take one name for the other.
+pub fn are_alike(ours: [Letter], theirs: [Letter]) -> Bool {
+  ours.size == theirs.size and every at in 0..ours.size { ours[at].passes_for(theirs[at]) }
+}
+
+fn Letter.passes_for(self, other: Letter) -> Bool {
+  [@spelling, @shape].any(reading => reading == other.spelling or reading == other.shape)
 }
 
 // What a character looks like in just this case. The capitals are Latin, Cyrillic and Greek.
