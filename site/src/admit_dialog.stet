@@ -6,7 +6,7 @@ import ../../src/board { Listing }
 import ../../src/bug { Reason, Version }
 import ../../src/summaries { Summary }
 import ../../src/triage { Displacement }
-import ./labels { About }
+import ./labels { About, ChooseAgain }
 
 pub view AdmitDialog(bug: Summary, seen: Seen<Version>, on.close) {
   live listing = Server.board.listing()
@@ -102,11 +102,7 @@ view LoserChoice(bugs: [Summary], edit named: Version?) {
       </label>
     }
   </fieldset>
-  if @changed is some(bug) {
-    <p class="alert warning" role="alert">
-      "#{bug.number} has changed since you chose it. Look it over, and choose again."
-    </p>
-  }
+  if @changed is some(bug) { <ChooseAgain number={bug.number}/> }
 }
 
 view RankChoice(others: [Summary], rank: Int, disabled: Bool, on.choose: Int?) {

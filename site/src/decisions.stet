@@ -1,41 +1,78 @@
 // The buttons for whatever this person may decide about a bug.
-import calls { Seen }
+import calls
 import icons { Icon }
 import widgets/dialog
-import widgets/toasts
-import ../../src/bug { Version }
 import ../../src/fixing
 import ../../src/summaries { Summary }
-import ../../src/triage
 import ./admit_dialog { AdmitDialog }
+import ./archive_dialog { ArchiveDialog }
 import ./merge_dialog { MergeDialog }
 
 // `on.open` is sent when one of their dialogs opens.
 pub view Decisions(bug: Summary, on.open) {
+  live archive_verb = if bug.stage is :listed { "Archive" } else { "Turn down" }
+
   <div class="row decisions">
-    if bug.allowed.has(:admit) { <AdmitButton bug={bug} on.open={on.open()}/> }
+    if bug.allowed.has(:admit) {
+      <DialogButton
+        bug={bug}
+        opens={:admit}
+        class="small lead"
+        aria-label="Admit #{bug.number}"
+        on.open={on.open()}
+      >
+        <Icon name={icons.list_plus}/>"Admit"
+      </DialogButton>
+    }
     <FixingButtons bug={bug} on.open={on.open()}/>
-    if bug.allowed.has(:archive) { <ArchiveButton bug={bug} on.open={on.open()}/> }
-    if bug.allowed.has(:merge) { <MergeButton bug={bug} on.open={on.open()}/> }
+    if bug.allowed.has(:archive) {
+      <DialogButton
+        bug={bug}
+        opens={:archive}
+        class="small ghost"
+        aria-label="{@archive_verb} #{bug.number}"
+        on.open={on.open()}
+      >
+        <Icon name={icons.archive}/>{@archive_verb}
+      </DialogButton>
+    }
+    if bug.allowed.has(:merge) {
+      <DialogButton
+        bug={bug}
+        opens={:merge}
+        class="small ghost"
+        aria-label="Duplicate of…: #{bug.number}"
+        on.open={on.open()}
+      >
+        <Icon name={icons.merge}/>"Duplicate of…"
+      </DialogButton>
+    }
   </div>
 }
 
-view AdmitButton(bug: Summary, on.open) {
+type DialogKind = admit | archive | merge
+
+// The dialog is drawn only while it's open, so it starts afresh each time. The decision is kept out
+// here, so that it also notices a change from before the dialog opened.
+view DialogButton(bug: Summary, opens: DialogKind, children: view(), on.open, ...button) {
   live decision = calls.deciding_on(bug.version)
   var is_open = false
 
   <button
-    class="small lead"
-    aria-label="Admit #{bug.number}"
     on.click={
       @is_open = true
       on.open()
     }
+    ...
   >
-    <Icon name={icons.list_plus}/>"Admit"
+    children()
   </button>
   if @is_open {
-    <AdmitDialog bug={bug} seen={@decision.seen} on.close={@is_open = false}/>
+    match opens {
+      :admit => <AdmitDialog bug={bug} seen={@decision.seen} on.close={@is_open = false}/>
+      :archive => <ArchiveDialog bug={bug} seen={@decision.seen} on.close={@is_open = false}/>
+      :merge => <MergeDialog bug={bug} seen={@decision.seen} on.close={@is_open = false}/>
+    }
   }
 }
 
@@ -73,68 +110,4 @@ view FixingButtons(bug: Summary, on.open) {
       "Unassign"
     </button>
   }
-}
-
-view MergeButton(bug: Summary, on.open) {
-  live decision = calls.deciding_on(bug.version)
-  var is_open = false
-
-  <button
-    class="small ghost"
-    aria-label="Duplicate of…: #{bug.number}"
-    on.click={
-      @is_open = true
-      on.open()
-    }
-  >
-    <Icon name={icons.merge}/>"Duplicate of…"
-  </button>
-  if @is_open {
-    <MergeDialog bug={bug} seen={@decision.seen} on.close={@is_open = false}/>
-  }
-}
-
-view ArchiveButton(bug: Summary, on.open) {
-  live decision = calls.deciding_on(bug.version)
-  live verb = if bug.stage is :listed { "Archive" } else { "Turn down" }
-  var is_open = false
-
-  <button
-    class="small ghost"
-    aria-label="{@verb} #{bug.number}"
-    on.click={
-      @is_open = true
-      on.open()
-    }
-  >
-    <Icon name={icons.archive}/>{@verb}
-  </button>
-  if @is_open {
-    <ArchiveDialog bug={bug} seen={@decision.seen} on.close={@is_open = false}/>
-  }
-}
-
-view ArchiveDialog(bug: Summary, seen: Seen<Version>, on.close) {
-  <dialog.Dialog aria-label="Send #{bug.number} to the archive" on.close={on.close()}>
-    <form
-      on.submit={
-        await Server.triage.archive(seen, form)
-        toasts.show("#{bug.number} is in the archive.", kind: :success)
-        await on.close()
-      }
-    >
-      <hgroup>
-        <h2>"Send #{bug.number} to the archive"</h2>
-        <p class="written">{bug.title}</p>
-      </hgroup>
-      <div>
-        <label>"Why won't it be fixed now?" <textarea name="reason" autofocus></textarea></label>
-      </div>
-      <p class="muted">"You can't undo this. It comes back only if enough people run into it."</p>
-      <footer>
-        <button type="button" on.click={on.close()}>"Cancel"</button>
-        <button class="primary">"Archive it"</button>
-      </footer>
-    </form>
-  </dialog.Dialog>
 }

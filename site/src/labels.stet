@@ -1,5 +1,5 @@
 // The words and badges that every screen uses for a bug.
-import ../../src/bug { Impact, Stage }
+import ../../src/bug { BugNumber, Impact, Stage }
 import ../../src/summaries { Summary }
 
 pub table impact_label(impact: Impact) -> Str {
@@ -55,4 +55,11 @@ pub view About(bug: Summary) {
     </span>
     if bug.fixer is some(fixer) { <span class="fixer">"{fixer} is on it"</span> }
   </span>
+}
+
+// For a dialog in which a triager has chosen a second bug, to displace or to keep.
+pub view ChooseAgain(number: BugNumber) {
+  <p class="alert warning" role="alert">
+    "#{number} has changed since you chose it. Look it over, and choose again."
+  </p>
 }

@@ -7,7 +7,7 @@ import ../../src/bug { BugNumber, MergeOutcome, Version }
 import ../../src/look_alikes
 import ../../src/merging
 import ../../src/summaries { Summary }
-import ./labels { About, StageBadge }
+import ./labels { About, ChooseAgain, StageBadge }
 
 pub view MergeDialog(bug: Summary, seen: Seen<Version>, on.close) {
   var chosen: Summary? = none  // A bug that changes after it's chosen has to be chosen again.
@@ -49,11 +49,7 @@ pub view MergeDialog(bug: Summary, seen: Seen<Version>, on.close) {
             </button>
           }
         </p>
-        if @has_changed and @chosen is some(was) {
-          <p class="alert warning" role="alert">
-            "#{was.number} has changed since you chose it. Look it over, and choose again."
-          </p>
-        }
+        if @has_changed and @chosen is some(was) { <ChooseAgain number={was.number}/> }
         if @kept is some(kept) {
           <BugCard bug={kept}/>
         } else {
