@@ -15,6 +15,8 @@ view ArchiveScreen(
   edit page_size: Int = 25,
 ) at "/archive" in Shell {
   live query = Query { search: @search, sort: @sort, page: @page, page_size: @page_size }
+
+  // This can't use `query`, since an awaited call is made before the view's live values exist.
   live found = await Server.catalog.archive(Query {
     search: @search,
     sort: @sort,

@@ -22,6 +22,7 @@ view CatalogScreen(
     page_size: @page_size,
   }
 
+  // This can't use `query`, since an awaited call is made before the view's live values exist.
   live found = await Server.catalog.everything(Query {
     search: @search,
     filter: @filter,
