@@ -1,7 +1,8 @@
 // Who may do what. Queries and mutations get their bugs from here, and don't test the caller
 // themselves.
 import calls { Seen }
-import server/backend { Tx, User }
+import server/backend { Staff, Tx, User }
+import server/members { Member }
 import ../share/joining { only_admins_invite }
 import ./bug { Bug, BugNumber, Standing, Version }
 import ./duplicates
@@ -135,4 +136,16 @@ pub fn check_may_set_limits(role: Int) {
 
 pub fn check_may_invite(role: Int) {
   if not is_admin(role) { fail calls.forbidden(only_admins_invite) }
+}
+
+pub fn check_may_set_role(role: Int) {
+  if not is_admin(role) { fail calls.forbidden("You aren't allowed to do that.") }
+}
+
+// Staff can change those of a lower rank, and admins can also demote or disable each other. Nobody
+// can change their own account, so an admin is always left. Team offers changes by this, and it's
+// Stet's `members` that refuses any other.
+pub fn may_change(staff: Staff, member: Member) -> Bool {
+  member.role < staff.role
+    or (member.role == staff.role and is_admin(staff.role) and member.id != staff.id)
 }

@@ -1,6 +1,4 @@
-// What triagers and admins do to other people's accounts. Each can change those of a lower rank,
-// and admins can also demote or disable each other. Nobody can change their own, so an admin is
-// always left.
+// What triagers and admins do to other people's accounts. `access.may_change` says whose.
 //
 // Nothing here sets a password or an address, since whoever can do that can sign in as anyone, and
 // read what's private to them. People choose their own passwords, by a link that's mailed to them.
@@ -55,8 +53,7 @@ export query list(staff: Staff) -> List<Person> {
     role: roles.with_rank(member.role),
     is_invited: member.invited,
     is_disabled: member.disabled,
-    may_change: member.role < staff.role
-      or (member.role == staff.role and staff.role >= Role.admin.rank() and member.id != staff.id),
+    may_change: access.may_change(staff, member),
   })
 }
 
@@ -135,7 +132,7 @@ export mutation set_role(staff: Staff, edit db: State, edit tx: Tx, id: Text, ro
     tx.members.new_roles().last() == members.NewRole { id, role: role.rank() }
   }
 
-  roles.check_at_least(staff.role, :admin)
+  access.check_may_set_role(staff.role)
   members.set_role(edit tx, id, role.rank(), members.as_staff(staff), database)
   if role is not :admin { withdraw_all_from(staff, edit db, edit tx, id) }
 }
