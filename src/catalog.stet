@@ -44,8 +44,9 @@ fn answer(
   ServerPage { rows: shown, total: page.total, query: page.query }
 }
 
-// Taking a query's texts apart costs the square of their length.
-const max_query_bytes = 2_000
+// This limits every search, and a table's filter and sort too. Taking a query's texts apart costs
+// the square of their length.
+pub const max_query_bytes = 2_000
 
 // A longer search isn't refused, since someone may paste a whole error message into it.
 fn shortened(query: Query) -> Query {

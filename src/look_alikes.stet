@@ -5,6 +5,7 @@ import unicode
 import server/backend { User }
 import ./access
 import ./bug { BugNumber }
+import ./catalog { max_query_bytes }
 import ./duplicates
 import ./state { State }
 import ./summaries { Summary, summarize }
@@ -31,13 +32,12 @@ export query of_title(user: User, db: State, title: Text) -> List<Summary> {
 }
 
 const max_offers = 8
-const max_search_bytes = 2_000
 
 // The bugs that `duplicate` might be merged into, of those whose number or title fits the search.
 // One that's asked for by number comes first, then its look-alikes, and then the newest.
 export query to_keep(user: User, db: State, duplicate: BugNumber, search: Text) -> List<Summary> {
   wanted = keywords(access.find(db, duplicate).report.title)
-  typed = text_search.fold(search.first_bytes(max_search_bytes).trim())
+  typed = text_search.fold(search.first_bytes(max_query_bytes).trim())
   (named, words) = ((typed.strip_prefix("#") else typed).to_int(), typed.words().list())
 
   var scores = List<(Int, BugNumber)>()
