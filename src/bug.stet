@@ -90,8 +90,7 @@ pub fn Bug.set_fixer(edit self, take fixer_id: Text?) {
 
 pub fn Bug.archive(edit self, cause: Cause, reason: Reason, now: Moment) {
   // No earlier sighting carries over.
-  claim @standing is :archived(stay) and stay.witnesses.size == 0
-  claim @standing == :archived(Stay { cause, reason })
+  claim @standing == :archived(Stay { cause, reason, witnesses: Set() })
 
   @move_to(:archived(Stay { cause, reason }), now)
 }

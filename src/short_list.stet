@@ -24,12 +24,6 @@ pub fn ShortList.admit(edit self, number: BugNumber, rank: Int, displaced: BugNu
   claim if fails { @ranked == was }
   claim if succeeds {
     every other: BugNumber {
-      @ranked.has(other) == (other == number or (was.has(other) and displaced != other))
-    }
-  }
-
-  claim if succeeds {
-    every other: BugNumber {
       times = if displaced == other { 0 } else { was.count(it => it == other) }
       @ranked.count(it => it == other) == (if other == number { 1 } else { times })
     }
@@ -63,10 +57,6 @@ fn ShortList.check_can_displace(self, number: BugNumber) {
 
 // The bugs below it move up.
 pub fn ShortList.remove(edit self, number: BugNumber) {
-  claim every other: BugNumber {
-    @ranked.has(other) == (other != number and (old @ranked).has(other))
-  }
-
   claim @ranked == without(old @ranked, number) and @places == old @places
 
   @ranked.retain(other => other != number)
